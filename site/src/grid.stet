@@ -1,0 +1,24 @@
+// The mold is measured on a square of small cells. x runs to the right, and y runs down.
+
+pub const side = 600
+pub const cells_per_mm = 5
+
+pub type Coordinate = Int where 0 <= it < side
+
+// A value for each cell.
+pub type Grid<T> { rows: List<List<T>> }
+  claim @rows.size == side and every row in @rows { row.size == side }
+
+pub fn Grid.filled<T: Copy + Owned>(value: T) -> Grid<T> {
+  Grid { rows: List.filled(side, List.filled(side, value)) }
+}
+
+pub fn Grid.filled_by<T: Copy + Owned>(value_at: pure fn(Coordinate, Coordinate) -> T) -> Grid<T> {
+  claim every x: Coordinate, y: Coordinate { identical(result.at(x, y), value_at(x, y)) }
+
+  Grid { rows: List.filled_by(side, y => List.filled_by(side, x => value_at(x, y))) }
+}
+
+pub fn Grid.at<T: Copy>(self, x: Coordinate, y: Coordinate) -> T { @rows[y][x] }
+
+pub fn Grid.set(edit self, x: Coordinate, y: Coordinate, take value: T) { @rows[y][x] = value }
