@@ -4,7 +4,7 @@ import ./grid { Coordinate, Grid, side }
 part lemmas/distance
 
 pub spec fn squared_distance(x: Int, y: Int, to_x: Int, to_y: Int) -> Int {
-  claim result >= 0
+  claim if x == to_x and y == to_y { result == 0 } else { result > 0 }
 
   square(x - to_x) + square(y - to_y)
 }

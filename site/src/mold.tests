@@ -1,0 +1,22 @@
+fn stripe(from: Int, width: Int) -> Plan {
+  Grid.filled_by((x, _) => if from <= x < from + width { :groove } else { :wood })
+}
+
+test "a groove is a V, on the other side of the mold" {
+  mold = carve(stripe(100, 5), Grid.filled(u16(0)))
+  expect List.filled_by(7, step => mold.depths.at(494 + step, 300))
+    == [0, 200, 400, 600, 400, 200, 0]
+  expect mold.depths.at(102, 300) == 0
+}
+
+test "a wider mark goes deeper, until its bottom is flat" {
+  (width, depth) = each((9, 1000), (19, 2000), (39, 4000), (61, 4000))
+  mold = carve(stripe(100, width), Grid.filled(u16(0)))
+  expect mold.depths.at(499 - width / 2, 300) == depth
+}
+
+test "the cake has the pattern on top of it, where it was drawn" {
+  cake = carve(stripe(100, 5), Grid.filled(u16(20_000))).turn_out()
+  expect cake.heights.at(102, 300) == 20_600
+  expect cake.heights.at(497, 300) == 20_000
+}
