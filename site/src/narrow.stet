@@ -1,0 +1,77 @@
+// What it means for a part of the plan to be narrower than the limit. Picture a coin as wide as the
+// limit. A cell is broad if the coin can cover it while lying on that cell's material alone.
+import ./distance { squared_distance }
+import ./grid { Coordinate, Grid }
+import ./plan { Material, Plan }
+
+pub const lowest_limit = 3
+pub const highest_limit = 11
+
+// The coin's width in cells. It's odd, since the coin is centered on a cell.
+pub type Limit = Int where lowest_limit <= it <= highest_limit and it % 2 == 1
+
+pub spec fn is_broad(plan: Plan, limit: Limit, x: Coordinate, y: Coordinate) -> Bool {
+  can_cover(plan, plan.at(x, y), limit, x, y)
+}
+
+pub spec fn can_cover(plan: Plan, material: Material, limit: Limit, x: Int, y: Int) -> Bool {
+  any coin_x: Coordinate, coin_y: Coordinate {
+    is_under_coin(limit, squared_distance(x, y, coin_x, coin_y))
+      and coin_fits(plan, material, limit, coin_x, coin_y)
+  }
+}
+
+pub spec fn coin_fits(
+  plan: Plan,
+  material: Material,
+  limit: Limit,
+  coin_x: Int,
+  coin_y: Int,
+) -> Bool {
+  every x: Coordinate, y: Coordinate {
+    if is_under_coin(limit, squared_distance(coin_x, coin_y, x, y)) { plan.at(x, y) == material }
+  }
+}
+
+pub spec fn is_under_coin(limit: Limit, squared_from_center: Int) -> Bool {
+  4 * squared_from_center < limit * limit
+}
+
+pub fn narrow_cells(plan: Plan, limit: Limit) -> Grid<Bool> {
+  claim every x: Coordinate, y: Coordinate { result.at(x, y) == not is_broad(plan, limit, x, y) }
+
+  wood = coverable(plan, :wood, limit)
+  groove = coverable(plan, :groove, limit)
+  Grid.filled_by((x, y) => not if plan.at(x, y) == :wood { wood.at(x, y) } else { groove.at(x, y) })
+}
+
+fn coverable(plan: Plan, material: Material, limit: Limit) -> Grid<Bool> {
+  claim every x: Coordinate, y: Coordinate {
+    result.at(x, y) == can_cover(plan, material, limit, x, y)
+  }
+
+  under_coins(resting_places(plan, material, limit), limit)
+}
+
+// The cells where a coin can be centered and lie on this material alone.
+fn resting_places(plan: Plan, material: Material, limit: Limit) -> Grid<Bool> {
+  claim every x: Coordinate, y: Coordinate {
+    result.at(x, y) == coin_fits(plan, material, limit, x, y)
+  }
+
+  blocked = under_coins(Grid.filled_by((x, y) => plan.at(x, y) != material), limit)
+  Grid.filled_by((x, y) => not blocked.at(x, y))
+}
+
+// The cells that are covered if a coin is put on each of these centers.
+fn under_coins(centers: Grid<Bool>, limit: Limit) -> Grid<Bool> {
+  claim every x: Coordinate, y: Coordinate {
+    result.at(x, y) == any coin_x: Coordinate, coin_y: Coordinate {
+      centers.at(coin_x, coin_y) and is_under_coin(limit, squared_distance(x, y, coin_x, coin_y))
+    }
+  }
+
+  beyond_edge = u16(limit * limit / 4 + 1)
+  to_center = distance.to_nearest(centers, beyond_edge)
+  Grid.filled_by((x, y) => to_center.at(x, y) < beyond_edge)
+}
