@@ -1,4 +1,5 @@
 // The mold is measured on a square of small cells. x runs to the right, and y runs down.
+import ./vector { Vector }
 
 pub const side = 600
 pub const cells_per_mm = 5
@@ -22,3 +23,12 @@ pub fn Grid.filled_by<T: Copy + Owned>(value_at: pure fn(Coordinate, Coordinate)
 pub fn Grid.at<T: Copy>(self, x: Coordinate, y: Coordinate) -> T { @rows[y][x] }
 
 pub fn Grid.set(edit self, x: Coordinate, y: Coordinate, take value: T) { @rows[y][x] = value }
+
+pub fn center_of(x: Coordinate, y: Coordinate) -> Vector {
+  Vector { x: F64(x - side / 2) + 0.5, y: F64(y - side / 2) + 0.5 }
+}
+
+// The column that a point's x lies in, or the row for its y. Beyond the grid, it's the nearest one.
+pub fn coordinate_of(position: F64) -> Coordinate {
+  (position + F64(side / 2)).floor().to_int_clamped(0, side - 1)
+}
