@@ -1,0 +1,97 @@
+// A freehand mark, and how it's cut into a plan.
+import json { Json }
+import math { pi }
+import ./blank { Blank, Zone }
+import ./border { Repeats }
+import ./curve
+import ./grid { center_of, coordinate_of }
+import ./plan { Material, Plan }
+import ./vector { Vector }
+
+pub table Nib | label: Str | leaves: Material {
+  line        | "Line"     | :groove
+  brush       | "Brush"    | :groove
+  eraser      | "Eraser"   | :wood
+}
+
+pub Nib is Json
+
+// These are in cells.
+pub const thinnest = 2
+pub const widest = 40
+
+pub type Width = Int where thinnest <= it <= widest
+
+pub data Tool { nib: Nib, width: Width, is_mirrored: Bool = false }
+pub Tool is Json
+
+// An emblem's path is kept as it lies on the mold, and a border's as it lies on the strip.
+pub data Mark { tool: Tool, zone: Zone, path: List<Vector> }
+pub Mark is Json
+
+// A stroke belongs to the zone where it starts, and only cuts there.
+pub fn Mark.drawn(tool: Tool, stroke: [Vector], repeats: Repeats) -> Mark {
+  require stroke.size > 0
+
+  match blank.zone_near(stroke[0]) {
+    :emblem => Mark { tool, zone: :emblem, path: stroke }
+    :border => Mark { tool, zone: :border, path: border.straightened(stroke, repeats) }
+  }
+}
+
+pub fn Mark.cut_into(self, edit plan: Plan, blank: Blank) {
+  for path in @copies(blank.repeats) {
+    dabs = @tool.dabs_along(curve.through(path))
+    for index, dab in dabs { @cut_between(dabs[max(index - 1, 0)], dab, edit plan, blank) }
+  }
+}
+
+fn Mark.copies(self, repeats: Repeats) -> List<List<Vector>> {
+  var paths: List<List<Vector>> = [@path]
+  if @tool.is_mirrored {
+    paths.push(@path.map(point => Vector { x: -point.x, y: point.y }))
+  }
+
+  match @zone {
+    :emblem => paths
+    :border => paths.flat_map(path => border.repeated(path, repeats))
+  }
+}
+
+// The round spot that a tool covers at one point of its path.
+data Dab { center: Vector, radius: F64 }
+
+// A brush starts and ends at this share of its width.
+const brush_tip = 0.3
+
+fn Tool.dabs_along(self, path: [Vector]) -> List<Dab> {
+  distances = curve.distances_along(path)
+  length = distances.last() else return []
+  List.filled_by(path.size, index => Dab {
+    center: path[index],
+    radius: @radius_at(distances[index], length),
+  })
+}
+
+fn Tool.radius_at(self, along: F64, length: F64) -> F64 {
+  full = F64(@width) / 2.0
+  if @nib != :brush or length < full { return full }
+  full * (brush_tip + (1.0 - brush_tip) * (pi * along / length).sin())
+}
+
+fn Mark.cut_between(self, from: Dab, to: Dab, edit plan: Plan, blank: Blank) {
+  middle = (from.center + to.center) / 2.0
+  reach = (to.center - middle).length() + max(from.radius, to.radius)
+  for y in coordinate_of(middle.y - reach)..=coordinate_of(middle.y + reach) {
+    for x in coordinate_of(middle.x - reach)..=coordinate_of(middle.x + reach) {
+      if plan.at(x, y) == @tool.nib.leaves or blank.zones.at(x, y) != @zone { continue }
+      if is_swept(center_of(x, y), from, to) { plan.set(x, y, @tool.nib.leaves) }
+    }
+  }
+}
+
+fn is_swept(point: Vector, from: Dab, to: Dab) -> Bool {
+  travel = to.center - from.center
+  done = ((point - from.center).dot(travel) / max(travel.dot(travel), 1e-9)).clamp(0.0, 1.0)
+  (point - from.center - travel * done).length() <= from.radius + (to.radius - from.radius) * done
+}
