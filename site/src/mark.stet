@@ -17,8 +17,8 @@ pub table Nib | label: Str | leaves: Material {
 pub Nib is Json
 
 // These are in cells.
-pub const thinnest = 2
-pub const widest = 40
+pub const thinnest = 3
+pub const widest = 39
 
 pub type Width = Int where thinnest <= it <= widest
 

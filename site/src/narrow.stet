@@ -33,8 +33,10 @@ pub spec fn coin_fits(
   }
 }
 
+// The coin has to reach a cell's far edge. If it only had to reach the center, the jagged sides of
+// a slanting line would make it narrow even when it's as wide as the limit.
 pub spec fn is_under_coin(limit: Limit, squared_from_center: Int) -> Bool {
-  4 * squared_from_center < limit * limit
+  4 * squared_from_center <= (limit - 1) * (limit - 1)
 }
 
 pub fn narrow_cells(plan: Plan, limit: Limit) -> Grid<Bool> {
@@ -71,7 +73,7 @@ fn under_coins(centers: Grid<Bool>, limit: Limit) -> Grid<Bool> {
     }
   }
 
-  beyond_edge = u16(limit * limit / 4 + 1)
+  beyond_edge = u16((limit - 1) * (limit - 1) / 4 + 1)
   to_center = distance.to_nearest(centers, beyond_edge)
   Grid.filled_by((x, y) => to_center.at(x, y) < beyond_edge)
 }

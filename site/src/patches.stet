@@ -1,0 +1,66 @@
+// Groups cells into patches, whose cells touch each other and are all of one material.
+import ./grid { Coordinate, Grid }
+import ./plan { Material, Plan }
+import ./vector { Vector }
+
+pub data Cell { x: Coordinate, y: Coordinate }
+
+pub fn Cell.center(self) -> Vector { grid.center_of(@x, @y) }
+
+const sides = [(-1, 0), (1, 0), (0, -1), (0, 1)]
+const sides_and_corners = [(-1, 0), (1, 0), (0, -1), (0, 1), (-1, -1), (1, -1), (-1, 1), (1, 1)]
+
+fn Cell.moved(self, step: (Int, Int)) -> Cell? {
+  Cell { x: try Coordinate.of(@x + step.0), y: try Coordinate.of(@y + step.1) }
+}
+
+pub fn Cell.is_beside(self, is_wanted: fn(Cell) -> Bool) -> Bool {
+  sides.any(step => @moved(step) is some(next) and is_wanted(next))
+}
+
+pub data Patch { material: Material, cells: List<Cell> } where cells.size > 0
+
+pub fn among(take chosen: Grid<Bool>, plan: Plan) -> List<Patch> {
+  var found = List<Patch>()
+  for y in 0..grid.side {
+    for x in 0..grid.side {
+      if chosen.at(x, y) { found.push(take_patch(edit chosen, plan, Cell { x, y })) }
+    }
+  }
+
+  found
+}
+
+fn take_patch(edit remaining: Grid<Bool>, plan: Plan, start: Cell) -> Patch {
+  material = plan.at(start.x, start.y)
+  remaining.set(start.x, start.y, false)
+  var cells: List<Cell> = [start]
+  var visited = 0
+  while visited < cells.size {
+    for step in sides_and_corners {
+      next = cells[visited].moved(step) else continue
+      if not remaining.at(next.x, next.y) or plan.at(next.x, next.y) != material { continue }
+      remaining.set(next.x, next.y, false)
+      cells.push(next)
+    }
+
+    visited += 1
+  }
+
+  Patch { material, cells }
+}
+
+// Roughly how long the patch is from end to end, in cells.
+pub fn Patch.length(self) -> F64 {
+  one_end = @farthest_from(@cells[0].center())
+  (@farthest_from(one_end) - one_end).length() + 1.0
+}
+
+fn Patch.farthest_from(self, point: Vector) -> Vector {
+  var farthest = point
+  for cell in @cells {
+    if (cell.center() - point).length() > (farthest - point).length() { farthest = cell.center() }
+  }
+
+  farthest
+}
