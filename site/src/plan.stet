@@ -1,6 +1,8 @@
+import json { Json }
 import ./grid { Grid }
 
 pub type Material = wood | groove
+pub Material is Json
 
 pub table Material.opposite(self) -> Material {
   :wood   => :groove
