@@ -1,0 +1,48 @@
+import ./flaws
+import ./mark { Tool }
+import ./repair
+import ./vector { Vector }
+
+// There's a hairline in each zone.
+fn flawed() -> Design {
+  var made = Design { repeats: 6 }
+  for y in [0.0, -200.0] {
+    made.add_mark(
+      Mark.drawn(Tool { nib: :line, width: 3 }, [Vector { x: -20.0, y }, Vector { x: 20.0, y }], 6)
+    )
+  }
+
+  made
+}
+
+fn repaired(take design: Design) -> Design {
+  ready = Blank(design.repeats)
+  design.add_repair(repair.plan_for(flaws.kinds, design.cut_into(ready), ready, 7))
+  design
+}
+
+fn flaw_counts(design: Design) -> List<Int> {
+  ready = Blank(design.repeats)
+  found = flaws.find(design.cut_into(ready), ready, 7)
+  Zone.all.map(zone => found.count(flaw => flaws.kind_of(flaw).zone == zone))
+}
+
+test "a new number of repeats brings back the border's flaws, and not the emblem's" {
+  expect flaw_counts(flawed()) == [1, 6]
+  var made = repaired(flawed())
+  made.set_repeats(6)
+  expect flaw_counts(made) == [0, 0]
+  made.set_repeats(7)
+  expect flaw_counts(made) == [0, 7]
+}
+
+test "a later mark cuts through an earlier repair" {
+  var made = repaired(flawed())
+  made.add_mark(Mark.drawn(Tool { nib: :line, width: 15 }, [Vector {}], 6))
+  expect made.cut_into(Blank(6)).at(300, 300) == :groove
+}
+
+test "a design reads back as it was saved" {
+  made = repaired(flawed())
+  expect json.decode<Design>(json.encode(made)) == made
+}
