@@ -1,0 +1,42 @@
+// What the page tests do at the bench. Points are in cells from the center, as on the mold.
+import test_tabs { BrowserTab, TestColor, css, open_tab, wait }
+
+pub type Point = (F64, F64)
+
+// Opens the page with nothing drawn.
+pub fn open_empty() -> BrowserTab { open_tab("/") }
+
+// Gives the worker time to catch up.
+pub fn settle() { wait(50ms) }
+
+pub fn on_paper(tab: BrowserTab, point: Point) -> Point {
+  scale = tab.bounding_box(css("#paper")).width / 600.0
+  ((point.0 + 300.0) * scale, (point.1 + 300.0) * scale)
+}
+
+pub fn point_at(tab: BrowserTab, point: Point) {
+  (x, y) = on_paper(tab, point)
+  tab.point_at(css("#paper"), x, y)
+}
+
+pub fn start_stroke(tab: BrowserTab, points: [Point]) {
+  point_at(tab, points[0])
+  tab.pointer_down()
+  for point in points[1..] { point_at(tab, point) }
+}
+
+pub fn draw(tab: BrowserTab, points: [Point]) {
+  start_stroke(tab, points)
+  tab.pointer_up()
+}
+
+pub fn paper_color(tab: BrowserTab, point: Point) -> TestColor {
+  settle()
+  (x, y) = on_paper(tab, point)
+  tab.color_at(css("#paper"), x, y)
+}
+
+pub fn is_inked(tab: BrowserTab, point: Point) -> Bool {
+  color = paper_color(tab, point)
+  color.r < 80 and color.b < 80
+}

@@ -1,0 +1,26 @@
+import browser
+import ../paint/pixels { Picture }
+
+pub fn image_of(picture: Picture) -> ImageData {
+  ImageData(Uint8ClampedArray(picture.bytes), picture.width)
+}
+
+// A canvas that shows a picture, and follows it as it changes.
+pub view Easel(size: Int, image: ImageData?, ...canvas) {
+  var pen: CanvasRenderingContext2D? = none
+
+  task repaint {
+    run while @pen is not none
+    restart on image
+
+    if image is some(ready) { @pen?.put_image_data(ready, 0, 0) }
+  }
+
+  <canvas
+    width={size}
+    height={size}
+    role="img"
+    on.mount={@pen = element.get_context("2d")}
+    ...
+  ></canvas>
+}

@@ -1,0 +1,40 @@
+// The tool in the baker's hand, and the stroke that it's making.
+import ../mark { Mark, Tool }
+import ../vector { Vector }
+import ./studio
+
+// A stroke keeps points that are at least this many cells apart, which steadies a shaky hand.
+const point_spacing = 6.0
+
+data Stroke { pointer: Int, points: List<Vector> } where points.size > 0
+
+pub var tool = Tool { nib: :line, width: 11 }
+var stroke: Stroke? = none
+
+pub live draft: Mark? = @stroke.map(it => Mark.drawn(@tool, it.points, studio.repeats))
+
+// A second finger is ignored while the first is drawing.
+pub fn press(pointer: Int, point: Vector) {
+  if @stroke is some(held) and held.pointer != pointer { return }
+  @stroke = Stroke { pointer, points: [point] }
+}
+
+// The last point follows the pointer, until it's far enough from the one before it to stay.
+pub fn move(pointer: Int, point: Vector) {
+  if edit @stroke is some(held) and held.pointer == pointer {
+    count = held.points.size
+    if count >= 2 and (held.points[count - 1] - held.points[count - 2]).length() < point_spacing {
+      held.points.truncate(count - 1)
+    }
+
+    held.points.push(point)
+  }
+}
+
+pub fn lift(pointer: Int) {
+  if @stroke?.pointer != pointer { return }
+  if @draft is some(drawn) { studio.add_mark(drawn) }
+  @stroke = none
+}
+
+pub fn drop_stroke() { @stroke = none }
