@@ -21,7 +21,8 @@ canvas { display: block; width: 100%; height: auto }
   /* On a low screen the pictures shrink, so that their tools stay in view. */
   max-width: clamp(70rem, 200dvh - 12rem, 104rem);
   margin: 0 auto;
-  padding: 1rem 1.5rem 1.5rem;
+  padding: 1rem 1.5rem;
+  background: none;
 }
 
 .workshop > header { grid-column: 1 / -1; display: flex; align-items: center; gap: 0.25rem }
@@ -40,6 +41,6 @@ h1::before {
   box-shadow: 0 0 22px 3px rgb(250 220 140 / 0.5);
 }
 
-h2 { display: flex; align-items: baseline; gap: 0.5rem; margin: 0; font-size: 1.25rem; font-weight: 500 }
+h2 { display: flex; align-items: baseline; gap: 0.5rem; margin: 0; font: 500 1.3rem var(--font-heading) }
 h2 small { color: #b4bdd6; font: 0.875rem var(--font-sans); letter-spacing: 0 }
 .seal { flex: none; width: 1.5rem; border-radius: 4px; background: #b8352b; color: white; font-size: 1rem; line-height: 1.5rem; text-align: center }

@@ -1,5 +1,6 @@
 import site
 import widgets/toasts
+import ./ui/carving { Carving }
 import ./ui/sheet { Sheet }
 
 const config = site.Config { base: "./", wasm: ["site/src/bench"] }
@@ -12,6 +13,10 @@ view Page() {
     <section>
       <Step number={1} title="Draw">"an emblem, and one section of border"</Step>
       <Sheet/>
+    </section>
+    <section>
+      <Step number={2} title="Carve">"in mirror image, deeper where it’s wider"</Step>
+      <Carving/>
     </section>
     <toasts.ToastList/>
   </main>

@@ -1,5 +1,5 @@
 import test_tabs { css }
-import ./baker { draw, is_inked, on_paper, open_empty, point_at, start_stroke }
+import ./baker { draw, is_inked, mold_color, on_paper, open_empty, point_at, start_stroke }
 
 with test_tabs
 
@@ -30,4 +30,13 @@ test "a second finger doesn't disturb the first one's stroke" {
   tab.finger_move(css("#paper"), end.0, end.1)
   tab.finger_up()
   expect is_inked(tab, (30.0, 0.0)) and not is_inked(tab, (10.0, 80.0))
+}
+
+test "the mold is carved in mirror image, with one wall in shade" {
+  tab = open_empty()
+  (left, right) = (mold_color(tab, (-66.0, 40.0)), mold_color(tab, (60.0, 40.0)))
+  draw(tab, [(63.0, 10.0), (63.0, 70.0)])
+  expect mold_color(tab, (-66.0, 40.0)).r < left.r - 50
+  expect mold_color(tab, (-60.0, 40.0)).r > mold_color(tab, (-66.0, 40.0)).r + 40
+  expect mold_color(tab, (60.0, 40.0)) == right
 }

@@ -40,3 +40,10 @@ pub fn is_inked(tab: BrowserTab, point: Point) -> Bool {
   color = paper_color(tab, point)
   color.r < 80 and color.b < 80
 }
+
+// The block is 668 cells wide.
+pub fn mold_color(tab: BrowserTab, point: Point) -> TestColor {
+  settle()
+  scale = tab.bounding_box(css("#mold")).width / 668.0
+  tab.color_at(css("#mold"), (point.0 + 334.0) * scale, (point.1 + 334.0) * scale)
+}

@@ -18,6 +18,11 @@ pub fn Picture.painted(width: Int, color_at: fn(Int, Int) -> Rgba) -> Picture {
   picture
 }
 
+pub fn Picture.at(self, x: Int, y: Int) -> Rgb {
+  start = (y * @width + x) * 4
+  rgb(F32(@bytes[start]), F32(@bytes[start + 1]), F32(@bytes[start + 2])) / 255
+}
+
 pub fn Picture.set(edit self, x: Int, y: Int, color: Rgba) {
   packed = color.to_bytes()
   for channel in 0..4 {

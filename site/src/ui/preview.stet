@@ -9,6 +9,7 @@ import ./hand
 import ./studio
 
 pub var paper: ImageData? = none
+pub var mold: ImageData? = none
 
 live order = Order { design: studio.current, draft: hand.draft }
 
@@ -27,6 +28,7 @@ task follow_orders {
     sent = @order
     shown = await kept.run((edit it) => it.preview(sent))
     @paper = image_of(shown.paper)
+    @mold = image_of(shown.mold)
     await until @order != sent
   }
 }

@@ -1,0 +1,1 @@
+.mold { border-radius: 14.5%; box-shadow: var(--cast-shadow) }
