@@ -4,6 +4,12 @@
 
 :root {
   --font-heading: "Iowan Old Style", "Palatino Linotype", Palatino, Georgia, "Liberation Serif", serif;
+  --card: #1e2646;
+  --popover: #1e2646;
+  --secondary: #263056;
+  --accent: #2c3760;
+  --border: #343e66;
+  --muted-foreground: #b4bdd6;
   --cast-shadow: 0 10px 24px rgb(0 0 0 / 0.45);
 }
 
@@ -17,6 +23,7 @@ canvas { display: block; width: 100%; height: auto }
 .workshop {
   display: grid;
   grid-template-columns: minmax(0, 1fr) minmax(0, 1fr) 17rem;
+  grid-template-areas: "top top top" "draw carve finish" "emblem border finish";
   gap: 0.75rem 1.5rem;
   /* On a low screen the pictures shrink, so that their tools stay in view. */
   max-width: clamp(70rem, 200dvh - 12rem, 104rem);
@@ -25,7 +32,7 @@ canvas { display: block; width: 100%; height: auto }
   background: none;
 }
 
-.workshop > header { grid-column: 1 / -1; display: flex; align-items: center; gap: 0.25rem }
+.workshop > header { grid-area: top; display: flex; flex-wrap: wrap; align-items: center; gap: 0.25rem }
 .workshop > section { display: flex; flex-direction: column; gap: 0.75rem }
 
 h1 { display: flex; align-items: center; gap: 0.75rem; margin: 0 auto 0 0; color: #fbe7b8; font-size: 1.75rem; font-weight: 500 }
@@ -42,5 +49,33 @@ h1::before {
 }
 
 h2 { display: flex; align-items: baseline; gap: 0.5rem; margin: 0; font: 500 1.3rem var(--font-heading) }
-h2 small { color: #b4bdd6; font: 0.875rem var(--font-sans); letter-spacing: 0 }
+h2 small { color: var(--muted-foreground); font: 0.875rem var(--font-sans); letter-spacing: 0 }
 .seal { flex: none; width: 1.5rem; border-radius: 4px; background: #b8352b; color: white; font-size: 1rem; line-height: 1.5rem; text-align: center }
+
+.panel { padding: 0.6rem 0.75rem 0.75rem; border: 1px solid var(--border); border-radius: 10px; background: rgb(255 255 255 / 0.04) }
+output { font-variant-numeric: tabular-nums; white-space: nowrap }
+button[aria-pressed="true"] { background: #f6dfa9; color: #2a1d05 }
+
+.draw-area { grid-area: draw }
+.carve-area { grid-area: carve }
+.emblem-area { grid-area: emblem }
+.border-area { grid-area: border }
+.finish-area { grid-area: finish }
+
+@media (max-width: 66rem) {
+  .workshop {
+    grid-template-columns: repeat(2, minmax(0, 1fr));
+    grid-template-areas: "top top" "draw carve" "emblem border" "finish finish";
+  }
+}
+
+@media (max-width: 44rem) {
+  .workshop {
+    grid-template-columns: minmax(0, 1fr);
+    grid-template-areas: "top" "draw" "emblem" "border" "carve" "finish";
+    row-gap: 1rem;
+    padding: 1rem;
+  }
+
+  h1 { width: 100%; font-size: 1.5rem }
+}

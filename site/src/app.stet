@@ -1,25 +1,45 @@
+import icons { Icon }
 import site
 import widgets/toasts
+import widgets/tooltips
 import ./ui/carving { Carving }
+import ./ui/commands
 import ./ui/sheet { Sheet }
+import ./ui/studio
+import ./ui/tools { Tools }
+import ./ui/zones { BorderPanel }
 
 const config = site.Config { base: "./", wasm: ["site/src/bench"] }
 
 view Page() {
-  <main class="dark workshop">
-    <header>
-      <h1>"Carve a Mooncake Mold"</h1>
-    </header>
-    <section>
+  <main class="dark workshop" on.keydown={commands.press(event)}>
+    <Header/>
+    <section class="draw-area">
       <Step number={1} title="Draw">"an emblem, and one section of border"</Step>
       <Sheet/>
+      <Tools/>
     </section>
-    <section>
+    <BorderPanel/>
+    <section class="carve-area">
       <Step number={2} title="Carve">"in mirror image, deeper where it’s wider"</Step>
       <Carving/>
     </section>
     <toasts.ToastList/>
+    <tooltips.Tooltips/>
   </main>
+}
+
+view Header() {
+  <header>
+    <h1>"Carve a Mooncake Mold"</h1>
+    <button class="ghost" disabled={not studio.history.can_undo()} on.click={commands.run(:undo)}>
+      <Icon name={icons.undo_2}/>"Undo"
+    </button>
+    <button class="ghost" disabled={not studio.history.can_redo()} on.click={commands.run(:redo)}>
+      <Icon name={icons.redo_2}/>"Redo"
+    </button>
+    <button on.click={studio.start_over()}><Icon name={icons.file_plus}/>"Blank mold"</button>
+  </header>
 }
 
 view Step(number: Int, title: Str, children: view()) {

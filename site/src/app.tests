@@ -40,3 +40,16 @@ test "the mold is carved in mirror image, with one wall in shade" {
   expect mold_color(tab, (-60.0, 40.0)).r > mold_color(tab, (-66.0, 40.0)).r + 40
   expect mold_color(tab, (60.0, 40.0)) == right
 }
+
+test "the width, the symmetry and the eraser do what they say" {
+  tab = open_empty()
+  tab.type("Width", "35")
+  expect tab.texts(css("#width")) == ["7.0 mm"]
+  tab.click("Symmetry")
+  draw(tab, [(60.0, 0.0)])
+  expect is_inked(tab, (-60.0, 14.0)) and not is_inked(tab, (-60.0, 21.0))
+  tab.click("Symmetry")
+  tab.click("Eraser")
+  draw(tab, [(60.0, 0.0)])
+  expect is_inked(tab, (-60.0, 0.0)) and not is_inked(tab, (60.0, 0.0))
+}

@@ -32,3 +32,5 @@ pub fn center_of(x: Coordinate, y: Coordinate) -> Vector {
 pub fn coordinate_of(position: F64) -> Coordinate {
   (position + F64(side / 2)).floor().to_int_clamped(0, side - 1)
 }
+
+pub fn in_mm(cells: Int) -> Text { "{(F64(cells) / F64(cells_per_mm)).to_fixed(1)} mm" }

@@ -1,5 +1,5 @@
 // The tool in the baker's hand, and the stroke that it's making.
-import ../mark { Mark, Tool }
+import ../mark { Mark, Nib, Tool, Width }
 import ../vector { Vector }
 import ./studio
 
@@ -12,6 +12,10 @@ pub var tool = Tool { nib: :line, width: 11 }
 var stroke: Stroke? = none
 
 pub live draft: Mark? = @stroke.map(it => Mark.drawn(@tool, it.points, studio.repeats))
+
+pub fn pick_nib(nib: Nib) { @tool.nib = nib }
+pub fn set_width(width: Width) { @tool.width = width }
+pub fn toggle_symmetry() { @tool.is_mirrored = not @tool.is_mirrored }
 
 // A second finger is ignored while the first is drawing.
 pub fn press(pointer: Int, point: Vector) {

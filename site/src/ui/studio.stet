@@ -1,9 +1,39 @@
 // The design that's being worked on. Every change to it goes through this file.
+import storage
+import extra/undo { History }
+import ../border { Repeats }
 import ../design { Design }
 import ../mark { Mark }
 
-pub var current = Design {}
+live saved = storage.slot("design", Design {}, on.outside_change: adopt_saved())
+
+// This is kept apart from what's saved, so that the page still works if storage is full.
+pub var current: Design = @saved.value
+pub var history = History<Design>.new(max_steps: 200)
 
 pub live repeats = @current.repeats
 
-pub fn add_mark(mark: Mark) { @current.add_mark(mark) }
+// Another tab has changed the design, and Undo mustn't erase its work.
+fn adopt_saved() {
+  @current = @saved.value
+  @history.clear()
+}
+
+fn change(make_change: fn(edit Design)) {
+  @history.change(edit @current, make_change)
+  @saved.set(@current)
+}
+
+pub fn step_back() {
+  if @history.undo(edit @current) { @saved.set(@current) }
+}
+
+pub fn step_forward() {
+  if @history.redo(edit @current) { @saved.set(@current) }
+}
+
+pub fn add_mark(mark: Mark) { change(it => it.add_mark(mark)) }
+
+pub fn set_repeats(count: Repeats) { change(it => it.set_repeats(count)) }
+
+pub fn start_over() { change(it => it = Design { repeats: it.repeats }) }

@@ -1,0 +1,69 @@
+import test_tabs { css, open_tab }
+import ../baker { draw, is_inked, open_empty, settle, start_stroke }
+
+with test_tabs
+
+const left = (-50.0, 0.0)
+const right = (50.0, 0.0)
+
+test "Undo and Redo go a stroke at a time, and bring back a mold that was cleared" {
+  tab = open_empty()
+  expect tab.is_disabled("Undo") and tab.is_disabled("Redo")
+  draw(tab, [left])
+  draw(tab, [right])
+  tab.click("Blank mold")
+  tab.click("Blank mold")
+  expect not is_inked(tab, left)
+  tab.click("Undo")
+  tab.press("ctrl+z")
+  expect is_inked(tab, left) and not is_inked(tab, right)
+  tab.click("Redo")
+  expect is_inked(tab, right)
+}
+
+test "Escape or Undo in the middle of a stroke drops just that stroke" {
+  tab = open_empty()
+  draw(tab, [left])
+  start_stroke(tab, [right, (50.0, 50.0)])
+  tab.press(each("escape", "ctrl+z"))
+  tab.pointer_up()
+  expect is_inked(tab, left) and not is_inked(tab, right)
+}
+
+test "a reload keeps the design as it was after Undo" {
+  tab = open_empty()
+  draw(tab, [left])
+  draw(tab, [right])
+  tab.click("Undo")
+  tab.reload()
+  expect is_inked(tab, left) and not is_inked(tab, right)
+}
+
+test "drawing still works when storage is full" {
+  tab = open_empty()
+  tab.set_storage_full(true)
+  draw(tab, [left])
+  expect is_inked(tab, left)
+}
+
+test "two tabs that draw at once keep each other's marks" {
+  first = open_empty()
+  second = open_tab("/")
+  start_stroke(first, [left])
+  draw(second, [right])
+  settle()
+  first.pointer_up()
+  expect is_inked(first, left) and is_inked(first, right)
+  expect is_inked(second, left) and is_inked(second, right) and second.is_disabled("Undo")
+}
+
+test "the border is laid out afresh for each number of repeats, from 4 to 16" {
+  tab = open_empty()
+  draw(tab, [(0.0, -200.0)])
+  for _ in 0..4 { tab.click("More repeats") }
+  expect tab.texts(css("#repeats")) == ["16 repeats"] and tab.is_disabled("More repeats")
+  expect is_inked(tab, (141.0, -141.0)) and not is_inked(tab, (100.0, -173.0))
+  for _ in 0..12 { tab.click("Fewer repeats") }
+  expect tab.texts(css("#repeats")) == ["4 repeats"] and tab.is_disabled("Fewer repeats")
+  expect is_inked(tab, (200.0, 0.0)) and not is_inked(tab, (141.0, -141.0))
+}
