@@ -52,7 +52,7 @@ h2 { display: flex; align-items: baseline; gap: 0.5rem; margin: 0; font: 500 1.3
 h2 small { color: var(--muted-foreground); font: 0.875rem var(--font-sans); letter-spacing: 0 }
 .seal { flex: none; width: 1.5rem; border-radius: 4px; background: #b8352b; color: white; font-size: 1rem; line-height: 1.5rem; text-align: center }
 
-.panel { padding: 0.6rem 0.75rem 0.75rem; border: 1px solid var(--border); border-radius: 10px; background: rgb(255 255 255 / 0.04) }
+.tray { padding: 0.6rem 0.75rem 0.75rem; border: 1px solid var(--border); border-radius: 10px; background: rgb(255 255 255 / 0.04) }
 output { font-variant-numeric: tabular-nums; white-space: nowrap }
 button[aria-pressed="true"] { background: #f6dfa9; color: #2a1d05 }
 

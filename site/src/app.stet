@@ -7,7 +7,7 @@ import ./ui/commands
 import ./ui/sheet { Sheet }
 import ./ui/studio
 import ./ui/tools { Tools }
-import ./ui/zones { BorderPanel }
+import ./ui/zones { BorderPanel, EmblemPanel }
 
 const config = site.Config { base: "./", wasm: ["site/src/bench"] }
 
@@ -19,6 +19,7 @@ view Page() {
       <Sheet/>
       <Tools/>
     </section>
+    <EmblemPanel/>
     <BorderPanel/>
     <section class="carve-area">
       <Step number={2} title="Carve">"in mirror image, deeper where it’s wider"</Step>

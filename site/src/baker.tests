@@ -1,10 +1,15 @@
 // What the page tests do at the bench. Points are in cells from the center, as on the mold.
-import test_tabs { BrowserTab, TestColor, css, open_tab, wait }
+import test_tabs { BrowserTab, TestColor, css, open_blank_tab, wait }
 
 pub type Point = (F64, F64)
 
 // Opens the page with nothing drawn.
-pub fn open_empty() -> BrowserTab { open_tab("/") }
+pub fn open_empty() -> BrowserTab {
+  tab = open_blank_tab()
+  tab.store(:local, "design", `{}`)
+  tab.visit("/")
+  tab
+}
 
 // Gives the worker time to catch up.
 pub fn settle() { wait(50ms) }

@@ -22,6 +22,11 @@ pub fn Design.steps_in(self, zone: Zone) -> edit List<Step> {
 
 pub fn Design.add_mark(edit self, mark: Mark) { @steps_in(mark.zone).push(:mark(mark)) }
 
+pub fn Design.replace(edit self, zone: Zone, marks: [Mark]) {
+  @steps_in(zone).clear()
+  for drawn in marks { @add_mark(drawn) }
+}
+
 pub fn Design.add_repair(edit self, changes: [Run]) {
   for zone in Zone.all {
     in_zone = changes.filter(run => blank.zone_near(center_of(run.first, run.y)) == zone)

@@ -40,10 +40,14 @@ pub fn Mark.drawn(tool: Tool, stroke: [Vector], repeats: Repeats) -> Mark {
 }
 
 pub fn Mark.cut_into(self, edit plan: Plan, blank: Blank) {
-  for path in @copies(blank.repeats) {
-    dabs = @tool.dabs_along(curve.through(path))
+  for dabs in @trails(blank.repeats) {
     for index, dab in dabs { @cut_between(dabs[max(index - 1, 0)], dab, edit plan, blank) }
   }
+}
+
+// Returns where the tool goes, for each copy of the mark.
+pub fn Mark.trails(self, repeats: Repeats) -> List<List<Dab>> {
+  @copies(repeats).map(path => @tool.dabs_along(curve.through(path)))
 }
 
 fn Mark.copies(self, repeats: Repeats) -> List<List<Vector>> {
@@ -59,7 +63,7 @@ fn Mark.copies(self, repeats: Repeats) -> List<List<Vector>> {
 }
 
 // The round spot that a tool covers at one point of its path.
-data Dab { center: Vector, radius: F64 }
+pub data Dab { center: Vector, radius: F64 }
 
 // A brush starts and ends at this share of its width.
 const brush_tip = 0.3

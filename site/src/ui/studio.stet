@@ -1,11 +1,13 @@
 // The design that's being worked on. Every change to it goes through this file.
 import storage
 import extra/undo { History }
+import ../blank { Zone }
 import ../border { Repeats }
 import ../design { Design }
 import ../mark { Mark }
+import ../patterns
 
-live saved = storage.slot("design", Design {}, on.outside_change: adopt_saved())
+live saved = storage.slot("design", patterns.sample(), on.outside_change: adopt_saved())
 
 // This is kept apart from what's saved, so that the page still works if storage is full.
 pub var current: Design = @saved.value
@@ -33,6 +35,8 @@ pub fn step_forward() {
 }
 
 pub fn add_mark(mark: Mark) { change(it => it.add_mark(mark)) }
+
+pub fn replace_zone(zone: Zone, marks: [Mark]) { change(it => it.replace(zone, marks)) }
 
 pub fn set_repeats(count: Repeats) { change(it => it.set_repeats(count)) }
 
