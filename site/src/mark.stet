@@ -83,13 +83,16 @@ fn Tool.radius_at(self, along: F64, length: F64) -> F64 {
   full * (brush_tip + (1.0 - brush_tip) * (pi * along / length).sin())
 }
 
+// If a straight edge ran exactly through the cells' centers, rounding would leave it ragged.
+const tie_breaker = Vector { x: 0.001, y: 0.002 }
+
 fn Mark.cut_between(self, from: Dab, to: Dab, edit plan: Plan, blank: Blank) {
   middle = (from.center + to.center) / 2.0
   reach = (to.center - middle).length() + max(from.radius, to.radius)
   for y in coordinate_of(middle.y - reach)..=coordinate_of(middle.y + reach) {
     for x in coordinate_of(middle.x - reach)..=coordinate_of(middle.x + reach) {
       if plan.at(x, y) == @tool.nib.leaves or blank.zones.at(x, y) != @zone { continue }
-      if is_swept(center_of(x, y), from, to) { plan.set(x, y, @tool.nib.leaves) }
+      if is_swept(center_of(x, y) + tie_breaker, from, to) { plan.set(x, y, @tool.nib.leaves) }
     }
   }
 }

@@ -62,3 +62,8 @@ test "a dot in the border is cut once in each section" {
   expect List.filled_by(360, step => around[step] and not around[step + 1]).count(it => it)
     == repeats
 }
+
+test "a line whose edges run through the cells' centers is even" {
+  made = drawn(Tool { nib: :line, width: 13 }, [(-60.0, 14.0), (60.0, 14.0)])
+  expect 120.all_below(step => thickness(made, step - 60) == 13)
+}
