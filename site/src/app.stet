@@ -3,6 +3,7 @@ import site
 import widgets/toasts
 import widgets/tooltips
 import ./ui/carving { Carving }
+import ./ui/check { Check }
 import ./ui/commands
 import ./ui/sheet { Sheet }
 import ./ui/studio
@@ -24,6 +25,10 @@ view Page() {
     <section class="carve-area">
       <Step number={2} title="Carve">"in mirror image, deeper where it’s wider"</Step>
       <Carving/>
+    </section>
+    <section class="finish-area">
+      <Step number={3} title="Check">"for weak spots"</Step>
+      <Check/>
     </section>
     <toasts.ToastList/>
     <tooltips.Tooltips/>

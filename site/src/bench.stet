@@ -1,23 +1,29 @@
 // The heavy work runs as Wasm, and the page reaches all of it through this file.
-import shading { Rgb }
+import shading { Rgb, Rgba }
 import ./blank { Blank }
 import ./border { Repeats }
 import ./design { Design }
+import ./flaws { Kind }
 import ./grid { Grid }
 import ./mark { Mark }
 import ./mold
+import ./narrow { Limit }
+import ./paint/highlight
 import ./paint/paper
 import ./paint/pixels { Picture }
 import ./paint/wood
 import ./plan { Plan }
+import ./repair
+import ./runs { Run }
 
-// What the page wants to see. The draft is a mark that's still being drawn.
-pub data Order { design: Design, draft: Mark? = none }
+// What the page wants to see. The draft is a mark that's still being drawn, and isn't checked yet.
+pub data Order { design: Design, limit: Limit, draft: Mark? }
 
-pub data Preview { paper: Picture, mold: Picture }
+// `flaws` has an item for each flaw.
+pub data Preview { paper: Picture, mold: Picture, flaws: List<Kind> }
 
 // A bench keeps what it can from one order to the next, so that it can follow a moving hand.
-pub unique type Bench { block: Picture, stock: Stock, design: Design, plan: Plan }
+pub unique type Bench { block: Picture, stock: Stock, piece: Workpiece }
 
 // What only changes with the number of repeats.
 data Stock { blank: Blank, sheet: Grid<Rgb> }
@@ -27,29 +33,43 @@ fn Stock.new(repeats: Repeats) -> Stock {
   Stock { sheet: paper.sheet(ready), blank: ready }
 }
 
+// A design that has been cut and checked.
+data Workpiece { design: Design, limit: Limit, plan: Plan, flaws: List<Kind>, tints: Grid<Rgba> }
+
+fn Workpiece.new(order: Order, blank: Blank) -> Workpiece {
+  cut = order.design.cut_into(blank)
+  found = flaws.find(cut, blank, order.limit)
+  Workpiece {
+    design: order.design,
+    limit: order.limit,
+    plan: cut,
+    flaws: found.map(flaws.kind_of),
+    tints: highlight.of(found),
+  }
+}
+
 export fn set_up(order: Order) -> Bench {
   stock = Stock(order.design.repeats)
-  Bench {
-    block: wood.block(),
-    design: order.design,
-    plan: order.design.cut_into(stock.blank),
-    stock,
-  }
+  Bench { block: wood.block(), piece: Workpiece(order, stock.blank), stock }
 }
 
 export fn Bench.preview(edit self, order: Order) -> Preview {
-  @catch_up(order)
-  var shown = copy @plan
+  if order.design.repeats != @stock.blank.repeats { @stock = Stock(order.design.repeats) }
+  if order.design != @piece.design or order.limit != @piece.limit {
+    @piece = Workpiece(order, @stock.blank)
+  }
+
+  var shown = copy @piece.plan
   if order.draft is some(draft) { draft.cut_into(edit shown, @stock.blank) }
   Preview {
-    paper: paper.paint(shown, @stock.blank, @stock.sheet),
-    mold: wood.paint(mold.carve(shown, @stock.blank.basin), @block),
+    paper: paper.paint(shown, @stock.blank, @stock.sheet, @piece.tints),
+    mold: wood.paint(mold.carve(shown, @stock.blank.basin), @piece.tints, @block),
+    flaws: @piece.flaws,
   }
 }
 
-fn Bench.catch_up(edit self, order: Order) {
-  if order.design == @design { return }
-  if order.design.repeats != @design.repeats { @stock = Stock(order.design.repeats) }
-  @design = order.design
-  @plan = @design.cut_into(@stock.blank)
+// This starts again from the design, so it's right even if the pictures haven't caught up.
+export fn repair_for(kinds: [Kind], design: Design, limit: Limit) -> List<Run> {
+  ready = Blank(design.repeats)
+  repair.plan_for(kinds, design.cut_into(ready), ready, limit)
 }

@@ -27,12 +27,9 @@ pub fn find(plan: Plan, blank: Blank, limit: Limit) -> List<Patch> {
     plan,
   )
 
-  var is_flawed = Grid.filled(false)
-  for patch in suspects {
-    if patch.length() > F64(limit) or stands_alone(patch, plan, is_narrow) {
-      for cell in patch.cells { is_flawed.set(cell.x, cell.y, true) }
-    }
-  }
+  is_flawed = patches.cells_in(
+    suspects.filter(patch => patch.length() > F64(limit) or stands_alone(patch, plan, is_narrow))
+  )
 
   suspects.filter(
     patch => is_flawed.at(patch.cells[0].x, patch.cells[0].y)

@@ -64,3 +64,12 @@ fn Patch.farthest_from(self, point: Vector) -> Vector {
 
   farthest
 }
+
+pub fn cells_in(patches: [Patch]) -> Grid<Bool> {
+  var is_in = Grid.filled(false)
+  for patch in patches {
+    for cell in patch.cells { is_in.set(cell.x, cell.y, true) }
+  }
+
+  is_in
+}

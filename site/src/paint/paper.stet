@@ -1,9 +1,9 @@
 // Paints the plan as ink on paper.
-import shading { Rgb, smoothstep }
+import shading { Rgb, Rgba, smoothstep }
 import ../blank { Blank }
 import ../grid { Coordinate, Grid, side }
 import ../plan { Plan }
-import ./pixels { Picture, hex, softened }
+import ./pixels { Picture, hex, softened, tinted }
 
 const margin_color = hex(0xe9dbbd)
 const paper_color = hex(0xfcf6e6)
@@ -19,12 +19,12 @@ pub fn sheet(blank: Blank) -> Grid<Rgb> {
   )
 }
 
-pub fn paint(plan: Plan, blank: Blank, sheet: Grid<Rgb>) -> Picture {
+pub fn paint(plan: Plan, blank: Blank, sheet: Grid<Rgb>, tints: Grid<Rgba>) -> Picture {
   ink = coverage((x, y) => plan.at(x, y) != blank.frame.at(x, y))
-  Picture.painted(
-    side,
-    (x, y) => sheet.at(x, y).mix(ink_color, smoothstep(0.1, 0.9, ink.at(x, y))).opaque(),
-  )
+  Picture.painted(side, (x, y) => {
+    inked = sheet.at(x, y).mix(ink_color, smoothstep(0.1, 0.9, ink.at(x, y)))
+    tinted(inked, tints.at(x, y))
+  })
 }
 
 fn coverage(is_covered: pure fn(Coordinate, Coordinate) -> Bool) -> Grid<F32> {

@@ -35,6 +35,8 @@ pub fn hex(code: u32) -> Rgb {
   rgb(F32(code >> 16), F32((code >> 8) & 255), F32(code & 255)) / 255
 }
 
+pub fn tinted(color: Rgb, tint: Rgba) -> Rgba { color.mix(tint.rgb(), tint.a).opaque() }
+
 // Blurs the values a little, so that the cells' square edges don't show.
 pub fn softened(values: Grid<F32>) -> Grid<F32> {
   across = Grid.filled_by(

@@ -2,9 +2,9 @@
 import shading { Rgb, Rgba, Vec2, fract, noise, rgb, saturate, smoothstep, vec2, vec3 }
 import ../blank { floor_depth }
 import ../grid { Coordinate, Grid, side }
-import ../mold { Mold }
+import ../mold { Mold, mirrored }
 import ./light { Surface, in_cells }
-import ./pixels { Picture, hex }
+import ./pixels { Picture, hex, tinted }
 
 // The block reaches this far beyond the grid on each side.
 const margin = 34
@@ -49,14 +49,15 @@ fn grain(point: Vec2) -> Rgb {
 
 fn lit(color: Rgb, brightness: F32) -> Rgb { color * (shade_color + lamp_color * brightness) }
 
-// Paints the carving onto a picture of the block.
-pub fn paint(mold: Mold, take picture: Picture) -> Picture {
+// Paints the carving onto a picture of the block. The tints lie the same way as the plan.
+pub fn paint(mold: Mold, tints: Grid<Rgba>, take picture: Picture) -> Picture {
   surface = Surface(Grid.filled_by((x, y) => -in_cells(mold.depths.at(x, y))))
   for y in 0..side {
     for x in 0..side {
       if surface.heights.at(x, y) == 0 { continue }
       bare = picture.at(x + margin, y + margin)
-      picture.set(x + margin, y + margin, carved(bare, surface, x, y).opaque())
+      color = tinted(carved(bare, surface, x, y), tints.at(mirrored(x), y))
+      picture.set(x + margin, y + margin, color)
     }
   }
 

@@ -4,14 +4,16 @@ import browser
 import worker
 import widgets/toasts
 import ../bench { Order }
+import ../flaws { Kind }
 import ./easel { image_of }
 import ./hand
 import ./studio
 
 pub var paper: ImageData? = none
 pub var mold: ImageData? = none
+pub var flaws_found: List<Kind>? = none
 
-live order = Order { design: studio.current, draft: hand.draft }
+live order = Order { design: studio.current, limit: studio.limit, draft: hand.draft }
 
 task follow_orders {
   first = @order
@@ -29,6 +31,7 @@ task follow_orders {
     shown = await kept.run((edit it) => it.preview(sent))
     @paper = image_of(shown.paper)
     @mold = image_of(shown.mold)
+    @flaws_found = shown.flaws
     await until @order != sent
   }
 }

@@ -1,10 +1,14 @@
 // The design that's being worked on. Every change to it goes through this file.
 import storage
 import extra/undo { History }
+import widgets/toasts
+import ../bench
 import ../blank { Zone }
 import ../border { Repeats }
 import ../design { Design }
+import ../flaws { Kind }
 import ../mark { Mark }
+import ../narrow { Limit }
 import ../patterns
 
 live saved = storage.slot("design", patterns.sample(), on.outside_change: adopt_saved())
@@ -13,12 +17,22 @@ live saved = storage.slot("design", patterns.sample(), on.outside_change: adopt_
 pub var current: Design = @saved.value
 pub var history = History<Design>.new(max_steps: 200)
 
+live saved_limit = storage.slot<Limit>("limit", 7, on.outside_change: adopt_saved_limit())
+pub var limit: Limit = @saved_limit.value
+
 pub live repeats = @current.repeats
 
 // Another tab has changed the design, and Undo mustn't erase its work.
 fn adopt_saved() {
   @current = @saved.value
   @history.clear()
+}
+
+fn adopt_saved_limit() { @limit = @saved_limit.value }
+
+pub fn set_limit(chosen: Limit) {
+  @limit = chosen
+  @saved_limit.set(chosen)
 }
 
 fn change(make_change: fn(edit Design)) {
@@ -38,6 +52,17 @@ pub fn add_mark(mark: Mark) { change(it => it.add_mark(mark)) }
 
 pub fn replace_zone(zone: Zone, marks: [Mark]) { change(it => it.replace(zone, marks)) }
 
-pub fn set_repeats(count: Repeats) { change(it => it.set_repeats(count)) }
+pub fn set_repeats(count: Repeats) {
+  if @current.is_border_repaired() {
+    toasts.show("The border was carved afresh, without its repairs.")
+  }
+
+  change(it => it.set_repeats(count))
+}
+
+pub fn repair(kinds: [Kind]) {
+  changes = bench.repair_for(kinds, @current, @limit)
+  change(it => it.add_repair(changes))
+}
 
 pub fn start_over() { change(it => it = Design { repeats: it.repeats }) }
