@@ -68,8 +68,14 @@ export fn Bench.preview(edit self, order: Order) -> Preview {
   }
 }
 
+pub data Repair { changes: List<Run>, is_complete: Bool }
+
 // This starts again from the design, so it's right even if the pictures haven't caught up.
-export fn repair_for(kinds: [Kind], design: Design, limit: Limit) -> List<Run> {
+export fn repair_for(kinds: [Kind], design: Design, limit: Limit) -> Repair {
   ready = Blank(design.repeats)
-  repair.plan_for(kinds, design.cut_into(ready), ready, limit)
+  var cut = design.cut_into(ready)
+  changes = repair.plan_for(kinds, cut, ready, limit)
+  runs.apply(changes, edit cut)
+  is_complete = not flaws.find(cut, ready, limit).any(flaw => kinds.has(flaws.kind_of(flaw)))
+  Repair { changes, is_complete }
 }

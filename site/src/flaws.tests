@@ -12,13 +12,13 @@ test "a blank mold has no flaws" {
 }
 
 test "a thin wall is a sliver, and a hairline is a fine groove, until the limit is lowered" {
-  made = boxes([(250, 250, 20, 80), (273, 250, 20, 80), (330, 260, 4, 80)])
-  expect kinds_in(made, 5) == [sliver, fine_groove]
-  expect kinds_in(made, 3) == []
+  made = boxes([(250, 250, 20, 80), (275, 250, 20, 80), (330, 260, 6, 80)])
+  expect kinds_in(made, 7) == [sliver, fine_groove]
+  expect kinds_in(made, 5) == []
 }
 
 test "square corners aren't flaws" {
-  expect kinds_in(boxes([(250, 290, 100, 20), (290, 250, 20, 100)]), each(3, 5, 11)) == []
+  expect kinds_in(boxes([(250, 290, 100, 20), (290, 250, 20, 100)]), each(5, 7, 11)) == []
 }
 
 test "a pinhole and a pin of wood are flaws, however small" {
@@ -28,22 +28,12 @@ test "a pinhole and a pin of wood are flaws, however small" {
 }
 
 test "a line in the border is a flaw at every angle if it's too fine, and otherwise at none" {
-  // The smallest coin just fits on one spot of the copy that runs along the grid's diagonal, which
-  // is then found as two flaws.
-  (limit, flaw_count) = each((5, 14), (7, 13), (11, 13))
+  limit = each(5, 7, 9, 11)
   thirteen = Blank(13)
   stroke = [Vector { x: -20.0, y: -180.0 }, Vector { x: 20.0, y: -210.0 }]
-  for (width, expected) in [(limit - 2, flaw_count), (limit, 0), (limit + 1, 0)] {
+  for (width, expected) in [(limit - 2, 13), (limit, 0), (limit + 1, 0)] {
     var made = copy thirteen.frame
     Mark.drawn(Tool { nib: :line, width }, stroke, 13).cut_into(edit made, thirteen)
     expect find(made, thirteen, limit).size == expected
   }
-}
-
-test "a slanting line that's a little over the lowest limit isn't a flaw" {
-  thirteen = Blank(13)
-  var made = copy thirteen.frame
-  stroke = [Vector { x: -20.0, y: -180.0 }, Vector { x: 20.0, y: -210.0 }]
-  Mark.drawn(Tool { nib: :line, width: 4 }, stroke, 13).cut_into(edit made, thirteen)
-  expect find(made, thirteen, 3).is_empty()
 }

@@ -4,7 +4,7 @@ import ./distance { squared_distance }
 import ./grid { Coordinate, Grid }
 import ./plan { Material, Plan }
 
-pub const lowest_limit = 3
+pub const lowest_limit = 5
 pub const highest_limit = 11
 
 // The coin's width in cells. It's odd, since the coin is centered on a cell.
@@ -33,10 +33,13 @@ pub spec fn coin_fits(
   }
 }
 
-// The coin has to reach a cell's far edge. If it only had to reach the center, the jagged sides of
-// a slanting line would make it narrow even when it's as wide as the limit.
+// The coin is a whole limit across along a row or a column, and a little less on a slant. If it
+// were any fuller, the jagged sides of a slanting line would make it narrow when it's as wide as
+// the limit.
 pub spec fn is_under_coin(limit: Limit, squared_from_center: Int) -> Bool {
-  4 * squared_from_center <= (limit - 1) * (limit - 1)
+  claim if result { 4 * squared_from_center < limit * limit }
+
+  4 * (squared_from_center - 1) <= (limit - 1) * (limit - 1)
 }
 
 pub fn narrow_cells(plan: Plan, limit: Limit) -> Grid<Bool> {
@@ -73,7 +76,7 @@ fn under_coins(centers: Grid<Bool>, limit: Limit) -> Grid<Bool> {
     }
   }
 
-  beyond_edge = u16((limit - 1) * (limit - 1) / 4 + 1)
+  beyond_edge = u16((limit - 1) * (limit - 1) / 4 + 2)
   to_center = distance.to_nearest(centers, beyond_edge)
   Grid.filled_by((x, y) => to_center.at(x, y) < beyond_edge)
 }

@@ -1,7 +1,7 @@
 import ./shapes { boxes }
 
 test "a groove as wide as the limit is broad, and one cell less is narrow" {
-  limit = each(3, 7, 11)
+  limit = each(5, 7, 11)
   found = narrow_cells(boxes([(100, 100, limit, 80), (200, 100, limit - 1, 80)]), limit)
   expect limit.all_below(step => not found.at(100 + step, 140))
   expect (limit - 1).all_below(step => found.at(200 + step, 140))

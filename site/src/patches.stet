@@ -18,6 +18,10 @@ pub fn Cell.is_beside(self, is_wanted: fn(Cell) -> Bool) -> Bool {
   sides.any(step => @moved(step) is some(next) and is_wanted(next))
 }
 
+pub fn Cell.is_at_or_around(self, is_wanted: fn(Cell) -> Bool) -> Bool {
+  is_wanted(self) or sides_and_corners.any(step => @moved(step) is some(next) and is_wanted(next))
+}
+
 pub data Patch { material: Material, cells: List<Cell> } where cells.size > 0
 
 pub fn among(take chosen: Grid<Bool>, plan: Plan) -> List<Patch> {
@@ -72,4 +76,9 @@ pub fn cells_in(patches: [Patch]) -> Grid<Bool> {
   }
 
   is_in
+}
+
+// The cells that touch the other material.
+pub fn Patch.edge(self, plan: Plan) -> List<Cell> {
+  @cells.filter(cell => cell.is_beside(next => plan.at(next.x, next.y) != @material))
 }

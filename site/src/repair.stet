@@ -8,7 +8,12 @@ import ./plan { Material, Plan }
 import ./runs { Run }
 
 // Mending one flaw can uncover another, so the search goes round again, up to this many times.
-const most_rounds = 12
+const most_rounds = 16
+
+// Where grooves cross, cutting a sliver away can leave a fine groove, and filling that brings the
+// sliver back. So after this many rounds, a flaw is only pared at its edge, to find a shape
+// between.
+const whole_rounds = 5
 
 // Returns the changes that mend these kinds of flaw.
 pub fn plan_for(kinds: [Kind], plan: Plan, blank: Blank, limit: Limit) -> List<Run> {
@@ -43,12 +48,14 @@ pub fn repairs_touch_only_narrow_cells(
 // Wood comes first. Cutting a sliver away can join two fine grooves into a sound one, which keeps
 // more of the drawing than filling them would.
 fn mended(take plan: Plan, kinds: [Kind], blank: Blank, limit: Limit) -> Plan {
-  for _ in 0..most_rounds {
+  for round in 0..most_rounds {
     found = flaws.find(plan, blank, limit).filter(flaw => kinds.has(flaws.kind_of(flaw)))
     material = Material.all.first_where(it => found.any(flaw => flaw.material == it)) else break
     for flaw in found {
       if flaw.material != material { continue }
-      for cell in flaw.cells { plan.set(cell.x, cell.y, material.opposite()) }
+      for cell in if round < whole_rounds { flaw.cells } else { flaw.edge(plan) } {
+        plan.set(cell.x, cell.y, material.opposite())
+      }
     }
   }
 

@@ -1,6 +1,6 @@
-import random
-import ./mark { Mark, Nib, Tool }
-import ./shapes { boxes }
+import math { tau }
+import ./mark { Mark, Tool }
+import ./shapes { boxes, scribble }
 import ./vector { Vector }
 
 fn repaired(take plan: Plan, kinds: [Kind], limit: Limit) -> Plan {
@@ -23,29 +23,42 @@ test "two hairlines side by side become one sound groove" {
   expect joined.at(279, 290) == :wood and joined.at(288, 290) == :wood
 }
 
-fn scribble(seed: Int, blank: Blank) -> Plan {
-  var rng = random.new(seed)
-  var made = copy blank.frame
-  for _ in 0..30 {
-    tool = Tool { nib: Nib.all[rng.below(3)], width: 3 + rng.below(12) }
-    var stroke = List<Vector>(), point = Vector.polar(rng.float() * 7.0, rng.float() * 250.0)
-    for _ in 0..4 {
-      stroke.push(point)
-      point += Vector.polar(rng.float() * 7.0, 50.0)
-    }
-
-    Mark.drawn(tool, stroke, blank.repeats).cut_into(edit made, blank)
-  }
-
-  made
-}
-
-test "one repair leaves a scribble with no flaws" {
+test "one repair leaves a scribble with no flaws, and its sections alike" {
   set_time_limit(5m)
   seed = each(0..20)
-  (ready, limit) = (Blank(4 + seed % 13), 3 + seed % 5 * 2)
-  var made = scribble(seed, ready)
+  (ready, limit) = (Blank(scribble(seed).repeats), 5 + seed % 4 * 2)
+  var made = scribble(seed).cut_into(ready)
   expect not flaws.find(made, ready, limit).is_empty()
   runs.apply(plan_for(flaws.kinds, made, ready, limit), edit made)
   expect flaws.find(made, ready, limit) == []
+
+  // This is out of some 30,000 cells, and allows for where the grid puts the end of each repair.
+  expect mismatches(made, ready) <= 12
+}
+
+// Counts the border's cells whose material isn't found near the same place in another section.
+fn mismatches(plan: Plan, blank: Blank) -> Int {
+  var count = 0
+  for y in 0..grid.side by 2 {
+    for x in 0..grid.side by 2 {
+      if blank.zones.at(x, y) != :border { continue }
+      point = grid.center_of(x, y)
+      twin = Vector.polar(point.angle() + tau / F64(blank.repeats), point.length())
+      (left, top) = (grid.coordinate_of(twin.x) - 3, grid.coordinate_of(twin.y) - 3)
+      if not 49.any_below(it => plan.at(left + it % 7, top + it / 7) == plan.at(x, y)) {
+        count += 1
+      }
+    }
+  }
+
+  count
+}
+
+test "a line that's on the edge of the limit is treated alike in every section" {
+  ready = Blank(each(5, 8, 13))
+  var made = copy ready.frame
+  stroke = [Vector { x: -20.0, y: -180.0 }, Vector { x: 20.0, y: -210.0 }]
+  Mark.drawn(Tool { nib: :line, width: 6 }, stroke, ready.repeats).cut_into(edit made, ready)
+  runs.apply(plan_for(flaws.kinds, made, ready, 7), edit made)
+  expect mismatches(made, ready) == 0
 }

@@ -1,5 +1,7 @@
+import json
 import test_tabs { BrowserTab, TestColor, css }
 import ../baker { draw, is_inked, mold_color, open_empty, paper_color, settle }
+import ../shapes { scribble }
 
 with test_tabs
 
@@ -74,4 +76,14 @@ test "a repaired border is checked again when its repeats change" {
   tab.click("Fewer repeats")
   expect findings(tab) == "11 fine grooves in the border would clog"
   expect tab.is_visible("The border was carved afresh, without its repairs.")
+}
+
+test "a tangle that can't all be repaired isn't called sound" {
+  tab = open_empty()
+  tab.store(:local, "design", json.encode(scribble(40)))
+  tab.type("Narrowest part allowed", "5")
+  settle()
+  tab.click("Repair all")
+  expect findings(tab) != ""
+  expect tab.is_visible("A few spots couldn’t be repaired. Draw over them, or erase them.")
 }

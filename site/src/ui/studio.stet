@@ -61,8 +61,11 @@ pub fn set_repeats(count: Repeats) {
 }
 
 pub fn repair(kinds: [Kind]) {
-  changes = bench.repair_for(kinds, @current, @limit)
-  change(it => it.add_repair(changes))
+  done = bench.repair_for(kinds, @current, @limit)
+  change(it => it.add_repair(done.changes))
+  if not done.is_complete {
+    toasts.show("A few spots couldn’t be repaired. Draw over them, or erase them.", kind: :warning)
+  }
 }
 
 pub fn start_over() { change(it => it = Design { repeats: it.repeats }) }
