@@ -4,12 +4,6 @@
 
 :root {
   --font-heading: "Iowan Old Style", "Palatino Linotype", Palatino, Georgia, "Liberation Serif", serif;
-  --card: #1e2646;
-  --popover: #1e2646;
-  --secondary: #263056;
-  --accent: #2c3760;
-  --border: #343e66;
-  --muted-foreground: #b4bdd6;
   --cast-shadow: 0 10px 24px rgb(0 0 0 / 0.45);
 }
 
@@ -19,6 +13,16 @@ body {
 }
 
 canvas { display: block; width: 100%; height: auto }
+
+/* It's always night here. */
+.dark {
+  --card: #1e2646;
+  --popover: #1e2646;
+  --secondary: #263056;
+  --accent: #2c3760;
+  --border: #343e66;
+  --muted-foreground: #b4bdd6;
+}
 
 .workshop {
   display: grid;
@@ -32,7 +36,7 @@ canvas { display: block; width: 100%; height: auto }
   background: none;
 }
 
-.workshop > header { grid-area: top; display: flex; flex-wrap: wrap; align-items: center; gap: 0.25rem }
+.workshop > header { grid-area: top; display: flex; flex-wrap: wrap; align-items: center; gap: 0.25rem; margin-bottom: 0.5rem }
 .workshop > section { display: flex; flex-direction: column; gap: 0.75rem }
 
 h1 { display: flex; align-items: center; gap: 0.75rem; margin: 0 auto 0 0; color: #fbe7b8; font-size: 1.75rem; font-weight: 500 }
@@ -55,6 +59,8 @@ h2 small { color: var(--muted-foreground); font: 0.875rem var(--font-sans); lett
 .tray { padding: 0.6rem 0.75rem 0.75rem; border: 1px solid var(--border); border-radius: 10px; background: rgb(255 255 255 / 0.04) }
 output { font-variant-numeric: tabular-nums; white-space: nowrap }
 button[aria-pressed="true"] { background: #f6dfa9; color: #2a1d05 }
+
+.knock { height: 4.25rem; border-radius: 10px; font: 600 1.3rem var(--font-heading); box-shadow: 0 0 28px rgb(240 180 69 / 0.3) }
 
 .draw-area { grid-area: draw }
 .carve-area { grid-area: carve }

@@ -5,6 +5,7 @@ import widgets/tooltips
 import ./ui/carving { Carving }
 import ./ui/check { Check }
 import ./ui/commands
+import ./ui/serving { Serving }
 import ./ui/sheet { Sheet }
 import ./ui/studio
 import ./ui/tools { Tools }
@@ -29,7 +30,12 @@ view Page() {
     <section class="finish-area">
       <Step number={3} title="Check">"for weak spots"</Step>
       <Check/>
+      <Step number={4} title="Knock">"and out it comes"</Step>
+      <button class="primary knock" on.click={serving.knock()}>
+        <Icon name={icons.gavel}/>"Knock out a cake"
+      </button>
     </section>
+    if serving.is_open { <Serving/> }
     <toasts.ToastList/>
     <tooltips.Tooltips/>
   </main>

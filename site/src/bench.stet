@@ -10,6 +10,7 @@ import ./mold
 import ./narrow { Limit }
 import ./paint/highlight
 import ./paint/paper
+import ./paint/pastry
 import ./paint/pixels { Picture }
 import ./paint/wood
 import ./plan { Plan }
@@ -78,4 +79,9 @@ export fn repair_for(kinds: [Kind], design: Design, limit: Limit) -> Repair {
   runs.apply(changes, edit cut)
   is_complete = not flaws.find(cut, ready, limit).any(flaw => kinds.has(flaws.kind_of(flaw)))
   Repair { changes, is_complete }
+}
+
+export fn bake(design: Design) -> Picture {
+  ready = Blank(design.repeats)
+  pastry.paint(mold.carve(design.cut_into(ready), ready.basin).turn_out())
 }

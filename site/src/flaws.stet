@@ -20,17 +20,28 @@ pub fn kind_of(flaw: Patch) -> Kind {
 
 // The very tip of any corner is narrow, and does no harm. So a narrow patch is only a flaw if it's
 // longer than the limit, or is joined to nothing else of its material.
+//
+// Each copy of the border falls on the grid a little differently, and a repair has to leave them
+// alike. So a cell is flawed if it's narrow in every copy, and harmful in any.
 pub fn find(plan: Plan, blank: Blank, limit: Limit) -> List<Patch> {
   is_narrow = narrow.narrow_cells(plan, limit)
   is_suspect = Grid.filled_by((x, y) => {
-    blank.zones.at(x, y) is not none
-      and is_narrow_in_every_copy(Cell { x, y }, plan, is_narrow, blank.repeats)
+    is_narrow.at(x, y)
+      and blank.zones.at(x, y) is not none
+      and copies(Cell { x, y }, blank.repeats)
+        .all(twin => is_near(twin, is_narrow, plan.at(x, y), plan))
   })
 
   suspects = patches.among(is_suspect, plan)
   harmful = suspects.filter(it => it.length() > F64(limit) or stands_alone(it, plan, is_suspect))
-  is_flawed = patches.cells_in(harmful)
-  suspects.filter(patch => has_flawed_copy(patch, is_flawed, blank.repeats))
+  is_harmful = patches.cells_in(harmful)
+  is_flawed = Grid.filled_by((x, y) => {
+    is_suspect.at(x, y)
+      and copies(Cell { x, y }, blank.repeats)
+        .any(twin => is_near(twin, is_harmful, plan.at(x, y), plan))
+  })
+
+  patches.among(is_flawed, plan)
 }
 
 fn stands_alone(patch: Patch, plan: Plan, is_suspect: Grid<Bool>) -> Bool {
@@ -41,24 +52,9 @@ fn stands_alone(patch: Patch, plan: Plan, is_suspect: Grid<Bool>) -> Bool {
   })
 }
 
-// Each copy of the border falls on the grid a little differently, and a repair has to leave them
-// alike. So a cell is only narrow if its copies are, and a patch is a flaw if any copy of it is.
-fn is_narrow_in_every_copy(
-  cell: Cell,
-  plan: Plan,
-  is_narrow: Grid<Bool>,
-  repeats: Repeats,
-) -> Bool {
-  material = plan.at(cell.x, cell.y)
-  is_narrow.at(cell.x, cell.y) and copies(cell, repeats).all(twin => {
-    twin.is_at_or_around(
-      near => is_narrow.at(near.x, near.y) and plan.at(near.x, near.y) == material
-    )
-  })
-}
-
-fn has_flawed_copy(patch: Patch, is_flawed: Grid<Bool>, repeats: Repeats) -> Bool {
-  patch.cells.any(cell => copies(cell, repeats).any(twin => is_flawed.at(twin.x, twin.y)))
+// Whether this cell, or one that touches it, is marked and is of this material.
+fn is_near(cell: Cell, marked: Grid<Bool>, material: Material, plan: Plan) -> Bool {
+  cell.is_at_or_around(near => marked.at(near.x, near.y) and plan.at(near.x, near.y) == material)
 }
 
 // Returns the same place in each section, including this one. The emblem has just the one.

@@ -65,8 +65,8 @@ fn Mark.copies(self, repeats: Repeats) -> List<List<Vector>> {
 // The round spot that a tool covers at one point of its path.
 pub data Dab { center: Vector, radius: F64 }
 
-// A brush starts and ends at this share of its width.
-const brush_tip = 0.3
+// A brush starts and ends with this radius, which is blunt enough for dough at the usual limit.
+const brush_tip = 3.6
 
 fn Tool.dabs_along(self, path: [Vector]) -> List<Dab> {
   distances = curve.distances_along(path)
@@ -80,7 +80,8 @@ fn Tool.dabs_along(self, path: [Vector]) -> List<Dab> {
 fn Tool.radius_at(self, along: F64, length: F64) -> F64 {
   full = F64(@width) / 2.0
   if @nib != :brush or length < full { return full }
-  full * (brush_tip + (1.0 - brush_tip) * (pi * along / length).sin())
+  tip = min(full, brush_tip)
+  tip + (full - tip) * (pi * along / length).sin()
 }
 
 // If a straight edge ran exactly through the cells' centers, rounding would leave it ragged.

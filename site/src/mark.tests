@@ -28,7 +28,7 @@ test "a line is as wide as its tool all along, and a brush swells in the middle"
   even = drawn(Tool { nib: :line, width: 20 }, [(-60.0, 0.0), (60.0, 0.0)])
   expect [-60, 0, 59, 71].map(x => thickness(even, x)) == [20, 20, 20, 0]
   swelling = drawn(Tool { nib: :brush, width: 20 }, [(-60.0, 0.0), (60.0, 0.0)])
-  expect [-60, 0, 59, 64].map(x => thickness(swelling, x)) == [6, 20, 6, 0]
+  expect [-60, 0, 59, 64].map(x => thickness(swelling, x)) == [8, 20, 8, 0]
 }
 
 test "a tap makes a dot of the full width" {

@@ -31,10 +31,13 @@ pub fn Pattern.marks(self) -> List<Mark> {
   strokes.map(stroke => Mark { tool: stroke.tool, zone: @zone, path: stroke.path })
 }
 
-// This is what a first visit shows.
+// This is what a first visit shows. It has a hairline in its border, so that there's a repair to
+// try.
 pub fn sample() -> Design {
   var made = Design {}
   for pattern in [Pattern.fortune, Pattern.lotus] { made.replace(pattern.zone, pattern.marks()) }
+  hairline = line(3, [(50, -212), (50, -226)])
+  made.add_mark(Mark { tool: hairline.tool, zone: :border, path: hairline.path })
   made
 }
 
@@ -103,16 +106,16 @@ fn blossom() -> List<Stroke> {
 fn clouds() -> List<Stroke> {
   [
     mirrored(line(11, [
-      (0, -240), (14, -226), (33, -212), (38, -186), (27, -169), (14, -178), (18, -193),
+      (0, -240), (14, -226), (33, -212), (38, -186), (26, -168), (12, -177), (13, -195),
     ])),
   ]
 }
 
 fn lotus() -> List<Stroke> {
   [
-    brush(29, [(0, -162), (0, -244)]),
-    mirrored(brush(17, [(14, -162), (28, -190), (38, -222)])),
-    line(15, [(50, -166)]),
+    brush(27, [(0, -172), (0, -246)]),
+    mirrored(brush(17, [(11, -160), (29, -184), (38, -222)])),
+    line(11, [(50, -162)]),
   ]
 }
 

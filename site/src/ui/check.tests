@@ -80,7 +80,7 @@ test "a repaired border is checked again when its repeats change" {
 
 test "a tangle that can't all be repaired isn't called sound" {
   tab = open_empty()
-  tab.store(:local, "design", json.encode(scribble(40)))
+  tab.store(:local, "design", json.encode(scribble(552)))
   tab.type("Narrowest part allowed", "5")
   settle()
   tab.click("Repair all")

@@ -5,6 +5,13 @@ pub fn image_of(picture: Picture) -> ImageData {
   ImageData(Uint8ClampedArray(picture.bytes), picture.width)
 }
 
+// A picture in a form that can be scaled and drawn over others.
+pub fn sprite_of(picture: Picture) -> OffscreenCanvas {
+  sprite = OffscreenCanvas(picture.width, picture.width)
+  sprite.get_context("2d")?.put_image_data(image_of(picture), 0, 0)
+  sprite
+}
+
 // A canvas that shows a picture, and follows it as it changes.
 pub view Easel(size: Int, image: ImageData?, ...canvas) {
   var pen: CanvasRenderingContext2D? = none

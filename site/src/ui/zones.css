@@ -1,10 +1,10 @@
-header { display: flex; align-items: center; justify-content: space-between; gap: 1rem; min-height: 2rem }
+header { display: flex; align-items: center; justify-content: space-between; gap: 1rem; min-height: 2rem; margin: 0 }
 h3 { margin: 0; font: 500 1.1rem var(--font-heading) }
 .stepper { display: flex; align-items: center }
 .stepper output { width: 5.5rem; text-align: center }
 
 .gallery { display: grid; grid-template-columns: repeat(5, minmax(0, 1fr)); gap: 0.5rem; margin-top: 0.5rem }
-.gallery button { height: 4.25rem; overflow: hidden; border: 1px solid var(--border); border-radius: 8px; background: var(--card); text-align: center }
+.gallery button { height: 4.75rem; overflow: hidden; border: 1px solid var(--border); border-radius: 8px; background: var(--card); text-align: center }
 .gallery button:hover { border-color: #f0c674 }
 .gallery .clear { border-style: dashed; background: none; color: var(--muted-foreground) }
 .gallery svg { display: block; width: 100%; height: 100%; padding-block: 0.25rem; fill: #f0c674 }

@@ -1,0 +1,10 @@
+import ./blank { Blank }
+import ./flaws
+
+test "each border is sound at the usual repeats and limit" {
+  pattern = each(Pattern.clouds, Pattern.lotus, Pattern.waves, Pattern.fret)
+  var made = Design {}
+  made.replace(:border, pattern.marks())
+  ready = Blank(12)
+  expect flaws.find(made.cut_into(ready), ready, 7).size == 0
+}

@@ -1,0 +1,58 @@
+import test_tabs { BrowserTab, TestColor, css, wait }
+import ../baker { Point, draw, open_empty, settle }
+
+with test_tabs
+
+fn knock_out(tab: BrowserTab) {
+  settle()
+  tab.click("Knock on the mold")
+  wait(4s)
+}
+
+// The color at a point of the picture, which is 1200 wide.
+fn scene_color(tab: BrowserTab, x: F64, y: F64) -> TestColor {
+  scale = tab.bounding_box(css("#table")).width / 1200.0
+  tab.color_at(css("#table"), x * scale, y * scale)
+}
+
+// The cake is seen at a slant, and the middle of its top is at 600, 490.
+fn top_color(tab: BrowserTab, point: Point) -> TestColor {
+  scene_color(tab, 600.0 + point.0 * 1.033, 490.0 + point.1 * 0.806)
+}
+
+fn is_golden(color: TestColor) -> Bool { color.r > 215 and 145 < color.g < 190 and color.b < 90 }
+fn is_browned(color: TestColor) -> Bool { color.g < 120 and color.b < 40 }
+
+test "an L reads as an L on the cake, raised and browned" {
+  tab = open_empty()
+  tab.type("Width", "21")
+  draw(tab, [(-50.0, -70.0), (-50.0, 70.0)])
+  draw(tab, [(-50.0, 70.0), (50.0, 70.0)])
+  knock_out(tab)
+  expect is_browned(top_color(tab, (-48.0, 0.0))) and is_browned(top_color(tab, (20.0, 72.0)))
+  expect is_golden(top_color(tab, (50.0, 0.0))) and is_golden(top_color(tab, (20.0, -70.0)))
+
+  // The next cake comes from the mold as it is then.
+  tab.click("Back to the bench")
+  tab.click("Undo")
+  knock_out(tab)
+  expect is_browned(top_color(tab, (-48.0, 0.0))) and is_golden(top_color(tab, (20.0, 72.0)))
+}
+
+test "a cake from a flawed mold comes with a warning" {
+  tab = open_empty()
+  tab.type("Width", "3")
+  draw(tab, [(0.0, -180.0), (0.0, -220.0)])
+  knock_out(tab)
+  expect tab.has_text(css("p.warning"), "still has 12 weak spots,")
+  tab.press("escape")
+  tab.click("Repair all")
+  knock_out(tab)
+  expect tab.count(css("p.warning")) == 0
+}
+
+test "the depth that's quoted follows the width" {
+  tab = open_empty()
+  tab.type("Width", "25")
+  expect tab.texts(css("#depth")) == ["A mark 5.0 mm wide goes about 2.5 mm deep."]
+}
