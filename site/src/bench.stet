@@ -1,5 +1,5 @@
 // The heavy work runs as Wasm, and the page reaches all of it through this file.
-import shading { Rgb, Rgba }
+import shading { Rgb, Rgba, transparent }
 import ./blank { Blank }
 import ./border { Repeats }
 import ./design { Design }
@@ -81,7 +81,16 @@ export fn repair_for(kinds: [Kind], design: Design, limit: Limit) -> Repair {
   Repair { changes, is_complete }
 }
 
-export fn bake(design: Design) -> Picture {
+// The cake, and both sides of the mold that it comes out of.
+pub data Baking { cake: Picture, face: Picture, back: Picture }
+
+export fn bake(design: Design) -> Baking {
   ready = Blank(design.repeats)
-  pastry.paint(mold.carve(design.cut_into(ready), ready.basin).turn_out())
+  carved = mold.carve(design.cut_into(ready), ready.basin)
+  block = wood.block()
+  Baking {
+    cake: pastry.paint(carved.turn_out()),
+    back: block.turned_over(),
+    face: wood.paint(carved, Grid.filled(transparent), block),
+  }
 }

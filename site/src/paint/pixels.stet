@@ -18,9 +18,12 @@ pub fn Picture.painted(width: Int, color_at: fn(Int, Int) -> Rgba) -> Picture {
   picture
 }
 
-pub fn Picture.at(self, x: Int, y: Int) -> Rgb {
-  start = (y * @width + x) * 4
-  rgb(F32(@bytes[start]), F32(@bytes[start + 1]), F32(@bytes[start + 2])) / 255
+pub fn Picture.turned_over(self) -> Picture {
+  Picture.painted(@width, (x, y) => @at(@width - 1 - x, y))
+}
+
+pub fn Picture.at(self, x: Int, y: Int) -> Rgba {
+  Rgba.from_bytes(@bytes.le32((y * @width + x) * 4) else panic("the pixel is in the picture"))
 }
 
 pub fn Picture.set(edit self, x: Int, y: Int, color: Rgba) {

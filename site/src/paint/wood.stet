@@ -19,7 +19,7 @@ const late_wood = hex(0x8f5528)
 const shade_color = rgb(0.46, 0.37, 0.32)
 const lamp_color = rgb(0.73, 0.83, 0.88)
 
-// The block before it's carved, which is also how its back looks.
+// The block before it's carved.
 pub fn block() -> Picture {
   Picture.painted(block_width, (x, y) => {
     point = vec2(F32(x), F32(y)) - F32(block_width) / 2
@@ -55,7 +55,7 @@ pub fn paint(mold: Mold, tints: Grid<Rgba>, take picture: Picture) -> Picture {
   for y in 0..side {
     for x in 0..side {
       if surface.heights.at(x, y) == 0 { continue }
-      bare = picture.at(x + margin, y + margin)
+      bare = picture.at(x + margin, y + margin).rgb()
       color = tinted(carved(bare, surface, x, y), tints.at(mirrored(x), y))
       picture.set(x + margin, y + margin, color)
     }

@@ -114,7 +114,7 @@ fn scatter_osmanthus(pen: Pen) {
 }
 
 // A circle on the table looks this much flatter than it's wide.
-const flattening = 0.78
+pub const flattening = 0.78
 
 // A soft shadow on the table.
 pub fn fill_shadow(pen: Pen, x: F64, y: F64, radius: F64) {

@@ -1,31 +1,49 @@
 // The cake on its plate, which shows after a knock on the mold.
 import browser
+import worker
 import widgets/dialog
 import ../bench
-import ../paint/pastry { base_share }
+import ../ceremony
 import ./easel { sprite_of }
 import ./preview
-import ./scenery { plate_x, plate_y }
+import ./scenery { Pen }
+import ./sound
+import ./stage { Props }
 import ./studio
-
-const cake_width = 620.0
 
 pub var is_open = false
 
-pub fn knock() { @is_open = true }
+pub fn knock() {
+  sound.wake()
+  @is_open = true
+}
 
 fn serve(canvas: HTMLCanvasElement) {
   pen = canvas.get_context("2d") else return
-  cake = sprite_of(bench.bake(studio.current))
   scenery.draw(pen)
-  scenery.fill_shadow(pen, plate_x + 16.0, plate_y + 12.0, 330.0)
-  pen.draw_image(
-    cake,
-    plate_x - cake_width / 2.0,
-    plate_y - cake_width * base_share,
-    cake_width,
-    cake_width,
-  )
+  props = await bake()
+  if not window.match_media("(prefers-reduced-motion: reduce)").matches {
+    await perform(pen, props)
+  }
+
+  stage.draw(pen, props, ceremony.pose_at(ceremony.duration))
+}
+
+fn bake() -> Props {
+  design = studio.current
+  baked = await worker.run(() => bench.bake(design)) else bench.bake(design)
+  Props { cake: sprite_of(baked.cake), face: sprite_of(baked.face), back: sprite_of(baked.back) }
+}
+
+fn perform(pen: Pen, props: Props) {
+  start = await Window.next_frame()
+  var shown = 0.0
+  while shown < ceremony.duration {
+    now = (await Window.next_frame() - start) / 1000.0
+    if ceremony.knock_times.any(it => shown < it <= now) { sound.play_knock() }
+    stage.draw(pen, props, ceremony.pose_at(now))
+    shown = now
+  }
 }
 
 pub view Serving() {
@@ -36,7 +54,7 @@ pub view Serving() {
       height={scenery.height}
       role="img"
       aria-label="A golden mooncake on a plate, under the full moon"
-      on.mount={serve(element)}
+      on.mount={await serve(element)}
     ></canvas>
     <div class="controls">
       <button class="ghost" on.click={@is_open = false}>"Back to the bench"</button>

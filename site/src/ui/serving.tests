@@ -5,6 +5,7 @@ with test_tabs
 
 fn knock_out(tab: BrowserTab) {
   settle()
+  tab.set_frame_rate(4)
   tab.click("Knock on the mold")
   wait(4s)
 }
@@ -55,4 +56,29 @@ test "the depth that's quoted follows the width" {
   tab = open_empty()
   tab.type("Width", "25")
   expect tab.texts(css("#depth")) == ["A mark 5.0 mm wide goes about 2.5 mm deep."]
+}
+
+// The bottom left corner of the mold covers the red tablecloth here.
+fn is_mold_on_table(tab: BrowserTab) -> Bool { scene_color(tab, 290.0, 800.0).g > 40 }
+
+test "a knock that's interrupted starts again from the beginning" {
+  tab = open_empty()
+  tab.set_frame_rate(10)
+  for _ in 0..2 {
+    tab.press("escape")
+    tab.click("Knock out a cake")
+    wait(2s)
+    expect is_mold_on_table(tab)
+  }
+
+  wait(2s)
+  expect not is_mold_on_table(tab) and is_golden(top_color(tab, (0.0, 0.0)))
+}
+
+test "with reduced motion, the cake is there at once" {
+  tab = open_empty()
+  tab.set_reduced_motion(true)
+  tab.click("Knock out a cake")
+  settle()
+  expect is_golden(top_color(tab, (0.0, 0.0)))
 }

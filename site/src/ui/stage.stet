@@ -1,0 +1,65 @@
+// Draws one moment of the cake being turned out.
+import browser
+import math { pi }
+import ../ceremony { Pose }
+import ../paint/pastry { base_share }
+import ./scenery { Pen, flattening, plate_x, plate_y }
+
+const cake_width = 620.0
+const block_width = 700.0
+const block_thickness = 96.0
+
+pub data Props { cake: OffscreenCanvas, face: OffscreenCanvas, back: OffscreenCanvas }
+
+pub fn draw(pen: Pen, props: Props, pose: Pose) {
+  scenery.draw(pen)
+  if pose.lifted > 0.0 { draw_cake(pen, props.cake) }
+  if pose.lifted < 1.0 { draw_mold(pen, props, pose) }
+}
+
+fn draw_cake(pen: Pen, cake: OffscreenCanvas) {
+  scenery.fill_shadow(pen, plate_x + 16.0, plate_y + 12.0, 330.0)
+  (left, top) = (plate_x - cake_width / 2.0, plate_y - cake_width * base_share)
+  pen.draw_image(cake, left, top, cake_width, cake_width)
+}
+
+fn draw_mold(pen: Pen, props: Props, pose: Pose) {
+  angle = pose.turned * pi
+  rise = angle.sin() * 70.0 + pose.lifted.powi(2) * 950.0 - pose.jolt * 16.0
+  (width, height) = (block_width * angle.cos().abs(), block_width * flattening)
+
+  // This is where the hidden face is, measured from the one that shows.
+  behind_x = angle.sin() * angle.cos().sign() * block_thickness * 1.5
+  behind_y = angle.cos().abs() * block_thickness
+
+  pen.save()
+  pen.translate(plate_x - behind_x / 2.0, plate_y - behind_y - rise)
+  pen.rotate(pose.jolt * 0.012 - pose.lifted * 0.1)
+  for layer in reverse 1..=24 {
+    share = F64(layer) / 24.0
+    pen.fill_style = "hsl(26 54% {33.0 - share * 11.0}%)"
+    pen.begin_path()
+    pen.round_rect(
+      behind_x * share - width / 2.0,
+      behind_y * share - height / 2.0,
+      max(width, 8.0),
+      height,
+      90,
+    )
+    pen.fill()
+  }
+
+  showing = if pose.turned < 0.5 { props.face } else { props.back }
+  pen.draw_image(showing, -width / 2.0, -height / 2.0, width, height)
+  if pose.jolt > 0.0 { draw_ripple(pen, pose.jolt) }
+  pen.restore()
+}
+
+fn draw_ripple(pen: Pen, jolt: F64) {
+  radius = 190.0 - jolt * 150.0
+  pen.stroke_style = "rgb(255 240 200 / {jolt})"
+  pen.line_width = 8
+  pen.begin_path()
+  pen.ellipse(0, 0, radius, radius * flattening, 0, 0, 2.0 * pi)
+  pen.stroke()
+}
