@@ -1,7 +1,9 @@
 // The cake on its plate, which shows after a knock on the mold.
 import browser
+import icons { Icon }
 import worker
 import widgets/dialog
+import widgets/toasts
 import ../bench
 import ../ceremony
 import ./easel { sprite_of }
@@ -12,9 +14,12 @@ import ./stage { Props }
 import ./studio
 
 pub var is_open = false
+var is_served = false
+var greeting = "Happy Mid-Autumn"
 
 pub fn knock() {
   sound.wake()
+  @is_served = false
   @is_open = true
 }
 
@@ -26,7 +31,13 @@ fn serve(canvas: HTMLCanvasElement) {
     await perform(pen, props)
   }
 
-  stage.draw(pen, props, ceremony.pose_at(ceremony.duration))
+  @is_served = true
+  loop {
+    written = @greeting
+    stage.draw(pen, props, ceremony.pose_at(ceremony.duration))
+    stage.write_greeting(pen, written)
+    await until @greeting != written
+  }
 }
 
 fn bake() -> Props {
@@ -46,8 +57,17 @@ fn perform(pen: Pen, props: Props) {
   }
 }
 
+fn save_picture() {
+  canvas = document.element("canvas#table")
+  match await canvas.blob("image/png") {
+    some(picture) => Files.download(File([picture], "mooncake.png"))
+    none => toasts.show("This browser couldn’t save the picture.", kind: :error)
+  }
+}
+
+// A click outside doesn't close this, or the second half of a double knock would.
 pub view Serving() {
-  <dialog.Dialog class="serving" aria-label="Your mooncake" on.close={@is_open = false}>
+  <dialog.AlertDialog class="serving" aria-label="Your mooncake" on.close={@is_open = false}>
     <canvas
       id="table"
       width={scenery.width}
@@ -57,12 +77,16 @@ pub view Serving() {
       on.mount={await serve(element)}
     ></canvas>
     <div class="controls">
-      <button class="ghost" on.click={@is_open = false}>"Back to the bench"</button>
+      <label>"Greeting" <input maxlength="48" value={edit @greeting}/></label>
+      <button autofocus on.click={@is_open = false}>"Back to the bench"</button>
+      <button class="primary" disabled={not @is_served} on.click={await save_picture()}>
+        <Icon name={icons.download}/>"Save the picture"
+      </button>
     </div>
     if preview.flaws_found is some(found) and not found.is_empty() {
       <p class="warning">
         "The mold still has {found.size.with_noun("weak spot")}, so a real cake might not come out this cleanly."
       </p>
     }
-  </dialog.Dialog>
+  </dialog.AlertDialog>
 }

@@ -82,3 +82,20 @@ test "with reduced motion, the cake is there at once" {
   settle()
   expect is_golden(top_color(tab, (0.0, 0.0)))
 }
+
+test "the saved picture has the greeting, and can't be saved before the cake is out" {
+  tab = open_empty()
+  tab.set_frame_rate(4)
+  tab.double_click("Knock out a cake")
+  expect tab.is_disabled("Save the picture")
+  wait(4s)
+  for words in ["For Grandma", "", "For Grandma"] {
+    tab.type("Greeting", words)
+    tab.click("Save the picture")
+    wait(1s)
+  }
+
+  [first, plain, again] = tab.downloads() else panic("three pictures were saved")
+  expect first.name == "mooncake.png" and first.body[1..].starts_with("PNG")
+  expect first.body != plain.body and first.body == again.body
+}

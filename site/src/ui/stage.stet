@@ -63,3 +63,17 @@ fn draw_ripple(pen: Pen, jolt: F64) {
   pen.ellipse(0, 0, radius, radius * flattening, 0, 0, 2.0 * pi)
   pen.stroke()
 }
+
+// The greeting goes in the sky, between the lanterns and the moon. A long one is written smaller.
+pub fn write_greeting(pen: Pen, greeting: Str) {
+  (largest_size, room) = (64.0, 700.0)
+  pen.font = greeting_font(largest_size)
+  pen.font = greeting_font(largest_size * room / max(pen.measure_text(greeting).width, room))
+  pen.text_align = :center
+  pen.fill_style = "#fbe3a6"
+  pen.fill_text(greeting, plate_x, 122)
+}
+
+fn greeting_font(size: F64) -> Text {
+  "italic {size}px Palatino, Georgia, 'Liberation Serif', serif"
+}
