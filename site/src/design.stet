@@ -7,7 +7,7 @@ import ./mark { Mark }
 import ./plan { Plan }
 import ./runs { Run }
 
-pub type Step = mark(Mark) | repair(List<Run>)
+pub type Step = mark(Mark) | lettering(List<Run>) | repair(List<Run>)
 pub Step is Json
 
 pub data Design { repeats: Repeats = 12, emblem: List<Step> = [], border: List<Step> = [] }
@@ -54,7 +54,7 @@ pub fn Design.cut_into(self, blank: Blank) -> Plan {
     for step in @steps_in(zone) {
       match step {
         :mark(drawn) => drawn.cut_into(edit made, blank)
-        :repair(changes) => runs.apply(changes, edit made)
+        :lettering(changes) | :repair(changes) => runs.apply(changes, edit made)
       }
     }
   }

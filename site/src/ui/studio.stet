@@ -10,6 +10,7 @@ import ../flaws { Kind }
 import ../mark { Mark }
 import ../narrow { Limit }
 import ../patterns
+import ../runs { Run }
 
 live saved = storage.slot("design", patterns.sample(), on.outside_change: adopt_saved())
 
@@ -51,6 +52,10 @@ pub fn step_forward() {
 pub fn add_mark(mark: Mark) { change(it => it.add_mark(mark)) }
 
 pub fn replace_zone(zone: Zone, marks: [Mark]) { change(it => it.replace(zone, marks)) }
+
+pub fn letter_emblem(letters: [Run]) {
+  if not letters.is_empty() { change(it => it.emblem = [:lettering(letters)]) }
+}
 
 pub fn set_repeats(count: Repeats) {
   if @current.is_border_repaired() {

@@ -4,11 +4,13 @@ import ../blank { Zone }
 import ../border { fewest_repeats, most_repeats }
 import ../patterns { Pattern }
 import ./studio
+import ./typeset { LetteringForm }
 
 pub view EmblemPanel() {
   <section class="tray emblem-area">
     <header>
       <h3>"Emblem"</h3>
+      <LetteringForm/>
     </header>
     <Gallery zone={:emblem}/>
   </section>

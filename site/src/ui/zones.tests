@@ -23,3 +23,22 @@ test "a saved design with a fraction of a repeat is refused" {
   tab.reload()
   expect tab.is_visible("12 repeats") and is_inked(tab, lotus_petal)
 }
+
+test "a typed L replaces the emblem, and reads as an L" {
+  tab = open_tab("/")
+  tab.type("Lettering", "  ")
+  tab.press_in("Lettering", "enter")
+  expect tab.is_disabled("Carve it") and is_inked(tab, top_of_fortune)
+  tab.type("Lettering", "L")
+  tab.click("Carve it")
+  tab.reload()
+  expect is_inked(tab, (-45.0, -60.0)) and is_inked(tab, (45.0, 78.0))
+  expect not is_inked(tab, top_of_fortune) and is_inked(tab, lotus_petal)
+}
+
+test "a tool's key does nothing while lettering is typed" {
+  tab = open_tab("/")
+  tab.press("b")
+  tab.press_in("Lettering", "e")
+  expect tab.attribute("Brush", "aria-pressed") == "true"
+}

@@ -1,0 +1,37 @@
+// Lays typed lettering out in the emblem.
+import ./grid { Coordinate, Grid, center_of }
+import ./plan { Material }
+import ./runs { Run }
+
+// Lettering stays within this many cells of the center, which leaves sound wood inside the ring.
+pub const radius = 120.0
+
+// Each word gets a line. A phrase of four Chinese characters is set in a square, as on most
+// mooncakes.
+pub fn lines_of(text: Str) -> List<Str> {
+  words = text.words().list()
+  if words is [word]
+      and word.char_count() == 4
+      and word.chars.all(it => it is '\u{4e00}'..='\u{9fff}') {
+    return [word[..word.size / 2], word[word.size / 2..]]
+  }
+
+  words
+}
+
+pub fn traced(is_inked: pure fn(Coordinate, Coordinate) -> Bool) -> List<Run> {
+  lettered = Grid.filled_by((x, y) => {
+    if is_inked(x, y) and center_of(x, y).length() <= radius {
+      Material.groove
+    } else {
+      Material.wood
+    }
+  })
+
+  runs.between(Grid.filled(Material.wood), lettered)
+}
+
+expect lines_of(" For  Mei ") == ["For", "Mei"]
+expect lines_of("花好月圆") == ["花好", "月圆"]
+expect lines_of("Moon") == ["Moon"]
+expect lines_of("  ").is_empty()
