@@ -3,8 +3,11 @@ import ./grid { Coordinate, Grid, center_of }
 import ./plan { Material }
 import ./runs { Run }
 
-// Lettering stays within this many cells of the center, which leaves sound wood inside the ring.
+// Lettering is fitted to a circle of this radius, which leaves sound wood inside the ring.
 pub const radius = 120.0
+
+// Whatever strays further than this is cut off, so that lettering stays in the emblem.
+const furthest = 130.0
 
 // Each word gets a line. A phrase of four Chinese characters is set in a square, as on most
 // mooncakes.
@@ -21,7 +24,7 @@ pub fn lines_of(text: Str) -> List<Str> {
 
 pub fn traced(is_inked: pure fn(Coordinate, Coordinate) -> Bool) -> List<Run> {
   lettered = Grid.filled_by((x, y) => {
-    if is_inked(x, y) and center_of(x, y).length() <= radius {
+    if is_inked(x, y) and center_of(x, y).length() <= furthest {
       Material.groove
     } else {
       Material.wood

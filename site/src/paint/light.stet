@@ -42,5 +42,5 @@ pub fn brightness(normal: Vec3) -> F32 { saturate(normal.dot(to_lamp)) }
 
 // How much of the lamp a shiny surface reflects toward the eye.
 pub fn gloss(normal: Vec3, to_eye: Vec3) -> F32 {
-  saturate(normal.dot((to_lamp + to_eye).normalize_or_zero())).powi(48)
+  saturate(normal.dot((to_lamp + to_eye).normalize_or_zero())).powi(36)
 }

@@ -16,15 +16,15 @@ const to_plate = vec3(-0.5, 0.85, 0.1)
 // The middle of the cake's base is this far down the picture.
 pub const base_share = 0.57
 
-const crust_color = hex(0xeaab4a)
+const crust_color = hex(0xecb356)
 const glaze_color = hex(0xd07a1c)
 const scorch_color = hex(0x9c470e)
 const shade_color = rgb(0.66, 0.53, 0.42)
 const lamp_color = rgb(0.48, 0.64, 0.76)
-const gloss_color = rgb(0.42, 0.38, 0.27)
+const gloss_color = rgb(0.5, 0.48, 0.42)
 
 pub fn paint(cake: Cake) -> Picture {
-  surface = Surface(softened(Grid.filled_by((x, y) => in_cells(cake.heights.at(x, y)))))
+  surface = Surface(Grid.filled_by((x, y) => in_cells(cake.heights.at(x, y))))
   var surroundings = copy surface.heights
   for _ in 0..12 { surroundings = softened(surroundings) }
   colors = Grid.filled_by((x, y) => color_at(surface, surroundings.at(x, y), x, y))
@@ -39,10 +39,10 @@ fn color_at(surface: Surface, surrounding_height: F32, x: Coordinate, y: Coordin
   prominence = height - surrounding_height
   is_on_top = smoothstep(-6, 0, height - in_cells(floor_depth))
   crease = smoothstep(0, -1.6, prominence) * is_on_top
-  behind_ridge = smoothstep(0.5, 4, surface.heights.at(max(x - 4, 0), max(y - 5, 0)) - height)
+  behind_ridge = smoothstep(0.2, 3.5, surface.heights.at(max(x - 4, 0), max(y - 5, 0)) - height)
 
   // The plate throws some light back onto the side that faces us.
-  from_lamp = light.brightness(normal) * (1 - 0.5 * crease) * (1 - 0.6 * behind_ridge * is_on_top)
+  from_lamp = light.brightness(normal) * (1 - 0.5 * crease) * (1 - 0.75 * behind_ridge * is_on_top)
   brightness = from_lamp + 0.5 * saturate(normal.dot(to_plate)) * (1 - is_on_top)
   lit = baked(vec2(F32(x), F32(y)), height, prominence * is_on_top)
     * (shade_color + lamp_color * brightness)
@@ -53,8 +53,8 @@ fn color_at(surface: Surface, surrounding_height: F32, x: Coordinate, y: Coordin
 fn baked(point: Vec2, height: F32, prominence: F32) -> Rgb {
   relief = height - in_cells(floor_depth)
   mottle = noise(point * 0.018) * 0.7 + noise(point * 0.09) * 0.3
-  glaze = smoothstep(0, 4.5, relief) * 0.75 + smoothstep(45, 0, height) * 0.6 + mottle * 0.3
-  scorch = smoothstep(2, 6, relief) * (smoothstep(0.3, 2.6, prominence) * 0.5 + mottle * 0.4)
+  glaze = smoothstep(0.4, 2.2, relief) * 0.8 + smoothstep(45, 0, height) * 0.6 + mottle * 0.3
+  scorch = smoothstep(1, 5, relief) * (smoothstep(0.3, 2.6, prominence) * 0.5 + mottle * 0.4)
   crumb = 0.97 + 0.06 * noise((point + vec2(0, height)) * 0.6)
   crust_color.mix(glaze_color, glaze).mix(scorch_color, scorch) * crumb
 }

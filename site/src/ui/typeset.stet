@@ -19,7 +19,7 @@ pub view LetteringForm() {
   </form>
 }
 
-const font = "bold 100px sans-serif"
+const font = "100px sans-serif"
 const line_height = 100.0
 
 fn typeset(text: Str) -> List<Run> {
@@ -29,10 +29,19 @@ fn typeset(text: Str) -> List<Run> {
   pen.text_align = :center
 
   // Letters that nearly touch would leave slivers between them.
-  pen.letter_spacing = "4px"
+  pen.letter_spacing = "7px"
 
   fit_to_emblem(pen, lines.map(line => pen.measure_text(line)))
-  for index, line in lines { pen.fill_text(line, 0, F64(index) * line_height) }
+
+  // An outline makes thin strokes wide enough for dough. A bold font would close the letters'
+  // holes.
+  pen.line_width = 3.5 / pen.get_transform().a
+  pen.line_join = :round
+  for index, line in lines {
+    pen.fill_text(line, 0, F64(index) * line_height)
+    pen.stroke_text(line, 0, F64(index) * line_height)
+  }
+
   bytes = pen.get_image_data(0, 0, side, side).data.list()
   lettering.traced((x, y) => bytes[(y * side + x) * 4 + 3] >= 128)
 }
