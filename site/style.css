@@ -30,7 +30,7 @@ canvas { display: block; width: 100%; height: auto }
   grid-template-areas: "top top top" "draw carve finish" "emblem border finish";
   gap: 0.75rem 1.5rem;
   /* On a low screen the pictures shrink, so that their tools stay in view. */
-  max-width: clamp(70rem, 200dvh - 12rem, 104rem);
+  max-width: clamp(80rem, 200dvh - 18rem, 104rem);
   margin: 0 auto;
   padding: 1rem 1.5rem;
   background: none;
@@ -60,7 +60,7 @@ h2 small { color: var(--muted-foreground); font: 0.875rem var(--font-sans); lett
 output { font-variant-numeric: tabular-nums; white-space: nowrap }
 button[aria-pressed="true"] { background: #f6dfa9; color: #2a1d05 }
 
-.knock { height: 4.25rem; border-radius: 10px; font: 600 1.3rem var(--font-heading); box-shadow: 0 0 28px rgb(240 180 69 / 0.3) }
+.knock { position: sticky; bottom: 0.75rem; flex: none; height: 4.25rem; border-radius: 10px; font: 600 1.3rem var(--font-heading); box-shadow: 0 0 28px rgb(240 180 69 / 0.3) }
 
 .draw-area { grid-area: draw }
 .carve-area { grid-area: carve }

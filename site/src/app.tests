@@ -1,4 +1,4 @@
-import test_tabs { css }
+import test_tabs { css, open_tab, wait }
 import ./baker { draw, is_inked, mold_color, on_paper, open_empty, point_at, start_stroke }
 
 with test_tabs
@@ -52,4 +52,21 @@ test "the width, the symmetry and the eraser do what they say" {
   tab.click("Eraser")
   draw(tab, [(60.0, 0.0)])
   expect is_inked(tab, (-60.0, 0.0)) and not is_inked(tab, (60.0, 0.0))
+}
+
+test "the bench and the cake fit a phone" {
+  tab = open_tab("/")
+  tab.resize(360, 740)
+  wait(1s)
+  expect not tab.overflows_horizontally(css("html"))
+  tab.click("Knock out a cake")
+  picture = tab.bounding_box(css("#table"))
+  expect picture.x >= 0.0 and picture.x + picture.width <= 360.0
+}
+
+test "clicking and typing at random breaks nothing" {
+  set_time_limit(3m)
+  tab = open_tab("/")
+  tab.set_frame_rate(4)
+  tab.run_random_steps(40)
 }

@@ -41,4 +41,9 @@ pub fn lift(pointer: Int) {
   @stroke = none
 }
 
+// A tablet cancels the touch of a resting palm, and the pen's stroke has to go on.
+pub fn cancel(pointer: Int) {
+  if @stroke?.pointer == pointer { drop_stroke() }
+}
+
 pub fn drop_stroke() { @stroke = none }

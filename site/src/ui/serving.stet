@@ -65,9 +65,8 @@ fn save_picture() {
   }
 }
 
-// A click outside doesn't close this, or the second half of a double knock would.
 pub view Serving() {
-  <dialog.AlertDialog class="serving" aria-label="Your mooncake" on.close={@is_open = false}>
+  <dialog.Dialog class="serving" aria-label="Your mooncake" on.close={@is_open = false}>
     <canvas
       id="table"
       width={scenery.width}
@@ -88,5 +87,5 @@ pub view Serving() {
         "The mold still has {found.size.with_noun("weak spot")}, so a real cake might not come out this cleanly."
       </p>
     }
-  </dialog.AlertDialog>
+  </dialog.Dialog>
 }

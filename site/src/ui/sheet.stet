@@ -23,7 +23,7 @@ pub view Sheet() {
       hand.move(event.id, point_of(event))
     }
     on.pointerup={hand.lift(event.id)}
-    on.pointercancel={hand.drop_stroke()}
+    on.pointercancel={hand.cancel(event.id)}
     on.pointerleave={@cursor = none}
   >
     <Easel id="paper" size={side} image={preview.paper} aria-label="Your drawing"/>
