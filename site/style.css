@@ -62,6 +62,9 @@ button[aria-pressed="true"] { background: #f6dfa9; color: #2a1d05 }
 
 .knock { position: sticky; bottom: 0.75rem; flex: none; height: 4.25rem; border-radius: 10px; font: 600 1.3rem var(--font-heading); box-shadow: 0 0 28px rgb(240 180 69 / 0.3) }
 
+/* In their usual corner, notices would cover that button. */
+.toasts { --toasts-inset: auto auto 1rem 1rem }
+
 .draw-area { grid-area: draw }
 .carve-area { grid-area: carve }
 .emblem-area { grid-area: emblem }
@@ -73,6 +76,8 @@ button[aria-pressed="true"] { background: #f6dfa9; color: #2a1d05 }
     grid-template-columns: repeat(2, minmax(0, 1fr));
     grid-template-areas: "top top" "draw carve" "emblem border" "finish finish";
   }
+
+  .knock { position: static }
 }
 
 @media (max-width: 44rem) {

@@ -23,6 +23,7 @@ pub fn plan_for(kinds: [Kind], plan: Plan, blank: Blank, limit: Limit) -> List<R
     }
   }
 
+  // The search only proposes, and each run is checked against the plan as the baker left it.
   is_narrow = narrow.narrow_cells(plan, limit)
   proposed = runs.between(plan, mended(plan, kinds, blank, limit))
   proposed.filter(
@@ -30,6 +31,7 @@ pub fn plan_for(kinds: [Kind], plan: Plan, blank: Blank, limit: Limit) -> List<R
   )
 }
 
+// This states the rule from the baker's side, for the plan that results. Only the prover uses it.
 pub fn repairs_touch_only_narrow_cells(
   kinds: [Kind],
   plan: Plan,
@@ -53,9 +55,8 @@ fn mended(take plan: Plan, kinds: [Kind], blank: Blank, limit: Limit) -> Plan {
     material = Material.all.first_where(it => found.any(flaw => flaw.material == it)) else break
     for flaw in found {
       if flaw.material != material { continue }
-      for cell in if round < whole_rounds { flaw.cells } else { flaw.edge(plan) } {
-        plan.set(cell.x, cell.y, material.opposite())
-      }
+      cells = if round < whole_rounds { flaw.cells } else { flaw.edge(plan) }
+      for cell in cells { plan.set(cell.x, cell.y, material.opposite()) }
     }
   }
 
