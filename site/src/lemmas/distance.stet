@@ -22,24 +22,12 @@ proof fn two_sweeps_find_the_nearest(
   // No row has a nearer target.
   prove every column: Coordinate, row: Coordinate {
     if targets.at(column, row) { squared <= squared_distance(x, y, column, row) }
-  } by {
-    prove is_cheapest(by_rows.at(row, x), costs, x, row)
-    prove by_rows.at(row, x) <= costs.at(column, row) + square(x - column)
   }
 
   // The cheapest cell of the cheapest row is a target, unless the cap was cheaper.
   prove every row: Coordinate {
     if squared == by_rows.at(row, x) + square(y - row) and squared < cap {
       has_target_at(squared, targets, x, y)
-    }
-  } by {
-    prove is_cheapest(by_rows.at(row, x), costs, x, row)
-    prove every column: Coordinate {
-      if by_rows.at(row, x) == costs.at(column, row) + square(x - column) {
-        has_target_at(squared, targets, x, y)
-      }
-    } by {
-      prove targets.at(column, row) and squared == squared_distance(x, y, column, row)
     }
   }
 }
