@@ -7,11 +7,12 @@
   --cast-shadow: 0 10px 24px rgb(0 0 0 / 0.45);
 }
 
-body {
+html {
   min-height: 100dvh;
   background: radial-gradient(ellipse 90rem 45rem at 50% 0, #25335c, transparent) no-repeat #11162b;
 }
 
+body { background: none }
 canvas { display: block; width: 100%; height: auto }
 
 /* It's always night here. */

@@ -2,6 +2,7 @@
   position: relative;
   overflow: hidden;
   border-radius: 6px;
+  background: #e9dbbd;
   box-shadow: var(--cast-shadow);
   cursor: crosshair;
   touch-action: none;
