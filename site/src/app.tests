@@ -70,3 +70,12 @@ test "clicking and typing at random breaks nothing" {
   tab.set_frame_rate(4)
   tab.run_random_steps(40)
 }
+
+test "each tool keeps its own width" {
+  tab = open_empty()
+  tab.type("Width", "7")
+  tab.click("Brush")
+  expect tab.texts(css("#width")) == ["5.0 mm"] and tab.value("Width") == "25"
+  tab.click("Line")
+  expect tab.texts(css("#width")) == ["1.4 mm"]
+}

@@ -8,14 +8,28 @@ const point_spacing = 6.0
 
 data Stroke { pointer: Int, points: List<Vector> } where points.size > 0
 
-pub var tool = Tool { nib: :line, width: 11 }
+// A brush has to be wide to show how it swells.
+table first_width(nib: Nib) -> Width {
+  :line             => 11
+  :brush or :eraser => 25
+}
+
+var chosen_nib = Nib.line
+var widths = Map<Nib, Width>()
+var is_mirrored = false
 var stroke: Stroke? = none
+
+pub live tool = Tool {
+  nib: @chosen_nib,
+  width: @widths.get(@chosen_nib) else first_width(@chosen_nib),
+  is_mirrored: @is_mirrored,
+}
 
 pub live draft: Mark? = @stroke.map(it => Mark.drawn(@tool, it.points, studio.repeats))
 
-pub fn pick_nib(nib: Nib) { @tool.nib = nib }
-pub fn set_width(width: Width) { @tool.width = width }
-pub fn toggle_symmetry() { @tool.is_mirrored = not @tool.is_mirrored }
+pub fn pick_nib(nib: Nib) { @chosen_nib = nib }
+pub fn set_width(width: Width) { @widths[@chosen_nib] = width }
+pub fn toggle_symmetry() { @is_mirrored = not @is_mirrored }
 
 // A second finger is ignored while the first is drawing.
 pub fn press(pointer: Int, point: Vector) {
