@@ -79,3 +79,22 @@ test "each tool keeps its own width" {
   tab.click("Line")
   expect tab.texts(css("#width")) == ["1.4 mm"]
 }
+
+test "a slow stroke keeps its corner" {
+  tab = open_empty()
+  across = List.filled_by(15, step => (F64(step) * 4.0, 0.0))
+  draw(tab, across + List.filled_by(15, step => (60.0, F64(step) * 4.0)))
+  expect is_inked(tab, (58.0, 1.0)) and not is_inked(tab, (30.0, 28.0))
+}
+
+test "the guide spans one section, and each hint goes when its zone is drawn on" {
+  tab = open_empty()
+  for _ in 0..6 { tab.click("Fewer repeats") }
+
+  // A sixth of a circle is one radius across.
+  share = tab.bounding_box(css("path.section")).width / tab.bounding_box(css("#paper")).width
+  expect share.is_near(294.0 / 600.0, 0.02)
+  expect tab.count(css(".sheet text")) == 3
+  draw(tab, [(0.0, -200.0)])
+  expect tab.texts(css(".sheet text")) == ["Draw an emblem here"]
+}
