@@ -62,6 +62,7 @@ test "a repair spares a line that's as wide as the chosen limit" {
   draw(tab, [(-40.0, -40.0), (-40.0, 40.0)])
   expect paper_color(tab, (-40.0, 0.0)) == blue
   tab.type("Narrowest part allowed", "5")
+  expect is_inked(tab, (-40.0, 0.0))
   expect tab.is_visible("Repairs touch only parts narrower than 1.0 mm.")
   tab.click("Repair all")
   tab.reload()

@@ -39,6 +39,15 @@ test "a reload keeps the design as it was after Undo" {
   expect is_inked(tab, left) and not is_inked(tab, right)
 }
 
+test "a reload keeps what Redo brought back" {
+  tab = open_empty()
+  draw(tab, [left])
+  tab.click("Undo")
+  tab.click("Redo")
+  tab.reload()
+  expect is_inked(tab, left)
+}
+
 test "drawing still works when storage is full" {
   tab = open_empty()
   tab.set_storage_full(true)
