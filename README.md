@@ -19,14 +19,6 @@ It's written in Stet, whose pages are experimental. It has only been tried in Ch
     stet prove          # proves the claims
     stet release        # writes the site to site/dist
 
-## Open questions
-
-- **May a repair widen a fine groove?** That would cut into broad wood, and the brief says that
-  repairs touch only narrow features. So a fine groove is filled in, and the page suggests drawing
-  over it if you want to keep it.
-- **Should a flawed mold give a flawed cake?** The brief says that the cake is the mold's exact
-  reverse, so it comes out whole, with a warning.
-
 ## The rules that it keeps
 
 The mold is a grid of 0.2 mm cells, and the proofs are about that grid. The files named here are in
@@ -41,17 +33,20 @@ site/src.
 
 **Repairs touch only features narrower than the chosen limit.** A cell is *broad* if a coin as wide
 as the limit can cover it while lying wholly on wood, or wholly in a groove. Any other is *narrow*.
+A repair fills a fine groove in, and never widens it into broad wood. A change of repeats drops the
+border's repairs, and the page says so.
 
 - Proved (narrow.stet, repair.stet): the narrow cells are found exactly, and a repair changes no
   broad cell.
 - Proved (design.stet): a change of repeats drops the border's repairs, which would otherwise land
-  in the wrong places. The page says so when it happens.
+  in the wrong places.
 - Only tested: which narrow cells count as flaws, that a repair mends them, and that it's stored and
   replayed as it was made. A narrow patch is a flaw if it's longer than the limit or stands alone,
   so the tip of a corner isn't one. A part within a cell of the limit may pass.
 - Now and then a dense tangle can't be fully repaired. The page then says so, and goes on marking it.
 
-**The cake is the exact reverse of the mold, and reads the way it was drawn.**
+**The cake is the exact reverse of the mold, and reads the way it was drawn.** A flawed mold gives
+an exact cake too, with a warning.
 
 - Proved (mold.stet): the cake's height at each cell is the mold's depth at the mirrored cell. The
   cake is raised just where the drawing has a groove, and the same way round.
