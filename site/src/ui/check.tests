@@ -1,7 +1,9 @@
 import json
+import math { tau }
 import test_tabs { BrowserTab, TestColor, css }
-import ../baker { draw, is_inked, mold_color, open_empty, paper_color, settle }
+import ../baker { Point, draw, is_inked, mold_color, open_empty, paper_color, settle }
 import ../shapes { scribble }
+import ../vector { Vector }
 
 with test_tabs
 
@@ -87,4 +89,87 @@ test "a tangle that can't all be repaired isn't called sound" {
   tab.click("Repair all")
   expect findings(tab) != ""
   expect tab.is_visible("A few spots couldn’t be repaired. Draw over them, or erase them.")
+}
+
+// Opens a blank mold, and draws these strokes with the line.
+fn open_drawn(width: Int, strokes: [List<Point>]) -> BrowserTab {
+  tab = open_empty()
+  tab.type("Width", "{width}")
+  for stroke in strokes { draw(tab, stroke) }
+  tab
+}
+
+// Two level lines, which stop at these places on each side of the center.
+fn end_to_end(left: F64, right: F64) -> List<List<Point>> {
+  [[(-60.0, 0.5), (left, 0.5)], [(right, 0.5), (60.0, 0.5)]]
+}
+
+const limits = ["5", "7", "9", "11"]
+
+fn is_sound(tab: BrowserTab) -> Bool { findings(tab) == "" and tab.is_visible("The mold is sound") }
+
+test "the wall between two lines that don't quite meet is a sliver, and is cut away" {
+  set_time_limit(2m)
+  tab = open_drawn(11, end_to_end(-5.5, 6.5))
+  for limit in limits {
+    tab.type("Narrowest part allowed", limit)
+    expect findings(tab) == "1 sliver in the emblem would chip"
+    expect paper_color(tab, (0.5, 0.5)) == red
+    tab.click("Repair all")
+    expect is_sound(tab)
+    expect [-63.5, -5.5, 0.5, 6.5, 63.5].all(x => is_inked(tab, (x, 0.5)))
+    expect not is_inked(tab, (-67.5, 0.5)) and not is_inked(tab, (67.5, 0.5))
+    tab.click("Undo")
+  }
+}
+
+test "a stricter limit doesn't hide a wall" {
+  tab = open_drawn(15, end_to_end(-7.5, 8.5))
+  for limit in limits {
+    tab.type("Narrowest part allowed", limit)
+    expect findings(tab) == "1 sliver in the emblem would chip"
+  }
+}
+
+test "a row of beads has a sliver between each two" {
+  beads = List.filled_by(9, index => (-47.5 + 12.0 * F64(index), 50.5))
+  tab = open_drawn(11, beads.map(it => List.filled(1, it)))
+  expect findings(tab) == "8 slivers in the emblem would chip"
+  tab.click("Knock on the mold")
+  expect tab.has_text(css("p.warning"), "still has 8 weak spots,")
+  tab.press("escape")
+  tab.click("Repair all")
+  expect is_sound(tab) and beads.all(it => is_inked(tab, it))
+}
+
+test "a dashed border has a sliver in every section, and its dashes are joined in each" {
+  set_time_limit(2m)
+  tab = open_drawn(11, [[(0.5, -170.5), (0.5, -200.5)], [(0.5, -213.5), (0.5, -235.5)]])
+  gaps = List.filled_by(12, section => Vector.polar(tau * F64(section) / 12.0, 207.0))
+  for limit in limits {
+    tab.type("Narrowest part allowed", limit)
+    expect findings(tab) == "12 slivers in the border would chip"
+    tab.click("Repair all")
+    expect is_sound(tab) and gaps.all(it => is_inked(tab, (it.x, it.y)))
+    tab.click("Undo")
+  }
+}
+
+test "a square that doesn't close has a sliver in its gap, and none at its corners" {
+  stops = [(6.5, -49.5), (50.5, -49.5), (50.5, 50.5), (-49.5, 50.5), (-49.5, -49.5), (-6.5, -49.5)]
+  tab = open_empty()
+  for index in 0..5 { draw(tab, stops[index..index + 2]) }
+  expect findings(tab) == "1 sliver in the emblem would chip"
+  expect paper_color(tab, (0.5, -49.5)) == red
+}
+
+const cross: List<List<Point>> = [[(-60.0, 0.5), (60.0, 0.5)], [(0.5, -60.0), (0.5, 60.0)]]
+
+test "a thick wall, a short waist and a cross are sound" {
+  (width, strokes) = each((11, end_to_end(-11.5, 11.5)), (11, end_to_end(-4.5, 5.5)), (15, cross))
+  tab = open_drawn(width, strokes)
+  for limit in limits {
+    tab.type("Narrowest part allowed", limit)
+    expect is_sound(tab)
+  }
 }
