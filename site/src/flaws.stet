@@ -7,6 +7,7 @@ import ./narrow { Limit }
 import ./patches { Cell, Patch }
 import ./plan { Material, Plan }
 import ./vector { Vector }
+import ./walls { has_thin_wall }
 
 // A flaw of wood is a sliver, and a flaw of groove is a fine groove.
 pub data Kind { material: Material, zone: Zone }
@@ -24,6 +25,8 @@ pub fn kind_of(flaw: Patch) -> Kind {
 // Each copy of the border falls on the grid a little differently, and a repair has to leave them
 // alike. So a cell is flawed if it's narrow in every copy, and harmful in any.
 pub fn find(plan: Plan, blank: Blank, limit: Limit) -> List<Patch> {
+  claim if result.is_empty() { not has_thin_wall(plan, limit) }
+
   is_narrow = narrow.narrow_cells(plan, limit)
   is_suspect = Grid.filled_by((x, y) => {
     is_narrow.at(x, y)

@@ -1,5 +1,5 @@
 import ./mark { Mark, Tool }
-import ./shapes { boxes }
+import ./shapes { boxes, cut_line, near_miss }
 
 const sliver = Kind { material: :wood, zone: :emblem }
 const fine_groove = Kind { material: :groove, zone: :emblem }
@@ -36,4 +36,27 @@ test "a line in the border is a flaw at every angle if it's too fine, and otherw
     Mark.drawn(Tool { nib: :line, width }, stroke, 13).cut_into(edit made, thirteen)
     expect find(made, thirteen, limit).size == expected
   }
+}
+
+test "a wall up to half the limit thick is one sliver in each section, wherever it stands" {
+  set_time_limit(5m)
+  made = near_miss(each(0..60))
+  found = find(made.plan, made.blank, made.limit)
+  expect found.map(kind_of) == made.sides.map(_ => Kind { material: :wood, zone: made.zone })
+  cells = found.flat_map(it => it.cells)
+  expect made.sides.all(((a, b)) => cells.any(it => (it.center() - (a + b) / 2.0).length() < 1.5))
+}
+
+test "neither the tip of a corner nor a short waist is a flaw, at any angle" {
+  set_time_limit(5m)
+  turn = each(0..24)
+  (ready, angle) = (Blank(12), F64(turn) * 0.13)
+  var made = copy ready.frame
+  (corner, waist) = (Vector { x: -60.0 }, Vector { x: 60.0 })
+  for side in [-1.0, 1.0] {
+    cut_line(edit made, ready, 13, [corner, corner + Vector.polar(angle + side * tau / 12.0, 45.0)])
+    cut_line(edit made, ready, 13, [6.0, 40.0].map(it => waist + Vector.polar(angle, side * it)))
+  }
+
+  expect find(made, ready, 5 + turn % 4 * 2) == []
 }

@@ -1,6 +1,6 @@
 import math { tau }
 import ./mark { Mark, Tool }
-import ./shapes { boxes, scribble }
+import ./shapes { boxes, near_miss, scribble }
 import ./vector { Vector }
 
 fn repaired(take plan: Plan, kinds: [Kind], limit: Limit) -> Plan {
@@ -61,4 +61,29 @@ test "a line that's on the edge of the limit is treated alike in every section" 
   Mark.drawn(Tool { nib: :line, width: 6 }, stroke, ready.repeats).cut_into(edit made, ready)
   runs.apply(plan_for(flaws.kinds, made, ready, 7), edit made)
   expect mismatches(made, ready) == 0
+}
+
+test "cutting a thin wall away joins its grooves in each section, and leaves no flaw" {
+  set_time_limit(5m)
+  var made = near_miss(each(0..40))
+  expect not made.sides.any(it => are_joined(it, made.plan))
+  changes = plan_for([Kind { material: :wood, zone: made.zone }], made.plan, made.blank, made.limit)
+  runs.apply(changes, edit made.plan)
+  expect made.sides.all(it => are_joined(it, made.plan))
+  expect changes.all(it => it.material == :groove)
+  expect flaws.find(made.plan, made.blank, made.limit) == []
+}
+
+// Whether dough could flow from one point to the other without straying far.
+fn are_joined(points: (Vector, Vector), plan: Plan) -> Bool {
+  var wet = Set<(Int, Int)>()
+  var waiting: List<(Int, Int)> = [(grid.coordinate_of(points.0.x), grid.coordinate_of(points.0.y))]
+  while waiting.pop() is some((x, y)) {
+    is_far = (grid.center_of(x, y) - points.0).length() > 15.0
+    if is_far or plan.at(x, y) == :wood or wet.has((x, y)) { continue }
+    wet.add((x, y))
+    waiting += [(x - 1, y), (x + 1, y), (x, y - 1), (x, y + 1)]
+  }
+
+  wet.has((grid.coordinate_of(points.1.x), grid.coordinate_of(points.1.y)))
 }

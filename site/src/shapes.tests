@@ -1,8 +1,11 @@
 // Simple plans for the tests to share.
+import math { tau }
 import random
+import ./blank { Blank, Zone }
 import ./design { Design }
 import ./grid { Grid }
-import ./mark { Mark, Nib, Tool }
+import ./mark { Mark, Nib, Tool, Width }
+import ./narrow { Limit }
 import ./plan { Plan }
 import ./vector { Vector }
 
@@ -33,4 +36,66 @@ pub fn scribble(seed: Int) -> Design {
   }
 
   made
+}
+
+pub fn cut_line(edit made: Plan, ready: Blank, width: Width, stroke: [Vector]) {
+  Mark.drawn(Tool { nib: :line, width }, stroke, ready.repeats).cut_into(edit made, ready)
+}
+
+// A mold with one short wall, or one in each section. `sides` has a point in the groove on each
+// side of each wall.
+pub data NearMiss {
+  blank: Blank,
+  limit: Limit,
+  plan: Plan,
+  zone: Zone,
+  sides: List<(Vector, Vector)>,
+}
+
+// What a line stops short of, and how far that is from the center.
+table Neighbor      | radius: F64 {
+  line_in_emblem    | 40.0
+  line_in_border    | 193.0
+  ring_from_within  | 133.0
+  ring_from_without | 147.0
+  rim               | 259.0
+}
+
+// A line at any angle stops short of another groove, by anything from a cell to half the limit.
+pub fn near_miss(seed: Int) -> NearMiss {
+  var rng = random.new(seed)
+  (ready, limit, neighbor) = (Blank(4 + rng.below(10)), 5 + seed % 4 * 2, Neighbor.all[seed % 5])
+  (width, gap) = (limit + 2 + rng.below(6), 1.0 + rng.float() * (F64(limit) / 2.0 - 1.0))
+
+  // The rim is only that far out at the top of a scallop.
+  bearing = if neighbor == :rim { 0.0 } else { rng.float() * tau }
+  edge = Vector.polar(bearing, neighbor.radius)
+  away = match neighbor {
+    :line_in_emblem | :line_in_border => Vector.polar(rng.float() * tau, 1.0)
+    :ring_from_without => Vector.polar(bearing, 1.0)
+    :ring_from_within | :rim => Vector.polar(bearing, -1.0)
+  }
+
+  var made = copy ready.frame
+  end = edge + away * (gap + F64(width) / 2.0)
+  cut_line(edit made, ready, width, [
+    end,
+    end + Vector.polar(away.angle() + rng.float() - 0.5, 8.0),
+  ])
+  if neighbor is :line_in_emblem | :line_in_border {
+    other_end = edge - away * (F64(width) / 2.0)
+    cut_line(edit made, ready, width, [other_end, other_end - away * 8.0])
+  }
+
+  zone = blank.zone_near(end)
+  sides = List.filled_by(if zone == :border { ready.repeats } else { 1 }, section => {
+    turn = tau * F64(section) / F64(ready.repeats)
+    (turned(edge - away * 2.0, turn), turned(edge + away * (gap + 2.0), turn))
+  })
+
+  NearMiss { blank: ready, limit, plan: made, zone, sides }
+}
+
+fn turned(point: Vector, angle: F64) -> Vector {
+  Vector.polar(point.angle() + angle, point.length())
 }
