@@ -29,7 +29,8 @@ site/src.
 - Proved (border.stet): a border's path gets exactly that many copies. Their turns are evenly spaced
   and close the circle, and the number of scallops is a multiple of the repeats.
 - Only tested: bending each copy onto the mold, cutting it, and shaping the scallops. So is keeping
-  the sections alike after a repair, where they can differ by a few cells.
+  the sections alike after a repair, where they can differ by a few cells. Rarely, that joins two
+  marks in only some sections, if the wall or the marks are within a cell or so of the limit.
 
 **Repairs touch only features narrower than the chosen limit.** A cell is *broad* if a coin as wide
 as the limit can cover it while lying wholly on wood, or wholly in a groove. Any other is *narrow*.
@@ -41,9 +42,28 @@ border's repairs, and the page says so.
 - Proved (design.stet): a change of repeats drops the border's repairs, which would otherwise land
   in the wrong places.
 - Only tested: which narrow cells count as flaws, that a repair mends them, and that it's stored and
-  replayed as it was made. A narrow patch is a flaw if it's longer than the limit or stands alone,
-  so the tip of a corner isn't one. A part within a cell of the limit may pass.
+  replayed as it was made. A narrow patch is a flaw if it's longer than the limit, stands alone or
+  has a wall in it. So the tip of a corner isn't one, and nor is the short waist where two broad
+  grooves just touch. A part within a cell of the limit may pass.
 - Now and then a dense tangle can't be fully repaired. The page then says so, and goes on marking it.
+
+**A mold is never called sound while it has a wall that's half the limit thick or less.** A *wall*
+is wood with a groove on each side, and no short way round through the groove. The sides may be one
+groove, or the ring or the rim. It's a sliver however short it is, even if a repair left it.
+
+- Proved (flaws.stet, walls.stet): if no flaw is found, then any two cells of groove whose centers
+  are within half the limit plus a cell, at any angle, are joined by a short way. That's one whose
+  detour is at most their distance apart plus two cells, out and back.
+- Only tested: that the page shows what was found, that a wall is one sliver in every section and is
+  cut away in each, and that tips and waists aren't taken for walls.
+- A thicker wall is a sliver if it's narrow right across, in every section.
+- **What can still pass:** a short wall that's over half the limit thick, if a coin can reach its
+  thinnest place. So can a stub with a free end, which counts as a tip if it's at most about 0.6 mm
+  longer than it's thick, or is over half the limit thick and no longer than the limit.
+- A coin can reach into a thin wall between two sharp points, and then a repair may not cut through
+  it. It's still a sliver, and its repair blunts the points instead.
+- The grid may lose a wall that's under 0.2 mm thick, and then the mold has none. It may also break
+  one into pieces that are counted apart.
 
 **The cake is the exact reverse of the mold, and reads the way it was drawn.** A flawed mold gives
 an exact cake too, with a warning.

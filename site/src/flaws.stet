@@ -7,7 +7,7 @@ import ./narrow { Limit }
 import ./patches { Cell, Patch }
 import ./plan { Material, Plan }
 import ./vector { Vector }
-import ./walls { has_thin_wall }
+import ./walls { Crossing, has_thin_wall, spans_thin_wall }
 
 // A flaw of wood is a sliver, and a flaw of groove is a fine groove.
 pub data Kind { material: Material, zone: Zone }
@@ -19,24 +19,65 @@ pub fn kind_of(flaw: Patch) -> Kind {
   Kind { material: flaw.material, zone: blank.zone_near(flaw.cells[0].center()) }
 }
 
-// The very tip of any corner is narrow, and does no harm. So a narrow patch is only a flaw if it's
-// longer than the limit, or is joined to nothing else of its material.
-//
-// Each copy of the border falls on the grid a little differently, and a repair has to leave them
-// alike. So a cell is flawed if it's narrow in every copy, and harmful in any.
+// Returns a patch for each flaw, to count and to mark. The page calls a mold sound if there are
+// none.
 pub fn find(plan: Plan, blank: Blank, limit: Limit) -> List<Patch> {
   claim if result.is_empty() { not has_thin_wall(plan, limit) }
 
+  found = survey(plan, blank, limit)
+  pinched = found.pinches.map(it => in_every_copy(it.wood, plan, blank.repeats))
+  found.narrow + patches.among(patches.cells_in(pinched), plan)
+}
+
+// A pinch is a thin wall that a repair may not cut through, since a coin can reach into it, as it
+// can between two sharp points.
+pub data Survey { narrow: List<Patch>, pinches: List<Crossing> }
+
+pub fn survey(plan: Plan, blank: Blank, limit: Limit) -> Survey {
+  crossings = walls.crossings(plan, limit)
+  found = narrow_flaws(crossings, plan, blank, limit)
+  Survey { pinches: pinches_among(crossings, found, plan, limit), narrow: found }
+}
+
+// Returns the thin walls that no flaw accounts for.
+fn pinches_among(
+  crossings: [Crossing],
+  flaws: [Patch],
+  plan: Plan,
+  limit: Limit,
+) -> List<Crossing> {
+  claim if flaws.is_empty() and result.is_empty() { not spans_thin_wall(crossings, plan, limit) }
+
+  is_flawed = patches.cells_in(flaws)
+  crossings.filter(it => {
+    it.is_thin(limit)
+      and not it.wood.cells.any(cell => cell.is_at_or_around(near => is_flawed.at(near.x, near.y)))
+      and it.is_wall(plan, limit)
+  })
+}
+
+// The very tip of any corner is narrow, and does no harm. So a narrow patch is only a flaw if it's
+// longer than the limit, is joined to nothing else of its material, or has a wall in it.
+//
+// Each copy of the border falls on the grid a little differently, and a repair has to leave them
+// alike. So a cell is flawed if it's narrow in every copy, and harmful in any. Wood that's thinner
+// than a cell may be missing from some copies, and is judged by the others.
+fn narrow_flaws(crossings: [Crossing], plan: Plan, blank: Blank, limit: Limit) -> List<Patch> {
   is_narrow = narrow.narrow_cells(plan, limit)
   is_suspect = Grid.filled_by((x, y) => {
     is_narrow.at(x, y)
       and blank.zones.at(x, y) is not none
-      and copies(Cell { x, y }, blank.repeats)
-        .all(twin => is_near(twin, is_narrow, plan.at(x, y), plan))
+      and copies(Cell { x, y }, blank.repeats).all(twin => {
+        is_near(twin, is_narrow, plan.at(x, y), plan)
+          or (plan.at(x, y) == :wood and not is_near_wood(twin, plan, _ => true))
+      })
   })
 
   suspects = patches.among(is_suspect, plan)
-  harmful = suspects.filter(it => it.length() > F64(limit) or stands_alone(it, plan, is_suspect))
+  var harmful =
+    suspects.filter(it => it.length() > F64(limit) or stands_alone(it, plan, is_suspect))
+  is_wall = walls_to_cut(crossings, harmful, is_narrow, plan, blank.repeats, limit)
+  harmful += suspects.filter(it => it.overlaps(is_wall))
   is_harmful = patches.cells_in(harmful)
   is_flawed = Grid.filled_by((x, y) => {
     is_suspect.at(x, y)
@@ -44,7 +85,49 @@ pub fn find(plan: Plan, blank: Blank, limit: Limit) -> List<Patch> {
         .any(twin => is_near(twin, is_harmful, plan.at(x, y), plan))
   })
 
-  patches.among(is_flawed, plan)
+  grouped(is_flawed, harmful.filter(it => it.material == :wood), plan, blank.repeats)
+}
+
+// Marks the walls that are narrow right across, in every copy that has them. Those in known flaws
+// are left out, since looking for a way round is slow.
+fn walls_to_cut(
+  crossings: [Crossing],
+  known: [Patch],
+  is_narrow: Grid<Bool>,
+  plan: Plan,
+  repeats: Repeats,
+  limit: Limit,
+) -> Grid<Bool> {
+  narrow_across = crossings.filter(it => it.wood.cells.all(cell => is_narrow.at(cell.x, cell.y)))
+  is_crossed = patches.cells_in(narrow_across.map(it => it.wood))
+  is_known = patches.cells_in(known)
+  found = narrow_across.filter(it => {
+    not it.wood.overlaps(is_known)
+      and copies_of(it.wood, repeats).all(twin => {
+        plan.at(twin.x, twin.y) == :groove
+          or is_near(twin, is_crossed, :wood, plan)
+          or not is_near_wood(twin, plan, near => not is_narrow.at(near.x, near.y))
+      })
+      and it.is_wall(plan, limit)
+  })
+
+  patches.cells_in(found.map(it => it.wood))
+}
+
+// The grid can break a very thin sliver in some copies of the border. Its pieces are grouped as if
+// it stood whole there, so that it's counted once in each.
+fn grouped(is_flawed: Grid<Bool>, slivers: [Patch], plan: Plan, repeats: Repeats) -> List<Patch> {
+  var is_grouped = copy is_flawed, unbroken = copy plan
+  for twin in slivers.flat_map(it => copies_of(it, repeats)) {
+    if is_flawed.at(twin.x, twin.y) { continue }
+    is_grouped.set(twin.x, twin.y, true)
+    unbroken.set(twin.x, twin.y, :wood)
+  }
+
+  patches.among(is_grouped, unbroken).filter_map(patch => {
+    cells = patch.cells.filter(cell => is_flawed.at(cell.x, cell.y))
+    if cells.is_empty() { none } else { some(Patch { material: patch.material, cells }) }
+  })
 }
 
 fn stands_alone(patch: Patch, plan: Plan, is_suspect: Grid<Bool>) -> Bool {
@@ -58,6 +141,19 @@ fn stands_alone(patch: Patch, plan: Plan, is_suspect: Grid<Bool>) -> Bool {
 // Whether this cell, or one that touches it, is marked and is of this material.
 fn is_near(cell: Cell, marked: Grid<Bool>, material: Material, plan: Plan) -> Bool {
   cell.is_at_or_around(near => marked.at(near.x, near.y) and plan.at(near.x, near.y) == material)
+}
+
+fn is_near_wood(cell: Cell, plan: Plan, is_wanted: fn(Cell) -> Bool) -> Bool {
+  cell.is_at_or_around(near => plan.at(near.x, near.y) == :wood and is_wanted(near))
+}
+
+fn in_every_copy(patch: Patch, plan: Plan, repeats: Repeats) -> Patch {
+  twins = copies_of(patch, repeats).filter(it => plan.at(it.x, it.y) == patch.material)
+  Patch { material: patch.material, cells: patch.cells + twins }
+}
+
+fn copies_of(patch: Patch, repeats: Repeats) -> List<Cell> {
+  patch.cells.flat_map(cell => copies(cell, repeats))
 }
 
 // Returns the same place in each section, including this one. The emblem has just the one.

@@ -60,3 +60,34 @@ test "neither the tip of a corner nor a short waist is a flaw, at any angle" {
 
   expect find(made, ready, 5 + turn % 4 * 2) == []
 }
+
+test "a thicker wall is a sliver if it's narrow right across" {
+  ready = Blank(12)
+  for (gap, expected) in [(7.0, 1), (9.0, 0)] {
+    var made = copy ready.frame
+    for x in [0.5, 11.5 + gap] { cut_line(edit made, ready, 11, [Vector { x, y: 0.5 }]) }
+    expect find(made, ready, 11).size == expected
+  }
+}
+
+test "a thin wall with a free end is a sliver, unless it's as stubby as a corner's tip" {
+  limit = each(5, 7, 9, 11)
+  for (length, expected) in [(5, 1), (4, 0)] {
+    made = boxes([(270, 280, 30, 40), (301, 280, 30, 40), (300, 280, 1, 40 - length)])
+    expect kinds_in(made, limit) == List.filled(expected, sliver)
+  }
+}
+
+test "a thin wall between two sharp points is a sliver, though a coin can reach into it" {
+  made = boxes([(270, 270, 30, 30), (302, 302, 30, 30)])
+  expect not narrow.narrow_cells(made, 7).at(301, 300)
+  expect kinds_in(made, 7) == [sliver]
+}
+
+test "a pin of wood is a sliver, even if only one section has it" {
+  ready = Blank(12)
+  var made = copy ready.frame
+  cut_line(edit made, ready, 39, [Vector { y: -200.0 }])
+  made.set(300, 100, :wood)
+  expect kinds_in(made, 7) == [Kind { material: :wood, zone: :border }]
+}

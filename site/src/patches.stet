@@ -7,10 +7,10 @@ pub data Cell { x: Coordinate, y: Coordinate }
 
 pub fn Cell.center(self) -> Vector { grid.center_of(@x, @y) }
 
-const sides = [(-1, 0), (1, 0), (0, -1), (0, 1)]
+pub const sides = [(-1, 0), (1, 0), (0, -1), (0, 1)]
 const sides_and_corners = [(-1, 0), (1, 0), (0, -1), (0, 1), (-1, -1), (1, -1), (-1, 1), (1, 1)]
 
-fn Cell.moved(self, step: (Int, Int)) -> Cell? {
+pub fn Cell.moved(self, step: (Int, Int)) -> Cell? {
   Cell { x: try Coordinate.of(@x + step.0), y: try Coordinate.of(@y + step.1) }
 }
 
@@ -25,9 +25,22 @@ pub fn Cell.is_at_or_around(self, is_wanted: fn(Cell) -> Bool) -> Bool {
 pub data Patch { material: Material, cells: List<Cell> } where cells.size > 0
 
 pub fn among(take chosen: Grid<Bool>, plan: Plan) -> List<Patch> {
+  claim every it: Cell {
+    if (old chosen).at(it.x, it.y) { not result.is_empty() }
+  }
+
   var found = List<Patch>()
   for y in 0..grid.side {
+    invariant if found.is_empty() {
+      identical(chosen, old chosen) and every it: Cell { it.y >= y or not chosen.at(it.x, it.y) }
+    }
+
     for x in 0..grid.side {
+      invariant if found.is_empty() {
+        identical(chosen, old chosen)
+          and every it: Cell { (it.y, it.x) >= (y, x) or not chosen.at(it.x, it.y) }
+      }
+
       if chosen.at(x, y) { found.push(take_patch(edit chosen, plan, Cell { x, y })) }
     }
   }
@@ -70,6 +83,8 @@ fn Patch.farthest_from(self, point: Vector) -> Vector {
 }
 
 pub fn cells_in(patches: [Patch]) -> Grid<Bool> {
+  claim patches.is_empty() == every it: Cell { not result.at(it.x, it.y) }
+
   var is_in = Grid.filled(false)
   for patch in patches {
     for cell in patch.cells { is_in.set(cell.x, cell.y, true) }
@@ -77,6 +92,8 @@ pub fn cells_in(patches: [Patch]) -> Grid<Bool> {
 
   is_in
 }
+
+pub fn Patch.overlaps(self, marked: Grid<Bool>) -> Bool { @cells.any(it => marked.at(it.x, it.y)) }
 
 // The cells that touch the other material.
 pub fn Patch.edge(self, plan: Plan) -> List<Cell> {

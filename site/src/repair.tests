@@ -1,6 +1,6 @@
 import math { tau }
 import ./mark { Mark, Tool }
-import ./shapes { boxes, near_miss, scribble }
+import ./shapes { boxes, cut_line, near_miss, scribble }
 import ./vector { Vector }
 
 fn repaired(take plan: Plan, kinds: [Kind], limit: Limit) -> Plan {
@@ -86,4 +86,39 @@ fn are_joined(points: (Vector, Vector), plan: Plan) -> Bool {
   }
 
   wet.has((grid.coordinate_of(points.1.x), grid.coordinate_of(points.1.y)))
+}
+
+test "a wall that the grid breaks in some sections is counted and cut in all of them" {
+  (ready, limit) = (Blank(13), each(5, 7, 9, 11))
+  var made = copy ready.frame
+  for y in [-194.3, -205.8] { cut_line(edit made, ready, 11, [Vector { y }]) }
+  sides = List.filled_by(13, section => {
+    angle = tau * F64(section) / 13.0
+    (Vector.polar(angle, 197.0), Vector.polar(angle, 203.0))
+  })
+
+  expect 0 < sides.count(it => are_joined(it, made)) < 13
+  expect flaws.find(made, ready, limit).size == 13
+  runs.apply(plan_for(flaws.kinds, made, ready, limit), edit made)
+  expect sides.all(it => are_joined(it, made)) and flaws.find(made, ready, limit) == []
+}
+
+test "a wall that's left by filling a fine groove is a sliver, and Repair all cuts it too" {
+  ready = Blank(12)
+  var made = copy ready.frame
+  for x in [-6.5, 7.5] { cut_line(edit made, ready, 11, [Vector { x, y: 0.5 }]) }
+  cut_line(edit made, ready, 3, [Vector { x: 0.5, y: -30.0 }, Vector { x: 0.5, y: 30.0 }])
+  filled = repaired(made, [Kind { material: :groove, zone: :emblem }], 11)
+  expect flaws.find(filled, ready, 11).map(it => it.material) == [:wood]
+  whole = repaired(made, flaws.kinds, 11)
+  expect whole.at(300, 300) == :groove and whole.at(300, 320) == :wood
+  expect flaws.find(whole, ready, 11) == []
+}
+
+test "a wall between two sharp points is mended by blunting them" {
+  made = boxes([(270, 270, 30, 30), (302, 302, 30, 30)])
+  blunted = repaired(made, [Kind { material: :wood, zone: :emblem }], 7)
+  expect blunted.at(299, 299) == :wood and blunted.at(302, 302) == :wood
+  expect runs.between(made, blunted).all(it => it.material == :wood)
+  expect flaws.find(blunted, Blank(12), 7) == []
 }
