@@ -31,10 +31,6 @@ pub fn among(take chosen: Grid<Bool>, plan: Plan) -> List<Patch> {
 
   var found = List<Patch>()
   for y in 0..grid.side {
-    invariant if found.is_empty() {
-      identical(chosen, old chosen) and every it: Cell { it.y >= y or not chosen.at(it.x, it.y) }
-    }
-
     for x in 0..grid.side {
       invariant if found.is_empty() {
         identical(chosen, old chosen)

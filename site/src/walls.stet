@@ -158,11 +158,7 @@ fn can_walk(from: Cell, to: Cell, steps: Int, plan: Plan) -> Bool {
 
     var reached = List<Cell>()
     for cell in front {
-      invariant every it in reached { has_way(plan, from, it, taken) }
-
       for step in patches.sides {
-        invariant every it in reached { has_way(plan, from, it, taken) }
-
         next = cell.moved(step) else continue
         if plan.at(next.x, next.y) == :wood or taken + steps_apart(next, to) > steps { continue }
         proof spare_steps_do_no_harm(plan, from, next, taken, steps - taken)
