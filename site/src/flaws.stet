@@ -1,12 +1,11 @@
 // Finds the slivers of wood that would chip, and the grooves that are too fine for dough.
-import math { tau }
 import ./blank { Blank, Zone }
 import ./border { Repeats }
-import ./grid { Grid, coordinate_of }
+import ./grid { Grid }
 import ./narrow { Limit }
 import ./patches { Cell, Patch }
 import ./plan { Material, Plan }
-import ./vector { Vector }
+import ./suspects { copies }
 import ./walls { Crossing, has_thin_wall, spans_thin_wall }
 
 // A flaw of wood is a sliver, and a flaw of groove is a fine groove.
@@ -58,31 +57,19 @@ fn pinches_among(
 
 // The very tip of any corner is narrow, and does no harm. So a narrow patch is only a flaw if it's
 // longer than the limit, is joined to nothing else of its material, or has a wall in it.
-//
-// Each copy of the border falls on the grid a little differently, and a repair has to leave them
-// alike. So a cell is flawed if it's narrow in every copy, and harmful in any. Wood that's thinner
-// than a cell may be missing from some copies, and is judged by the others.
+// In the border, a suspect is flawed if it's harmful in any section.
 fn narrow_flaws(crossings: [Crossing], plan: Plan, blank: Blank, limit: Limit) -> List<Patch> {
   is_narrow = narrow.narrow_cells(plan, limit)
-  is_suspect = Grid.filled_by((x, y) => {
-    is_narrow.at(x, y)
-      and blank.zones.at(x, y) is not none
-      and copies(Cell { x, y }, blank.repeats).all(twin => {
-        is_near(twin, is_narrow, plan.at(x, y), plan)
-          or (plan.at(x, y) == :wood and not is_near_wood(twin, plan, _ => true))
-      })
-  })
-
-  suspects = patches.among(is_suspect, plan)
-  var harmful =
-    suspects.filter(it => it.length() > F64(limit) or stands_alone(it, plan, is_suspect))
+  is_suspect = suspects.among(is_narrow, plan, blank, limit)
+  parts = patches.among(is_suspect, plan)
+  var harmful = parts.filter(it => it.length() > F64(limit) or it.stands_alone(is_suspect, plan))
   is_wall = walls_to_cut(crossings, harmful, is_narrow, plan, blank.repeats, limit)
-  harmful += suspects.filter(it => it.overlaps(is_wall))
+  harmful += parts.filter(it => it.overlaps(is_wall))
   is_harmful = patches.cells_in(harmful)
   is_flawed = Grid.filled_by((x, y) => {
     is_suspect.at(x, y)
       and copies(Cell { x, y }, blank.repeats)
-        .any(twin => is_near(twin, is_harmful, plan.at(x, y), plan))
+        .any(twin => twin.is_near(is_harmful, plan.at(x, y), plan))
   })
 
   grouped(is_flawed, harmful.filter(it => it.material == :wood), plan, blank.repeats)
@@ -105,7 +92,7 @@ fn walls_to_cut(
     not it.wood.overlaps(is_known)
       and copies_of(it.wood, repeats).all(twin => {
         plan.at(twin.x, twin.y) == :groove
-          or is_near(twin, is_crossed, :wood, plan)
+          or twin.is_near(is_crossed, :wood, plan)
           or not is_near_wood(twin, plan, near => not is_narrow.at(near.x, near.y))
       })
       and it.is_wall(plan, limit)
@@ -130,19 +117,6 @@ fn grouped(is_flawed: Grid<Bool>, slivers: [Patch], plan: Plan, repeats: Repeats
   })
 }
 
-fn stands_alone(patch: Patch, plan: Plan, is_suspect: Grid<Bool>) -> Bool {
-  not patch.cells.any(cell => {
-    cell.is_beside(
-      next => plan.at(next.x, next.y) == patch.material and not is_suspect.at(next.x, next.y)
-    )
-  })
-}
-
-// Whether this cell, or one that touches it, is marked and is of this material.
-fn is_near(cell: Cell, marked: Grid<Bool>, material: Material, plan: Plan) -> Bool {
-  cell.is_at_or_around(near => marked.at(near.x, near.y) and plan.at(near.x, near.y) == material)
-}
-
 fn is_near_wood(cell: Cell, plan: Plan, is_wanted: fn(Cell) -> Bool) -> Bool {
   cell.is_at_or_around(near => plan.at(near.x, near.y) == :wood and is_wanted(near))
 }
@@ -154,14 +128,4 @@ fn in_every_copy(patch: Patch, plan: Plan, repeats: Repeats) -> Patch {
 
 fn copies_of(patch: Patch, repeats: Repeats) -> List<Cell> {
   patch.cells.flat_map(cell => copies(cell, repeats))
-}
-
-// Returns the same place in each section, including this one. The emblem has just the one.
-fn copies(cell: Cell, repeats: Repeats) -> List<Cell> {
-  if blank.zone_near(cell.center()) == :emblem { return [cell] }
-  (angle, radius) = (cell.center().angle(), cell.center().length())
-  List.filled_by(repeats, section => {
-    twin = Vector.polar(angle + tau * F64(section) / F64(repeats), radius)
-    Cell { x: coordinate_of(twin.x), y: coordinate_of(twin.y) }
-  })
 }

@@ -1,5 +1,7 @@
+import math { tau }
 import ./mark { Mark, Tool }
 import ./shapes { boxes, cut_line, near_miss }
+import ./vector { Vector }
 
 const sliver = Kind { material: :wood, zone: :emblem }
 const fine_groove = Kind { material: :groove, zone: :emblem }
@@ -90,4 +92,30 @@ test "a pin of wood is a sliver, even if only one section has it" {
   cut_line(edit made, ready, 39, [Vector { y: -200.0 }])
   made.set(300, 100, :wood)
   expect kinds_in(made, 7) == [Kind { material: :wood, zone: :border }]
+}
+
+test "a pinhole is a fine groove, even if only one section has it" {
+  ready = Blank(12)
+  var made = copy ready.frame
+  made.set(300, 100, :groove)
+  expect kinds_in(made, 7) == [Kind { material: :groove, zone: :border }]
+}
+
+test "a speck is a flaw, even where the other sections have the edge of a broad part" {
+  (y, material) = each((101, Material.wood), (100, Material.groove))
+  ready = Blank(12)
+  var made = copy ready.frame
+  cut_line(edit made, ready, 11, [Vector { x: -20.0, y: -204.5 }, Vector { x: 20.0, y: -204.5 }])
+  made = with_speck(made, Cell { x: 300, y }, material)
+  expect kinds_in(made, 7) == [Kind { material, zone: :border }]
+}
+
+// Puts a speck of this material here, with a cell of the other all round it.
+fn with_speck(take plan: Plan, cell: Cell, material: Material) -> Plan {
+  for y in cell.y - 1..=cell.y + 1 {
+    for x in cell.x - 1..=cell.x + 1 { plan.set(x, y, material.opposite()) }
+  }
+
+  plan.set(cell.x, cell.y, material)
+  plan
 }

@@ -22,6 +22,11 @@ pub fn Cell.is_at_or_around(self, is_wanted: fn(Cell) -> Bool) -> Bool {
   is_wanted(self) or sides_and_corners.any(step => @moved(step) is some(next) and is_wanted(next))
 }
 
+// Whether this cell, or one that touches it, is marked and is of this material.
+pub fn Cell.is_near(self, marked: Grid<Bool>, material: Material, plan: Plan) -> Bool {
+  @is_at_or_around(near => marked.at(near.x, near.y) and plan.at(near.x, near.y) == material)
+}
+
 pub data Patch { material: Material, cells: List<Cell> } where cells.size > 0
 
 pub fn among(take chosen: Grid<Bool>, plan: Plan) -> List<Patch> {
@@ -90,6 +95,13 @@ pub fn cells_in(patches: [Patch]) -> Grid<Bool> {
 }
 
 pub fn Patch.overlaps(self, marked: Grid<Bool>) -> Bool { @cells.any(it => marked.at(it.x, it.y)) }
+
+// Whether a patch of marked cells is joined to nothing else of its material.
+pub fn Patch.stands_alone(self, marked: Grid<Bool>, plan: Plan) -> Bool {
+  not @cells.any(cell => {
+    cell.is_beside(next => plan.at(next.x, next.y) == @material and not marked.at(next.x, next.y))
+  })
+}
 
 // The cells that touch the other material.
 pub fn Patch.edge(self, plan: Plan) -> List<Cell> {

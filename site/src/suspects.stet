@@ -1,0 +1,47 @@
+// Which narrow cells may be flaws. Each section of the border falls on the grid a little
+// differently, and a repair has to leave them alike. So a cell is only a suspect if it's narrow in
+// every section, or is part of a speck.
+import math { tau }
+import ./blank { Blank }
+import ./border { Repeats }
+import ./grid { Grid, coordinate_of }
+import ./narrow { Limit }
+import ./patches { Cell }
+import ./plan { Material, Plan }
+import ./vector { Vector }
+
+pub fn among(is_narrow: Grid<Bool>, plan: Plan, blank: Blank, limit: Limit) -> Grid<Bool> {
+  is_in_speck = specks(is_narrow, plan, limit)
+  Grid.filled_by((x, y) => {
+    cell = Cell { x, y }
+    is_narrow.at(x, y)
+      and blank.zones.at(x, y) is not none
+      and (is_in_speck.at(x, y)
+        or copies(cell, blank.repeats).all(twin => is_narrow_too(twin, cell, is_narrow, plan)))
+  })
+}
+
+// A speck stands alone, and is over a cell short of the limit, so the grid can't be to blame.
+fn specks(is_narrow: Grid<Bool>, plan: Plan, limit: Limit) -> Grid<Bool> {
+  parts = patches.among(is_narrow, plan)
+  patches.cells_in(
+    parts.filter(it => it.stands_alone(is_narrow, plan) and it.length() <= F64(limit - 2))
+  )
+}
+
+// A twin may be a cell off, and a part that's thinner than a cell may be missing from its section.
+fn is_narrow_too(twin: Cell, cell: Cell, is_narrow: Grid<Bool>, plan: Plan) -> Bool {
+  material = plan.at(cell.x, cell.y)
+  twin.is_near(is_narrow, material, plan)
+    or not twin.is_at_or_around(near => plan.at(near.x, near.y) == material)
+}
+
+// Returns the same place in each section, including this one. The emblem has just the one.
+pub fn copies(cell: Cell, repeats: Repeats) -> List<Cell> {
+  if blank.zone_near(cell.center()) == :emblem { return [cell] }
+  (angle, radius) = (cell.center().angle(), cell.center().length())
+  List.filled_by(repeats, section => {
+    twin = Vector.polar(angle + tau * F64(section) / F64(repeats), radius)
+    Cell { x: coordinate_of(twin.x), y: coordinate_of(twin.y) }
+  })
+}
