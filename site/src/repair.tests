@@ -1,4 +1,5 @@
 import math { tau }
+import ./inspector { stranded_cells }
 import ./mark { Mark, Tool }
 import ./shapes { boxes, cut_line, near_miss, scribble }
 import ./vector { Vector }
@@ -25,12 +26,15 @@ test "two hairlines side by side become one sound groove" {
 
 test "one repair leaves a scribble with no flaws, and its sections alike" {
   set_time_limit(5m)
-  seed = each(0..20)
+
+  // The last seeds once left a pin in some sections, where the coin only just fit in another.
+  seed = each(List.filled_by(20, it => it) + [31, 41, 54])
   (ready, limit) = (Blank(scribble(seed).repeats), 5 + seed % 4 * 2)
   var made = scribble(seed).cut_into(ready)
   expect not flaws.find(made, ready, limit).is_empty()
   runs.apply(plan_for(flaws.kinds, made, ready, limit), edit made)
   expect flaws.find(made, ready, limit) == []
+  expect stranded_cells(made, limit) == []
 
   // This is out of some 30,000 cells, and allows for where the grid puts the end of each repair.
   expect mismatches(made, ready) <= 12

@@ -32,8 +32,23 @@ fn specks(is_narrow: Grid<Bool>, plan: Plan, limit: Limit) -> Grid<Bool> {
 // A twin may be a cell off, and a part that's thinner than a cell may be missing from its section.
 fn is_narrow_too(twin: Cell, cell: Cell, is_narrow: Grid<Bool>, plan: Plan) -> Bool {
   material = plan.at(cell.x, cell.y)
-  twin.is_near(is_narrow, material, plan)
-    or not twin.is_at_or_around(near => plan.at(near.x, near.y) == material)
+
+  // Here the coin only just fits in the twin's section. Paring this cell would leave a pin or a
+  // pinhole in the others, which that coin would then excuse.
+  if is_broad_in(material, twin, is_narrow, plan)
+      and not cell.is_at_or_around(near => is_by_broad(material, near, is_narrow, plan)) {
+    return false
+  }
+
+  twin.is_near(is_narrow, material, plan) or not is_by_broad(material, twin, is_narrow, plan)
+}
+
+fn is_broad_in(material: Material, cell: Cell, is_narrow: Grid<Bool>, plan: Plan) -> Bool {
+  plan.at(cell.x, cell.y) == material and not is_narrow.at(cell.x, cell.y)
+}
+
+fn is_by_broad(material: Material, cell: Cell, is_narrow: Grid<Bool>, plan: Plan) -> Bool {
+  cell.is_at_or_around(near => is_broad_in(material, near, is_narrow, plan))
 }
 
 // Returns the same place in each section, including this one. The emblem has just the one.

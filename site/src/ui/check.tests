@@ -83,7 +83,7 @@ test "a repaired border is checked again when its repeats change" {
 
 test "a tangle that can't all be repaired isn't called sound" {
   tab = open_empty()
-  tab.store(:local, "design", json.encode(scribble(2850)))
+  tab.store(:local, "design", json.encode(scribble(114)))
   tab.type("Narrowest part allowed", "9")
   settle()
   tab.click("Repair all")
