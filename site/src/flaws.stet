@@ -62,7 +62,8 @@ fn narrow_flaws(crossings: [Crossing], plan: Plan, blank: Blank, limit: Limit) -
   is_narrow = narrow.narrow_cells(plan, limit)
   is_suspect = suspects.among(is_narrow, plan, blank, limit)
   parts = patches.among(is_suspect, plan)
-  var harmful = parts.filter(it => it.length() > F64(limit) or it.stands_alone(is_suspect, plan))
+  var harmful =
+    parts.filter(it => is_too_long(it, plan, limit) or it.stands_alone(is_suspect, plan))
   is_wall = walls_to_cut(crossings, harmful, is_narrow, plan, blank.repeats, limit)
   harmful += parts.filter(it => it.overlaps(is_wall))
   is_harmful = patches.cells_in(harmful)
@@ -73,6 +74,13 @@ fn narrow_flaws(crossings: [Crossing], plan: Plan, blank: Blank, limit: Limit) -
   })
 
   grouped(is_flawed, harmful.filter(it => it.material == :wood), plan, blank.repeats)
+}
+
+// The coin stops short of the round end of a line that's as wide as the limit, and leaves a narrow
+// rind around it. That can be a little longer than the limit, and is no flaw.
+fn is_too_long(patch: Patch, plan: Plan, limit: Limit) -> Bool {
+  patch.is_longer_than(limit + 2)
+    or (patch.is_longer_than(limit) and not narrow.is_rind(patch, plan, limit))
 }
 
 // Marks the walls that are narrow right across, in every copy that has them. Those in known flaws

@@ -1,4 +1,5 @@
 import math { tau }
+import random
 import ./mark { Mark, Tool }
 import ./shapes { boxes, cut_line, near_miss }
 import ./vector { Vector }
@@ -37,6 +38,44 @@ test "a line in the border is a flaw at every angle if it's too fine, and otherw
     var made = copy thirteen.frame
     Mark.drawn(Tool { nib: :line, width }, stroke, 13).cut_into(edit made, thirteen)
     expect find(made, thirteen, limit).size == expected
+  }
+}
+
+test "a long, slanting line that's as wide as the limit has no flaw, even at its ends" {
+  set_time_limit(2m)
+  (ready, limit, degrees) = (Blank(12), each(5, 7, 9, 11), each(1.0, 10.0, 20.0, 80.0))
+  var made = copy ready.frame
+  half = Vector.polar(degrees * tau / 360.0, 80.0)
+  for offset in [-70.4, -35.2, 0.0, 35.2, 70.4] {
+    middle = Vector.polar(half.angle() + tau / 4.0, offset)
+    cut_line(edit made, ready, limit, [middle - half, middle + half])
+  }
+
+  expect find(made, ready, limit) == []
+}
+
+test "a dash at any angle is sound if it's as wide as the limit, and a flaw if it's two cells less" {
+  set_time_limit(2m)
+  seed = each(0..16)
+  (ready, limit) = (Blank(12), 5 + seed % 4 * 2)
+  for (width, expected) in [(limit, 0), (limit - 2, 16)] {
+    var rng = random.new(seed), made = copy ready.frame
+    for place in 0..16 {
+      corner = Vector { x: F64(place % 4), y: F64(place / 4) } * 48.0
+      middle = corner + Vector { x: rng.float() - 72.0, y: rng.float() - 72.0 }
+      half = Vector.polar(rng.float() * tau, 4.0 + rng.float() * 7.0)
+      cut_line(edit made, ready, width, [middle - half, middle + half])
+    }
+
+    expect kinds_in(made, limit) == List.filled(expected, fine_groove)
+  }
+}
+
+test "a hairline that sticks out of a broad groove is a flaw once it's longer than the limit" {
+  limit = each(5, 7, 9, 11)
+  for (length, expected) in [(limit, 0), (limit + 1, 1)] {
+    made = boxes([(250, 280, 30, 41), (280, 300, length, 1)])
+    expect kinds_in(made, limit) == List.filled(expected, fine_groove)
   }
 }
 

@@ -1,7 +1,8 @@
 // What it means for a part of the plan to be narrower than the limit. Picture a coin as wide as the
 // limit. A cell is broad if the coin can cover it while lying on that cell's material alone.
 import ./distance { squared_distance }
-import ./grid { Coordinate, Grid }
+import ./grid { Coordinate, Grid, side }
+import ./patches { Cell, Patch }
 import ./plan { Material, Plan }
 
 pub const lowest_limit = 5
@@ -34,8 +35,8 @@ pub spec fn coin_fits(
 }
 
 // The coin is a whole limit across along a row or a column, and a little less on a slant. If it
-// were any fuller, the jagged sides of a slanting line would make it narrow when it's as wide as
-// the limit.
+// were any fuller, it wouldn't fit in a slanting line that's as wide as the limit. Even so, it
+// misses some cells of such a line's jagged sides and round ends, and flaws.stet allows for those.
 pub spec fn is_under_coin(limit: Limit, squared_from_center: Int) -> Bool {
   claim if result { 4 * squared_from_center < limit * limit }
 
@@ -79,4 +80,34 @@ fn under_coins(centers: Grid<Bool>, limit: Limit) -> Grid<Bool> {
   beyond_edge = u16((limit - 1) * (limit - 1) / 4 + 2)
   to_center = distance.to_nearest(centers, beyond_edge)
   Grid.filled_by((x, y) => to_center.at(x, y) < beyond_edge)
+}
+
+// A rind lies within this many cells of one coin.
+const rind_depth = 4
+
+pub fn is_rind(patch: Patch, plan: Plan, limit: Limit) -> Bool {
+  (first, reach) = (patch.cells[0], limit / 2 + rind_depth)
+  for y in max(first.y - reach, 0)..=min(first.y + reach, side - 1) {
+    for x in max(first.x - reach, 0)..=min(first.x + reach, side - 1) {
+      center = Cell { x, y }
+      if patch.cells.all(it => 4 * center.squared_span(it) <= (limit + 2 * rind_depth).pow(2))
+          and can_rest(plan, patch.material, limit, center) {
+        return true
+      }
+    }
+  }
+
+  false
+}
+
+// Whether a coin that's centered here lies on this material alone.
+fn can_rest(plan: Plan, material: Material, limit: Limit, center: Cell) -> Bool {
+  for y in max(center.y - limit / 2, 0)..=min(center.y + limit / 2, side - 1) {
+    for x in max(center.x - limit / 2, 0)..=min(center.x + limit / 2, side - 1) {
+      is_under = 4 * (center.squared_span(Cell { x, y }) - 1) <= (limit - 1) * (limit - 1)
+      if is_under and plan.at(x, y) != material { return false }
+    }
+  }
+
+  true
 }

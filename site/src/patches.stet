@@ -7,6 +7,11 @@ pub data Cell { x: Coordinate, y: Coordinate }
 
 pub fn Cell.center(self) -> Vector { grid.center_of(@x, @y) }
 
+// The square of the distance between two cells' centers.
+pub fn Cell.squared_span(self, other: Cell) -> Int {
+  (@x - other.x) * (@x - other.x) + (@y - other.y) * (@y - other.y)
+}
+
 pub const sides = [(-1, 0), (1, 0), (0, -1), (0, 1)]
 const sides_and_corners = [(-1, 0), (1, 0), (0, -1), (0, 1), (-1, -1), (1, -1), (-1, 1), (1, 1)]
 
@@ -68,19 +73,9 @@ fn take_patch(edit remaining: Grid<Bool>, plan: Plan, start: Cell) -> Patch {
   Patch { material, cells }
 }
 
-// Roughly how long the patch is from end to end, in cells.
-pub fn Patch.length(self) -> F64 {
-  one_end = @farthest_from(@cells[0].center())
-  (@farthest_from(one_end) - one_end).length() + 1.0
-}
-
-fn Patch.farthest_from(self, point: Vector) -> Vector {
-  var farthest = point
-  for cell in @cells {
-    if (cell.center() - point).length() > (farthest - point).length() { farthest = cell.center() }
-  }
-
-  farthest
+// Whether the patch is more than this many cells from end to end.
+pub fn Patch.is_longer_than(self, length: Int) -> Bool {
+  @cells.any(a => @cells.any(b => a.squared_span(b) > (length - 1) * (length - 1)))
 }
 
 pub fn cells_in(patches: [Patch]) -> Grid<Bool> {

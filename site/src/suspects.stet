@@ -25,7 +25,7 @@ pub fn among(is_narrow: Grid<Bool>, plan: Plan, blank: Blank, limit: Limit) -> G
 fn specks(is_narrow: Grid<Bool>, plan: Plan, limit: Limit) -> Grid<Bool> {
   parts = patches.among(is_narrow, plan)
   patches.cells_in(
-    parts.filter(it => it.stands_alone(is_narrow, plan) and it.length() <= F64(limit - 2))
+    parts.filter(it => it.stands_alone(is_narrow, plan) and not it.is_longer_than(limit - 2))
   )
 }
 

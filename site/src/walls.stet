@@ -92,7 +92,7 @@ fn crossings_from(from: Cell, plan: Plan, limit: Limit) -> List<Crossing> {
       }
 
       to = Cell { x, y }
-      if (y == from.y and x <= from.x) or squared_span(from, to) > limit * limit { continue }
+      if (y == from.y and x <= from.x) or from.squared_span(to) > limit * limit { continue }
       if faces(to, from, plan) and faces(from, to, plan) {
         found.push(Crossing { from, to, wood: wood_between(from, to, plan) })
       }
@@ -131,7 +131,7 @@ fn wood_between(from: Cell, to: Cell, plan: Plan) -> Patch {
 pub fn Crossing.is_thin(self, limit: Limit) -> Bool {
   claim result == are_close(@from, @to, limit)
 
-  4 * squared_span(@from, @to) <= (limit + 2) * (limit + 2)
+  4 * @from.squared_span(@to) <= (limit + 2) * (limit + 2)
 }
 
 // The grid draws a sharp tip out by up to this many cells.
@@ -175,5 +175,3 @@ fn can_walk(from: Cell, to: Cell, steps: Int, plan: Plan) -> Bool {
 }
 
 fn steps_apart(a: Cell, b: Cell) -> Int { (a.x - b.x).abs() + (a.y - b.y).abs() }
-
-fn squared_span(a: Cell, b: Cell) -> Int { (a.x - b.x) * (a.x - b.x) + (a.y - b.y) * (a.y - b.y) }
