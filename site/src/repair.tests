@@ -1,5 +1,5 @@
 import math { tau }
-import ./inspector { stranded_cells }
+import ./inspector { has_like_pieces, misplaced_cells, stranded_cells }
 import ./mark { Mark, Tool }
 import ./shapes { boxes, cut_line, near_miss, scribble }
 import ./vector { Vector }
@@ -35,27 +35,8 @@ test "one repair leaves a scribble with no flaws, and its sections alike" {
   runs.apply(plan_for(flaws.kinds, made, ready, limit), edit made)
   expect flaws.find(made, ready, limit) == []
   expect stranded_cells(made, limit) == []
-
-  // This is out of some 30,000 cells, and allows for where the grid puts the end of each repair.
-  expect mismatches(made, ready) <= 12
-}
-
-// Counts the border's cells whose material isn't found near the same place in another section.
-fn mismatches(plan: Plan, blank: Blank) -> Int {
-  var count = 0
-  for y in 0..grid.side by 2 {
-    for x in 0..grid.side by 2 {
-      if blank.zones.at(x, y) != :border { continue }
-      point = grid.center_of(x, y)
-      twin = Vector.polar(point.angle() + tau / F64(blank.repeats), point.length())
-      (left, top) = (grid.coordinate_of(twin.x) - 3, grid.coordinate_of(twin.y) - 3)
-      if not 49.any_below(it => plan.at(left + it % 7, top + it / 7) == plan.at(x, y)) {
-        count += 1
-      }
-    }
-  }
-
-  count
+  expect misplaced_cells(made, ready) == []
+  expect has_like_pieces(made, ready)
 }
 
 test "a line that's on the edge of the limit is treated alike in every section" {
@@ -64,7 +45,7 @@ test "a line that's on the edge of the limit is treated alike in every section" 
   stroke = [Vector { x: -20.0, y: -180.0 }, Vector { x: 20.0, y: -210.0 }]
   Mark.drawn(Tool { nib: :line, width: 6 }, stroke, ready.repeats).cut_into(edit made, ready)
   runs.apply(plan_for(flaws.kinds, made, ready, 7), edit made)
-  expect mismatches(made, ready) == 0
+  expect misplaced_cells(made, ready) == [] and has_like_pieces(made, ready)
 }
 
 test "cutting a thin wall away joins its grooves in each section, and leaves no flaw" {
