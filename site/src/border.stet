@@ -21,6 +21,7 @@ fn turns(repeats: Repeats) -> List<Int> {
   // The copies are evenly spaced, and the last one meets the first with no gap and no overlap.
   claim every index in 1..repeats { result[index] - result[index - 1] == result[1] }
   claim full_turn - result[repeats - 1] == result[1]
+  claim every index, turn in result { turn == index * full_turn / repeats }
 
   List.filled_by(repeats, index => index * (full_turn / repeats))
 }
@@ -29,8 +30,21 @@ fn turns(repeats: Repeats) -> List<Int> {
 pub fn repeated(path: [Vector], repeats: Repeats) -> List<List<Vector>> {
   claim result.size == repeats
   claim every bent_path in result { bent_path.size == path.size }
+  claim every section in 0..repeats {
+    every index, point in path {
+      identical(result[section][index], in_section(point, section, repeats))
+    }
+  }
 
   turns(repeats).map(turn => path.map(point => bent(point, turn, repeats)))
+}
+
+// Where a point of the strip lies in this section. The sections are counted clockwise from the top.
+spec fn in_section(point: Vector, section: Int, repeats: Repeats) -> Vector {
+  require 0 <= section < repeats
+
+  start = F64(section * full_turn / repeats) / F64(full_turn)
+  Vector.polar((start + point.x / (section_length * F64(repeats))) * tau, -point.y)
 }
 
 fn bent(point: Vector, turn: Int, repeats: Repeats) -> Vector {

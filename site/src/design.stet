@@ -41,6 +41,13 @@ pub fn Design.set_repeats(edit self, repeats: Repeats) {
   claim @repeats == repeats and identical(@emblem, old @emblem)
   claim repeats == old @repeats or not @is_border_repaired()
 
+  // The baker loses nothing else, and the marks keep their order.
+  claim if repeats == old @repeats {
+    identical(@border, old @border)
+  } else {
+    identical(@border, (old @border).filter(step => step is :mark(_) | :lettering(_)))
+  }
+
   if repeats == @repeats { return }
   @repeats = repeats
   @border.retain(step => step is not :repair(_))

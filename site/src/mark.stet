@@ -47,10 +47,21 @@ pub fn Mark.cut_into(self, edit plan: Plan, blank: Blank) {
 
 // Returns where the tool goes, for each copy of the mark.
 pub fn Mark.trails(self, repeats: Repeats) -> List<List<Dab>> {
+  claim result.size == @copy_count(repeats)
+
   @copies(repeats).map(path => @tool.dabs_along(curve.through(path)))
 }
 
+pub spec fn Mark.copy_count(self, repeats: Repeats) -> Int {
+  (if @zone == :border { repeats } else { 1 }) * (if @tool.is_mirrored { 2 } else { 1 })
+}
+
 fn Mark.copies(self, repeats: Repeats) -> List<List<Vector>> {
+  claim result.size == @copy_count(repeats)
+  claim if @zone == :border {
+    identical(result[..repeats], border.repeated(@path, repeats)[..])
+  }
+
   var paths: List<List<Vector>> = [@path]
   if @tool.is_mirrored {
     paths.push(@path.map(point => Vector { x: -point.x, y: point.y }))

@@ -9,21 +9,91 @@ pub Run is Json
 
 pub spec fn Run.covers(self, x: Int, y: Int) -> Bool { y == @y and @first <= x <= @last }
 
-pub fn apply(runs: [Run], edit plan: Plan) {
-  claim every x: Coordinate, y: Coordinate {
-    plan.at(x, y) == (old plan).at(x, y) or any run in runs { run.covers(x, y) }
+// The last run that covers a cell decides its material.
+pub spec fn material_after(runs: [Run], before: Material, x: Int, y: Int) -> Material {
+  claim if any run in runs { run.covers(x, y) } {
+    any run in runs { run.covers(x, y) and run.material == result }
+  } else {
+    result == before
   }
 
-  for run in runs {
-    for x in run.first..=run.last { plan.set(x, run.y, run.material) }
+  last = runs.last() else return before
+  if last.covers(x, y) {
+    last.material
+  } else {
+    material_after(runs[..runs.size - 1], before, x, y)
   }
+}
+
+pub fn apply(runs: [Run], edit plan: Plan) {
+  claim every x: Coordinate, y: Coordinate {
+    plan.at(x, y) == material_after(runs, (old plan).at(x, y), x, y)
+  }
+
+  for done, run in runs {
+    invariant every x: Coordinate, y: Coordinate {
+      plan.at(x, y) == material_after(runs[..done], (old plan).at(x, y), x, y)
+    }
+
+    run.apply(edit plan)
+  }
+}
+
+fn Run.apply(self, edit plan: Plan) {
+  claim every x: Coordinate, y: Coordinate {
+    plan.at(x, y) == if @covers(x, y) { @material } else { (old plan).at(x, y) }
+  }
+
+  for next in @first..@last + 1 {
+    invariant every x: Coordinate, y: Coordinate {
+      plan.at(x, y) == if @covers(x, y) and x < next { @material } else { (old plan).at(x, y) }
+    }
+
+    plan.set(next, @y, @material)
+  }
+}
+
+// Whether these runs cover just the cells where the plans differ, and give them their new material.
+pub spec fn leads_between(runs: [Run], before: Plan, after: Plan) -> Bool {
+  (every run in runs { run.is_change(before, after) })
+    and every x: Coordinate, y: Coordinate { is_accounted_for(runs, before, after, x, y) }
+}
+
+pub spec fn Run.is_change(self, before: Plan, after: Plan) -> Bool {
+  @first <= @last and every x: Coordinate {
+    if @first <= x <= @last {
+      before.at(x, @y) != @material and after.at(x, @y) == @material
+    }
+  }
+}
+
+spec fn is_accounted_for(
+  runs: [Run],
+  before: Plan,
+  after: Plan,
+  x: Coordinate,
+  y: Coordinate,
+) -> Bool {
+  before.at(x, y) == after.at(x, y) or any run in runs { run.covers(x, y) }
 }
 
 // Returns the runs that turn one plan into the other.
 pub fn between(before: Plan, after: Plan) -> List<Run> {
+  claim leads_between(result, before, after)
+
   var found = List<Run>()
   for y in 0..side {
+    invariant every run in found { run.is_change(before, after) }
+    invariant every column: Coordinate, row: Coordinate {
+      row >= y or is_accounted_for(found, before, after, column, row)
+    }
+
     for x in 0..side {
+      invariant every run in found { run.is_change(before, after) }
+      invariant every column: Coordinate, row: Coordinate {
+        (row, column) >= (y, x) or is_accounted_for(found, before, after, column, row)
+      }
+
       material = after.at(x, y)
       if material == before.at(x, y) { continue }
       if found.last() is some(run) and (run.y, run.last, run.material) == (y, x - 1, material) {
