@@ -2,12 +2,12 @@
 import shading { Rgb, Rgba, transparent }
 import ./blank { Blank }
 import ./border { Repeats }
-import ./design { Design }
+import ./design { Design, replays_as_made }
 import ./flaws { Kind }
-import ./grid { Grid }
+import ./grid { Coordinate, Grid }
 import ./mark { Mark }
 import ./mold
-import ./narrow { Limit }
+import ./narrow { Limit, is_broad }
 import ./paint/highlight
 import ./paint/paper
 import ./paint/pastry
@@ -69,16 +69,49 @@ export fn Bench.preview(edit self, order: Order) -> Preview {
   }
 }
 
-pub data Repair { changes: List<Run>, is_complete: Bool }
+// The design with its repair added. It's complete if no flaw of the chosen kinds is left.
+pub data Repair { design: Design, is_complete: Bool }
 
 // This starts again from the design, so it's right even if the pictures haven't caught up.
 export fn repair_for(kinds: [Kind], design: Design, limit: Limit) -> Repair {
+  claim if planned_for(kinds, design, limit) returns planned {
+    result.design.is_repair_of(design, planned)
+  }
+
+  // The next two are about the design that's saved, as it will be cut from now on.
+  claim if plan_of(design) returns before and plan_of(result.design) returns after {
+    every x: Coordinate, y: Coordinate {
+      if is_broad(before, limit, x, y) { after.at(x, y) == before.at(x, y) }
+    }
+  }
+
+  claim if flaws_in(result.design, limit) returns left {
+    result.is_complete == not left.any(kind => kinds.has(kind))
+  }
+
   ready = Blank(design.repeats)
-  var cut = design.cut_into(ready)
+  var cut = design.cut_into(ready), repaired = copy design
   changes = repair.plan_for(kinds, cut, ready, limit)
+  repaired.add_repair(changes)
+  proof replays_as_made(design, repaired, changes, ready)
   runs.apply(changes, edit cut)
+  prove if repaired.cut_into(ready) returns after { identical(after, cut) } by {
+    if repaired.cut_into(ready) returns after { grid.cells_make_the_grid(after, cut) }
+  }
+
   is_complete = not flaws.find(cut, ready, limit).any(flaw => kinds.has(flaws.kind_of(flaw)))
-  Repair { changes, is_complete }
+  Repair { design: repaired, is_complete }
+}
+
+// These three are for the claims.
+fn planned_for(kinds: [Kind], design: Design, limit: Limit) -> List<Run> {
+  repair.plan_for(kinds, plan_of(design), Blank(design.repeats), limit)
+}
+
+fn plan_of(design: Design) -> Plan { design.cut_into(Blank(design.repeats)) }
+
+fn flaws_in(design: Design, limit: Limit) -> List<Kind> {
+  flaws.find(plan_of(design), Blank(design.repeats), limit).map(flaws.kind_of)
 }
 
 // The cake, and both sides of the mold that it comes out of.

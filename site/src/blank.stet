@@ -3,7 +3,7 @@
 import json { Json }
 import math { tau }
 import ./border { Repeats }
-import ./grid { Grid, center_of }
+import ./grid { Coordinate, Grid, center_of }
 import ./mold { Basin }
 import ./plan { Plan }
 import ./vector { Vector }
@@ -24,9 +24,22 @@ pub const floor_depth = 26_000
 pub type Zone = emblem | border
 pub Zone is Json
 
-pub data Blank { repeats: Repeats, basin: Basin, frame: Plan, zones: Grid<Zone?> }
+pub type Blank {
+  pub readonly repeats: Repeats,
+  pub readonly basin: Basin,
+  pub readonly frame: Plan,
+  pub readonly zones: Grid<Zone?>,
+}
+  // The ring parts the zones, and the frame is in neither.
+  claim every x: Coordinate, y: Coordinate {
+    if @zones.at(x, y) is some(zone) {
+      zone == zone_near(center_of(x, y)) and @frame.at(x, y) == :wood
+    }
+  }
 
 pub fn Blank.new(repeats: Repeats) -> Blank {
+  claim result.repeats == repeats
+
   insets = scallop_insets(border.scallop_count(repeats))
   parts = Grid.filled_by((x, y) => part_at(center_of(x, y), insets.at(x, y)))
   Blank {

@@ -2,10 +2,12 @@
 import json { Json }
 import ./blank { Blank, Zone }
 import ./border { Repeats }
-import ./grid { center_of }
+import ./grid { Coordinate, Grid, center_of }
 import ./mark { Mark }
-import ./plan { Plan }
+import ./plan { Material, Plan }
 import ./runs { Run }
+
+part lemmas/design
 
 pub type Step = mark(Mark) | lettering(List<Run>) | repair(List<Run>)
 pub Step is Json
@@ -27,11 +29,41 @@ pub fn Design.replace(edit self, zone: Zone, marks: [Mark]) {
   for drawn in marks { @add_mark(drawn) }
 }
 
+// Each zone keeps its own share of a repair. `replays_as_made` says what that does to the plan.
 pub fn Design.add_repair(edit self, changes: [Run]) {
-  for zone in Zone.all {
-    in_zone = changes.filter(run => blank.zone_near(center_of(run.first, run.y)) == zone)
-    if not in_zone.is_empty() { @steps_in(zone).push(:repair(in_zone)) }
+  claim @is_repair_of(old self, changes)
+
+  (emblem, border) = (share_of(changes, :emblem), share_of(changes, :border))
+  if not emblem.is_empty() { @emblem.push(:repair(emblem)) }
+  if not border.is_empty() { @border.push(:repair(border)) }
+}
+
+pub spec fn Design.is_repair_of(self, before: Design, changes: [Run]) -> Bool {
+  @repeats == before.repeats
+    and is_followed_by(share_of(changes, :emblem), before.emblem, @emblem)
+    and is_followed_by(share_of(changes, :border), before.border, @border)
+}
+
+spec fn is_followed_by(changes: List<Run>, before: [Step], after: [Step]) -> Bool {
+  if changes.is_empty() {
+    identical(after, before)
+  } else {
+    identical(after, before + [Step.repair(changes)])
   }
+}
+
+fn share_of(changes: [Run], zone: Zone) -> List<Run> { changes.filter(run => enters(run, zone)) }
+
+fn enters(run: Run, zone: Zone) -> Bool {
+  claim every x: Coordinate {
+    if run.covers(x, run.y) and zone_of(x, run.y) == zone { result }
+  }
+
+  for x in run.first..run.last + 1 {
+    if zone_of(x, run.y) == zone { return true }
+  }
+
+  false
 }
 
 pub fn Design.is_border_repaired(self) -> Bool { @border.any(step => step is :repair(_)) }
@@ -53,18 +85,47 @@ pub fn Design.set_repeats(edit self, repeats: Repeats) {
   @border.retain(step => step is not :repair(_))
 }
 
+// Each zone is cut by itself, so that its steps can't undo the other's, whichever came first.
 pub fn Design.cut_into(self, blank: Blank) -> Plan {
   require blank.repeats == @repeats
+  claim every x: Coordinate, y: Coordinate {
+    result.at(x, y) == replay(@steps_in(zone_of(x, y)), blank).at(x, y)
+  }
 
-  var made = blank.frame
-  for zone in Zone.all {
-    for step in @steps_in(zone) {
-      match step {
-        :mark(drawn) => drawn.cut_into(edit made, blank)
-        :lettering(changes) | :repair(changes) => runs.apply(changes, edit made)
-      }
+  (emblem, border) = (replay(@emblem, blank), replay(@border, blank))
+  Grid.filled_by((x, y) => if zone_of(x, y) == :emblem { emblem.at(x, y) } else { border.at(x, y) })
+}
+
+// A design with a repair added is cut just as if the repair had been made to its plan.
+pub proof fn replays_as_made(before: Design, after: Design, changes: [Run], blank: Blank) {
+  require after.is_repair_of(before, changes) and blank.repeats == before.repeats
+  claim if before.cut_into(blank) returns plan and after.cut_into(blank) returns repaired {
+    every x: Coordinate, y: Coordinate {
+      repaired.at(x, y) == runs.material_after(changes, plan.at(x, y), x, y)
     }
   }
 
+  a_repair_comes_last(before.emblem, after.emblem, share_of(changes, :emblem), blank)
+  a_repair_comes_last(before.border, after.border, share_of(changes, :border), blank)
+  prove every x: Coordinate, y: Coordinate, material: Material {
+    runs.material_after(share_of(changes, zone_of(x, y)), material, x, y)
+      == runs.material_after(changes, material, x, y)
+  } by {
+    a_share_is_enough(changes, material, x, y)
+  }
+}
+
+fn zone_of(x: Coordinate, y: Coordinate) -> Zone { blank.zone_near(center_of(x, y)) }
+
+fn replay(steps: [Step], blank: Blank) -> Plan {
+  var made = blank.frame
+  for step in steps { step.cut_into(edit made, blank) }
   made
+}
+
+fn Step.cut_into(self, edit plan: Plan, blank: Blank) {
+  match self {
+    :mark(drawn) => drawn.cut_into(edit plan, blank)
+    :lettering(changes) | :repair(changes) => runs.apply(changes, edit plan)
+  }
 }

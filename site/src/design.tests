@@ -1,6 +1,7 @@
 import ./flaws
 import ./mark { Tool }
 import ./repair
+import ./shapes { scribble }
 import ./vector { Vector }
 
 // There's a hairline in each zone.
@@ -40,6 +41,27 @@ test "a later mark cuts through an earlier repair" {
   var made = repaired(flawed())
   made.add_mark(Mark.drawn(Tool { nib: :line, width: 15 }, [Vector {}], 6))
   expect made.cut_into(Blank(6)).at(300, 300) == :groove
+}
+
+test "cutting each zone by itself gives what the baker did, in the order that it was done" {
+  seed = each(0..4)
+  drawn = scribble(seed)
+  ready = Blank(drawn.repeats)
+  var made = Design { repeats: drawn.repeats }, expected = copy ready.frame
+  for index in 0..max(drawn.emblem.size, drawn.border.size) {
+    for steps in [drawn.border, drawn.emblem] {
+      some(:mark(next)) = steps.get(index) else continue
+      made.add_mark(next)
+      next.cut_into(edit expected, ready)
+    }
+
+    // No real repair crosses the ring, as this one does.
+    changes = [Run { y: 200 + index * 9, first: 90, last: 400, material: Material.all[index % 2] }]
+    made.add_repair(changes)
+    for x in 90..=400 { expected.set(x, changes[0].y, changes[0].material) }
+  }
+
+  expect runs.between(expected, made.cut_into(ready)) == []
 }
 
 test "a design reads back as it was saved" {

@@ -4,7 +4,7 @@ import math { pi }
 import ./blank { Blank, Zone }
 import ./border { Repeats }
 import ./curve
-import ./grid { center_of, coordinate_of }
+import ./grid { Coordinate, center_of, coordinate_of }
 import ./plan { Material, Plan }
 import ./vector { Vector }
 
@@ -40,8 +40,24 @@ pub fn Mark.drawn(tool: Tool, stroke: [Vector], repeats: Repeats) -> Mark {
 }
 
 pub fn Mark.cut_into(self, edit plan: Plan, blank: Blank) {
+  claim @stays_in_zone(old plan, plan, blank)
+
   for dabs in @trails(blank.repeats) {
-    for index, dab in dabs { @cut_between(dabs[max(index - 1, 0)], dab, edit plan, blank) }
+    invariant @stays_in_zone(old plan, plan, blank)
+
+    for index, dab in dabs {
+      invariant @stays_in_zone(old plan, plan, blank)
+
+      @cut_between(dabs[max(index - 1, 0)], dab, edit plan, blank)
+    }
+  }
+}
+
+// A mark only leaves its tool's material, and only on the floor of its own zone.
+pub spec fn Mark.stays_in_zone(self, before: Plan, after: Plan, blank: Blank) -> Bool {
+  every x: Coordinate, y: Coordinate {
+    after.at(x, y) == before.at(x, y)
+      or (blank.zones.at(x, y) == @zone and after.at(x, y) == @tool.nib.leaves)
   }
 }
 
@@ -99,6 +115,8 @@ fn Tool.radius_at(self, along: F64, length: F64) -> F64 {
 const tie_breaker = Vector { x: 0.001, y: 0.002 }
 
 fn Mark.cut_between(self, from: Dab, to: Dab, edit plan: Plan, blank: Blank) {
+  claim @stays_in_zone(old plan, plan, blank)
+
   middle = (from.center + to.center) / 2.0
   reach = (to.center - middle).length() + max(from.radius, to.radius)
   for y in coordinate_of(middle.y - reach)..=coordinate_of(middle.y + reach) {

@@ -67,7 +67,7 @@ pub fn set_repeats(count: Repeats) {
 
 pub fn repair(kinds: [Kind]) {
   done = bench.repair_for(kinds, @current, @limit)
-  change(it => it.add_repair(done.changes))
+  change(it => it = done.design)
   if not done.is_complete {
     toasts.show("A few spots couldn’t be repaired. Draw over them, or erase them.", kind: :warning)
   }
