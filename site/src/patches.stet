@@ -3,6 +3,8 @@ import ./grid { Coordinate, Grid }
 import ./plan { Material, Plan }
 import ./vector { Vector }
 
+part lemmas/patches
+
 pub data Cell { x: Coordinate, y: Coordinate }
 
 pub fn Cell.center(self) -> Vector { grid.center_of(@x, @y) }
@@ -10,6 +12,11 @@ pub fn Cell.center(self) -> Vector { grid.center_of(@x, @y) }
 // The square of the distance between two cells' centers.
 pub fn Cell.squared_span(self, other: Cell) -> Int {
   (@x - other.x) * (@x - other.x) + (@y - other.y) * (@y - other.y)
+}
+
+// Whether two cells share a side or a corner, or are the same.
+pub spec fn Cell.touches(self, other: Cell) -> Bool {
+  -1 <= @x - other.x <= 1 and -1 <= @y - other.y <= 1
 }
 
 pub const sides = [(-1, 0), (1, 0), (0, -1), (0, 1)]
@@ -34,20 +41,51 @@ pub fn Cell.is_near(self, marked: Grid<Bool>, material: Material, plan: Plan) ->
 
 pub data Patch { material: Material, cells: List<Cell> } where cells.size > 0
 
-pub fn among(take chosen: Grid<Bool>, plan: Plan) -> List<Patch> {
-  claim every it: Cell {
-    if (old chosen).at(it.x, it.y) { not result.is_empty() }
+// Whether this is one whole patch of the chosen cells.
+pub spec fn Patch.is_whole(self, chosen: Grid<Bool>, plan: Plan) -> Bool {
+  @is_among(chosen, plan) and is_joined(@cells) and every cell in @cells {
+    every next: Cell {
+      if cell.touches(next) and is_chosen(next, @material, chosen, plan) { @cells.has(next) }
+    }
   }
+}
+
+pub spec fn Patch.is_among(self, chosen: Grid<Bool>, plan: Plan) -> Bool {
+  every cell in @cells { is_chosen(cell, @material, chosen, plan) }
+}
+
+spec fn is_chosen(cell: Cell, material: Material, chosen: Grid<Bool>, plan: Plan) -> Bool {
+  chosen.at(cell.x, cell.y) and plan.at(cell.x, cell.y) == material
+}
+
+spec fn is_joined(cells: [Cell]) -> Bool {
+  every later in 1..cells.size {
+    any earlier in 0..later { cells[earlier].touches(cells[later]) }
+  }
+}
+
+pub spec fn is_in(patches: [Patch], cell: Cell) -> Bool {
+  any patch in patches { patch.cells.has(cell) }
+}
+
+pub fn among(take chosen: Grid<Bool>, plan: Plan) -> List<Patch> {
+  claim every patch in result { patch.is_whole(old chosen, plan) }
+  claim every it: Cell { (old chosen).at(it.x, it.y) == is_in(result, it) }
 
   var found = List<Patch>()
   for y in 0..grid.side {
-    for x in 0..grid.side {
-      invariant if found.is_empty() {
-        identical(chosen, old chosen)
-          and every it: Cell { (it.y, it.x) >= (y, x) or not chosen.at(it.x, it.y) }
-      }
+    invariant is_sorted_out(found, chosen, old chosen, plan)
+    invariant every it: Cell { it.y >= y or not chosen.at(it.x, it.y) }
 
-      if chosen.at(x, y) { found.push(take_patch(edit chosen, plan, Cell { x, y })) }
+    for x in 0..grid.side {
+      invariant is_sorted_out(found, chosen, old chosen, plan)
+      invariant every it: Cell { (it.y, it.x) >= (y, x) or not chosen.at(it.x, it.y) }
+
+      if not chosen.at(x, y) { continue }
+      spec before = chosen
+      patch = take_patch(edit chosen, plan, Cell { x, y })
+      proof one_more_patch(found, patch, before, chosen, old chosen, plan)
+      found.push(patch)
     }
   }
 
@@ -55,16 +93,38 @@ pub fn among(take chosen: Grid<Bool>, plan: Plan) -> List<Patch> {
 }
 
 fn take_patch(edit remaining: Grid<Bool>, plan: Plan, start: Cell) -> Patch {
+  proved require remaining.at(start.x, start.y)
+  claim result.is_whole(old remaining, plan) and result.cells.has(start)
+  claim is_left(remaining, old remaining, result.cells)
+
   material = plan.at(start.x, start.y)
   remaining.set(start.x, start.y, false)
   var cells: List<Cell> = [start]
   var visited = 0
   while visited < cells.size {
-    for step in sides_and_corners {
+    invariant 0 <= visited <= cells.size and cells.size > 0 and cells[0] == start
+    invariant is_growing(cells, visited, material, remaining, old remaining, plan)
+
+    for done, step in sides_and_corners {
+      invariant visited < cells.size and cells[0] == start
+      invariant is_growing(cells, visited, material, remaining, old remaining, plan)
+      invariant every taken in 0..done {
+        if cells[visited].moved(sides_and_corners[taken]) is some(it) {
+          not is_chosen(it, material, remaining, plan)
+        }
+      }
+
       next = cells[visited].moved(step) else continue
       if not remaining.at(next.x, next.y) or plan.at(next.x, next.y) != material { continue }
+      prove cells[visited].touches(next)
       remaining.set(next.x, next.y, false)
       cells.push(next)
+    }
+
+    prove every it: Cell {
+      if cells[visited].touches(it) { not is_chosen(it, material, remaining, plan) }
+    } by {
+      a_step_leads_to(cells[visited], it)
     }
 
     visited += 1
@@ -80,13 +140,22 @@ pub fn Patch.is_longer_than(self, length: Int) -> Bool {
 
 pub fn cells_in(patches: [Patch]) -> Grid<Bool> {
   claim patches.is_empty() == every it: Cell { not result.at(it.x, it.y) }
+  claim every it: Cell { result.at(it.x, it.y) == is_in(patches, it) }
 
-  var is_in = Grid.filled(false)
-  for patch in patches {
-    for cell in patch.cells { is_in.set(cell.x, cell.y, true) }
+  var marked = Grid.filled(false)
+  for done, patch in patches {
+    invariant every it: Cell { marked.at(it.x, it.y) == is_in(patches[..done], it) }
+
+    for count, cell in patch.cells {
+      invariant every it: Cell {
+        marked.at(it.x, it.y) == (is_in(patches[..done], it) or patch.cells[..count].has(it))
+      }
+
+      marked.set(cell.x, cell.y, true)
+    }
   }
 
-  is_in
+  marked
 }
 
 pub fn Patch.overlaps(self, marked: Grid<Bool>) -> Bool { @cells.any(it => marked.at(it.x, it.y)) }
