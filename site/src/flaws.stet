@@ -2,11 +2,14 @@
 import ./blank { Blank, Zone }
 import ./border { Repeats }
 import ./grid { Grid }
+import ./harm { is_narrow_floor, is_weak_part }
 import ./narrow { Limit }
-import ./patches { Cell, Patch }
+import ./patches { Cell, Patch, is_in }
 import ./plan { Material, Plan }
 import ./suspects { copies }
 import ./walls { Crossing, has_thin_wall, spans_thin_wall }
+
+part lemmas/flaws
 
 // A flaw of wood is a sliver, and a flaw of groove is a fine groove.
 pub data Kind { material: Material, zone: Zone }
@@ -22,10 +25,30 @@ pub fn kind_of(flaw: Patch) -> Kind {
 // none.
 pub fn find(plan: Plan, blank: Blank, limit: Limit) -> List<Patch> {
   claim if result.is_empty() { not has_thin_wall(plan, limit) }
+  claim has_every_weak_part(result, plan, blank, limit)
+  claim if result.is_empty() {
+    every cells: List<Cell> { not is_weak_part(cells, plan, blank, limit) }
+  }
 
   found = survey(plan, blank, limit)
   pinched = found.pinches.map(it => in_every_copy(it.wood, plan, blank.repeats))
   found.narrow + patches.among(patches.cells_in(pinched), plan)
+}
+
+pub spec fn has_every_weak_part(flaws: [Patch], plan: Plan, blank: Blank, limit: Limit) -> Bool {
+  every cells: List<Cell> {
+    if is_weak_part(cells, plan, blank, limit) {
+      every cell in cells { is_in(flaws, cell) }
+    }
+  }
+}
+
+pub spec fn are_narrow(flaws: [Patch], plan: Plan, blank: Blank, limit: Limit) -> Bool {
+  every flaw in flaws {
+    every cell in flaw.cells {
+      plan.at(cell.x, cell.y) == flaw.material and is_narrow_floor(cell, plan, blank, limit)
+    }
+  }
 }
 
 // A pinch is a thin wall that a repair may not cut through, since a coin can reach into it, as it
@@ -33,6 +56,10 @@ pub fn find(plan: Plan, blank: Blank, limit: Limit) -> List<Patch> {
 pub data Survey { narrow: List<Patch>, pinches: List<Crossing> }
 
 pub fn survey(plan: Plan, blank: Blank, limit: Limit) -> Survey {
+  claim has_every_weak_part(result.narrow, plan, blank, limit)
+  claim are_narrow(result.narrow, plan, blank, limit)
+  claim if result.narrow.is_empty() and result.pinches.is_empty() { not has_thin_wall(plan, limit) }
+
   crossings = walls.crossings(plan, limit)
   found = narrow_flaws(crossings, plan, blank, limit)
   Survey { pinches: pinches_among(crossings, found, plan, limit), narrow: found }
@@ -59,21 +86,46 @@ fn pinches_among(
 // longer than the limit, is joined to nothing else of its material, or has a wall in it.
 // In the border, a suspect is flawed if it's harmful in any section.
 fn narrow_flaws(crossings: [Crossing], plan: Plan, blank: Blank, limit: Limit) -> List<Patch> {
+  claim has_every_weak_part(result, plan, blank, limit)
+  claim are_narrow(result, plan, blank, limit)
+
   is_narrow = narrow.narrow_cells(plan, limit)
   is_suspect = suspects.among(is_narrow, plan, blank, limit)
   parts = patches.among(is_suspect, plan)
-  var harmful =
-    parts.filter(it => is_too_long(it, plan, limit) or it.stands_alone(is_suspect, plan))
-  is_wall = walls_to_cut(crossings, harmful, is_narrow, plan, blank.repeats, limit)
-  harmful += parts.filter(it => it.overlaps(is_wall))
-  is_harmful = patches.cells_in(harmful)
-  is_flawed = Grid.filled_by((x, y) => {
-    is_suspect.at(x, y)
-      and copies(Cell { x, y }, blank.repeats)
-        .any(twin => twin.is_near(is_harmful, plan.at(x, y), plan))
-  })
+  plain = parts.filter(it => is_too_long(it, plan, limit) or it.stands_alone(is_suspect, plan))
+  prove every cells: List<Cell> {
+    if is_weak_part(cells, plan, blank, limit) {
+      every cell in cells { is_in(plain, cell) }
+    }
+  } by {
+    a_weak_part_is_harmful(cells, parts, is_suspect, plan, blank, limit)
+  }
 
+  is_wall = walls_to_cut(crossings, plain, is_narrow, plan, blank.repeats, limit)
+  harmful = plain + parts.filter(it => it.overlaps(is_wall))
+  is_flawed = in_any_section(patches.cells_in(harmful), is_suspect, plan, blank.repeats)
   grouped(is_flawed, harmful.filter(it => it.material == :wood), plan, blank.repeats)
+}
+
+// Marks the suspects that are harmful, in their own section or in another.
+fn in_any_section(
+  is_harmful: Grid<Bool>,
+  is_suspect: Grid<Bool>,
+  plan: Plan,
+  repeats: Repeats,
+) -> Grid<Bool> {
+  claim every it: Cell {
+    if is_suspect.at(it.x, it.y) {
+      result.at(it.x, it.y) or not is_harmful.at(it.x, it.y)
+    } else {
+      not result.at(it.x, it.y)
+    }
+  }
+
+  Grid.filled_by((x, y) => {
+    is_suspect.at(x, y)
+      and copies(Cell { x, y }, repeats).any(twin => twin.is_near(is_harmful, plan.at(x, y), plan))
+  })
 }
 
 // The coin stops short of the round end of a line that's as wide as the limit, and leaves a narrow
@@ -112,8 +164,17 @@ fn walls_to_cut(
 // The grid can break a very thin sliver in some copies of the border. Its pieces are grouped as if
 // it stood whole there, so that it's counted once in each.
 fn grouped(is_flawed: Grid<Bool>, slivers: [Patch], plan: Plan, repeats: Repeats) -> List<Patch> {
+  claim every it: Cell { is_flawed.at(it.x, it.y) == is_in(result, it) }
+  claim every patch in result { patch.is_among(is_flawed, plan) }
+
   var is_grouped = copy is_flawed, unbroken = copy plan
   for twin in slivers.flat_map(it => copies_of(it, repeats)) {
+    invariant every it: Cell {
+      if is_flawed.at(it.x, it.y) {
+        is_grouped.at(it.x, it.y) and unbroken.at(it.x, it.y) == plan.at(it.x, it.y)
+      }
+    }
+
     if is_flawed.at(twin.x, twin.y) { continue }
     is_grouped.set(twin.x, twin.y, true)
     unbroken.set(twin.x, twin.y, :wood)

@@ -43,6 +43,10 @@ pub spec fn is_under_coin(limit: Limit, squared_from_center: Int) -> Bool {
   4 * (squared_from_center - 1) <= (limit - 1) * (limit - 1)
 }
 
+pub spec fn marks_narrow_cells(is_narrow: Grid<Bool>, plan: Plan, limit: Limit) -> Bool {
+  every x: Coordinate, y: Coordinate { is_narrow.at(x, y) == not is_broad(plan, limit, x, y) }
+}
+
 pub fn narrow_cells(plan: Plan, limit: Limit) -> Grid<Bool> {
   claim every x: Coordinate, y: Coordinate { result.at(x, y) == not is_broad(plan, limit, x, y) }
 
@@ -86,11 +90,20 @@ fn under_coins(centers: Grid<Bool>, limit: Limit) -> Grid<Bool> {
 const rind_depth = 4
 
 pub fn is_rind(patch: Patch, plan: Plan, limit: Limit) -> Bool {
-  (first, reach) = (patch.cells[0], limit / 2 + rind_depth)
+  claim if result {
+    any center: Cell {
+      coin_fits(plan, patch.material, limit, center.x, center.y) and every cell in patch.cells {
+        4 * squared_distance(center.x, center.y, cell.x, cell.y)
+          <= (limit + 2 * rind_depth) * (limit + 2 * rind_depth)
+      }
+    }
+  }
+
+  (first, width, reach) = (patch.cells[0], limit + 2 * rind_depth, limit / 2 + rind_depth)
   for y in max(first.y - reach, 0)..=min(first.y + reach, side - 1) {
     for x in max(first.x - reach, 0)..=min(first.x + reach, side - 1) {
       center = Cell { x, y }
-      if patch.cells.all(it => 4 * center.squared_span(it) <= (limit + 2 * rind_depth).pow(2))
+      if patch.cells.all(it => 4 * center.squared_span(it) <= width * width)
           and can_rest(plan, patch.material, limit, center) {
         return true
       }
@@ -102,8 +115,22 @@ pub fn is_rind(patch: Patch, plan: Plan, limit: Limit) -> Bool {
 
 // Whether a coin that's centered here lies on this material alone.
 fn can_rest(plan: Plan, material: Material, limit: Limit, center: Cell) -> Bool {
-  for y in max(center.y - limit / 2, 0)..=min(center.y + limit / 2, side - 1) {
-    for x in max(center.x - limit / 2, 0)..=min(center.x + limit / 2, side - 1) {
+  claim result == coin_fits(plan, material, limit, center.x, center.y)
+
+  for y in max(center.y - limit / 2, 0)..min(center.y + limit / 2 + 1, side) {
+    invariant every column: Coordinate, row: Coordinate {
+      row >= y
+        or not is_under_coin(limit, squared_distance(center.x, center.y, column, row))
+        or plan.at(column, row) == material
+    }
+
+    for x in max(center.x - limit / 2, 0)..min(center.x + limit / 2 + 1, side) {
+      invariant every column: Coordinate, row: Coordinate {
+        (row, column) >= (y, x)
+          or not is_under_coin(limit, squared_distance(center.x, center.y, column, row))
+          or plan.at(column, row) == material
+      }
+
       is_under = 4 * (center.squared_span(Cell { x, y }) - 1) <= (limit - 1) * (limit - 1)
       if is_under and plan.at(x, y) != material { return false }
     }

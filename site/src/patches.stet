@@ -1,4 +1,5 @@
 // Groups cells into patches, whose cells touch each other and are all of one material.
+import ./distance { squared_distance }
 import ./grid { Coordinate, Grid }
 import ./plan { Material, Plan }
 import ./vector { Vector }
@@ -11,6 +12,8 @@ pub fn Cell.center(self) -> Vector { grid.center_of(@x, @y) }
 
 // The square of the distance between two cells' centers.
 pub fn Cell.squared_span(self, other: Cell) -> Int {
+  claim result == squared_distance(@x, @y, other.x, other.y)
+
   (@x - other.x) * (@x - other.x) + (@y - other.y) * (@y - other.y)
 }
 
@@ -36,6 +39,10 @@ pub fn Cell.is_at_or_around(self, is_wanted: fn(Cell) -> Bool) -> Bool {
 
 // Whether this cell, or one that touches it, is marked and is of this material.
 pub fn Cell.is_near(self, marked: Grid<Bool>, material: Material, plan: Plan) -> Bool {
+  claim result == any near: Cell {
+    @touches(near) and marked.at(near.x, near.y) and plan.at(near.x, near.y) == material
+  }
+
   @is_at_or_around(near => marked.at(near.x, near.y) and plan.at(near.x, near.y) == material)
 }
 
@@ -133,8 +140,18 @@ fn take_patch(edit remaining: Grid<Bool>, plan: Plan, start: Cell) -> Patch {
   Patch { material, cells }
 }
 
+// Two cells' far edges are a cell further apart than their centers are.
+pub spec fn spans_more_than(length: Int, a: Cell, b: Cell) -> Bool {
+  squared_distance(a.x, a.y, b.x, b.y) > (length - 1) * (length - 1)
+}
+
 // Whether the patch is more than this many cells from end to end.
 pub fn Patch.is_longer_than(self, length: Int) -> Bool {
+  require 0 < length <= grid.side
+  claim result == any a in @cells {
+    any b in @cells { spans_more_than(length, a, b) }
+  }
+
   @cells.any(a => @cells.any(b => a.squared_span(b) > (length - 1) * (length - 1)))
 }
 
@@ -162,6 +179,12 @@ pub fn Patch.overlaps(self, marked: Grid<Bool>) -> Bool { @cells.any(it => marke
 
 // Whether a patch of marked cells is joined to nothing else of its material.
 pub fn Patch.stands_alone(self, marked: Grid<Bool>, plan: Plan) -> Bool {
+  claim result or any cell in @cells {
+    any next: Cell {
+      cell.touches(next) and plan.at(next.x, next.y) == @material and not marked.at(next.x, next.y)
+    }
+  }
+
   not @cells.any(cell => {
     cell.is_beside(next => plan.at(next.x, next.y) == @material and not marked.at(next.x, next.y))
   })

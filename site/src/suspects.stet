@@ -5,12 +5,31 @@ import math { tau }
 import ./blank { Blank }
 import ./border { Repeats }
 import ./grid { Grid, coordinate_of }
-import ./narrow { Limit }
+import ./harm { is_narrow_floor, is_narrow_throughout, is_speck }
+import ./narrow { Limit, marks_narrow_cells }
 import ./patches { Cell }
 import ./plan { Material, Plan }
 import ./vector { Vector }
 
+pub spec fn are_suspects(marked: Grid<Bool>, plan: Plan, blank: Blank, limit: Limit) -> Bool {
+  (every cell: Cell {
+    if marked.at(cell.x, cell.y) {
+      is_narrow_floor(cell, plan, blank, limit)
+    } else {
+      not is_narrow_throughout(cell, plan, blank, limit)
+    }
+  })
+    and every cells: List<Cell> {
+      if is_speck(cells, plan, blank, limit) {
+        every cell in cells { marked.at(cell.x, cell.y) }
+      }
+    }
+}
+
 pub fn among(is_narrow: Grid<Bool>, plan: Plan, blank: Blank, limit: Limit) -> Grid<Bool> {
+  proved require marks_narrow_cells(is_narrow, plan, limit)
+  claim are_suspects(result, plan, blank, limit)
+
   is_in_speck = specks(is_narrow, plan, limit)
   Grid.filled_by((x, y) => {
     cell = Cell { x, y }
@@ -23,7 +42,28 @@ pub fn among(is_narrow: Grid<Bool>, plan: Plan, blank: Blank, limit: Limit) -> G
 
 // A speck stands alone, and is over a cell short of the limit, so the grid can't be to blame.
 fn specks(is_narrow: Grid<Bool>, plan: Plan, limit: Limit) -> Grid<Bool> {
+  proved require marks_narrow_cells(is_narrow, plan, limit)
+  claim every cells: List<Cell>, blank: Blank {
+    if is_speck(cells, plan, blank, limit) {
+      every cell in cells { result.at(cell.x, cell.y) }
+    }
+  }
+
   parts = patches.among(is_narrow, plan)
+  prove every cells: List<Cell>, blank: Blank {
+    if is_speck(cells, plan, blank, limit) {
+      every patch in parts {
+        every cell in cells {
+          if patch.cells.has(cell) {
+            patch.stands_alone(is_narrow, plan) and not patch.is_longer_than(limit - 2)
+          }
+        }
+      }
+    }
+  } by {
+    harm.an_island_stands_alone(cells, parts, is_narrow, plan)
+  }
+
   patches.cells_in(
     parts.filter(it => it.stands_alone(is_narrow, plan) and not it.is_longer_than(limit - 2))
   )
@@ -31,6 +71,12 @@ fn specks(is_narrow: Grid<Bool>, plan: Plan, limit: Limit) -> Grid<Bool> {
 
 // A twin may be a cell off, and a part that's thinner than a cell may be missing from its section.
 fn is_narrow_too(twin: Cell, cell: Cell, is_narrow: Grid<Bool>, plan: Plan) -> Bool {
+  spec own = plan.at(cell.x, cell.y)
+  claim if plan.at(twin.x, twin.y) == own and is_narrow.at(twin.x, twin.y) { result }
+  claim result or any near: Cell {
+    twin.touches(near) and is_broad_in(own, near, is_narrow, plan)
+  }
+
   material = plan.at(cell.x, cell.y)
 
   // Here the coin only just fits in the twin's section. Paring this cell would leave a pin or a
@@ -53,9 +99,13 @@ fn is_by_broad(material: Material, cell: Cell, is_narrow: Grid<Bool>, plan: Plan
 
 // Returns the same place in each section, including this one. The emblem has just the one.
 pub fn copies(cell: Cell, repeats: Repeats) -> List<Cell> {
+  claim result.size == if blank.zone_near(cell.center()) == :emblem { 1 } else { repeats }
+  claim result[0] == cell
+
   if blank.zone_near(cell.center()) == :emblem { return [cell] }
   (angle, radius) = (cell.center().angle(), cell.center().length())
   List.filled_by(repeats, section => {
+    if section == 0 { return cell }
     twin = Vector.polar(angle + tau * F64(section) / F64(repeats), radius)
     Cell { x: coordinate_of(twin.x), y: coordinate_of(twin.y) }
   })

@@ -1,0 +1,32 @@
+part of flaws
+
+proof fn a_weak_part_is_harmful(
+  cells: [Cell],
+  parts: [Patch],
+  is_suspect: Grid<Bool>,
+  plan: Plan,
+  blank: Blank,
+  limit: Limit,
+) {
+  require is_weak_part(cells, plan, blank, limit)
+    and every cell in cells { is_suspect.at(cell.x, cell.y) }
+  require every patch in parts { patch.is_whole(is_suspect, plan) }
+  require every it: Cell { is_suspect.at(it.x, it.y) == is_in(parts, it) }
+  claim every cell in cells {
+    any patch in parts {
+      patch.cells.has(cell)
+        and (is_too_long(patch, plan, limit) or patch.stands_alone(is_suspect, plan))
+    }
+  }
+
+  if harm.is_island(cells, plan) {
+    harm.an_island_stands_alone(cells, parts, is_suspect, plan)
+  } else if parts.first_where(it => it.cells.has(cells[0])) is some(patch) {
+    harm.a_chain_stays_in_its_patch(cells, patch, is_suspect, plan)
+    prove patch.cells.has(cells[cells.size - 1])
+    prove patch.is_longer_than(limit)
+    prove every cell in cells { plan.at(cell.x, cell.y) == patch.material }
+    prove if narrow.is_rind(patch, plan, limit) { harm.is_around_a_coin(cells, plan, limit) }
+    prove is_too_long(patch, plan, limit)
+  }
+}
