@@ -2,12 +2,12 @@
 import ./blank { Blank, Zone }
 import ./border { Repeats }
 import ./grid { Grid }
-import ./harm { is_narrow_floor, is_weak_part }
+import ./harm { is_narrow_floor, is_pinched, is_weak_part }
 import ./narrow { Limit }
 import ./patches { Cell, Patch, is_in }
 import ./plan { Material, Plan }
 import ./suspects { copies }
-import ./walls { Crossing, has_thin_wall, spans_thin_wall }
+import ./walls { Crossing, has_thin_wall, is_thin_wall, spans_thin_wall }
 
 part lemmas/flaws
 
@@ -30,8 +30,16 @@ pub fn find(plan: Plan, blank: Blank, limit: Limit) -> List<Patch> {
     every cells: List<Cell> { not is_weak_part(cells, plan, blank, limit) }
   }
 
+  // Nothing else is marked but narrow cells and thin walls.
+  claim every flaw in result {
+    every cell in flaw.cells {
+      plan.at(cell.x, cell.y) == flaw.material
+        and (is_narrow_floor(cell, plan, blank, limit) or is_pinched(cell, plan, blank, limit))
+    }
+  }
+
   found = survey(plan, blank, limit)
-  pinched = found.pinches.map(it => in_every_copy(it.wood, plan, blank.repeats))
+  pinched = found.pinches.map(it => in_every_copy(it, plan, blank, limit))
   found.narrow + patches.among(patches.cells_in(pinched), plan)
 }
 
@@ -58,6 +66,10 @@ pub data Survey { narrow: List<Patch>, pinches: List<Crossing> }
 pub fn survey(plan: Plan, blank: Blank, limit: Limit) -> Survey {
   claim has_every_weak_part(result.narrow, plan, blank, limit)
   claim are_narrow(result.narrow, plan, blank, limit)
+  claim every it in result.pinches {
+    it.lies_on(plan) and is_thin_wall(plan, limit, it.from, it.to)
+  }
+
   claim if result.narrow.is_empty() and result.pinches.is_empty() { not has_thin_wall(plan, limit) }
 
   crossings = walls.crossings(plan, limit)
@@ -73,6 +85,9 @@ fn pinches_among(
   limit: Limit,
 ) -> List<Crossing> {
   claim if flaws.is_empty() and result.is_empty() { not spans_thin_wall(crossings, plan, limit) }
+  claim every it in result {
+    crossings.has(it) and if it.lies_on(plan) { is_thin_wall(plan, limit, it.from, it.to) }
+  }
 
   is_flawed = patches.cells_in(flaws)
   crossings.filter(it => {
@@ -190,9 +205,13 @@ fn is_near_wood(cell: Cell, plan: Plan, is_wanted: fn(Cell) -> Bool) -> Bool {
   cell.is_at_or_around(near => plan.at(near.x, near.y) == :wood and is_wanted(near))
 }
 
-fn in_every_copy(patch: Patch, plan: Plan, repeats: Repeats) -> Patch {
-  twins = copies_of(patch, repeats).filter(it => plan.at(it.x, it.y) == patch.material)
-  Patch { material: patch.material, cells: patch.cells + twins }
+fn in_every_copy(pinch: Crossing, plan: Plan, blank: Blank, limit: Limit) -> Patch {
+  claim if pinch.lies_on(plan) and is_thin_wall(plan, limit, pinch.from, pinch.to) {
+    every cell in result.cells { is_pinched(cell, plan, blank, limit) }
+  }
+
+  twins = copies_of(pinch.wood, blank.repeats).filter(it => plan.at(it.x, it.y) == :wood)
+  Patch { material: :wood, cells: pinch.wood.cells + twins }
 }
 
 fn copies_of(patch: Patch, repeats: Repeats) -> List<Cell> {

@@ -1,5 +1,5 @@
-// The parts that a sound mold mustn't have, besides thin walls. These are only for claims, and say
-// nothing of how the search goes about finding them.
+// What has to be marked as a flaw, besides thin walls, and what may be. This is only for claims,
+// and says nothing of how the search goes about it.
 import ./blank { Blank }
 import ./distance { squared_distance }
 import ./grid { Grid }
@@ -7,6 +7,7 @@ import ./narrow { Limit, coin_fits, is_broad }
 import ./patches { Cell, Patch, spans_more_than }
 import ./plan { Plan }
 import ./suspects { copies }
+import ./walls { is_thin_wall, is_wood_between }
 
 part lemmas/harm
 
@@ -35,6 +36,15 @@ pub spec fn is_speck(cells: [Cell], plan: Plan, blank: Blank, limit: Limit) -> B
   is_island(cells, plan) and every cell in cells {
     is_narrow_floor(cell, plan, blank, limit)
       and every other in cells { not spans_more_than(limit - 2, cell, other) }
+  }
+}
+
+// Whether this is wood in a thin wall, or at the same place in another section.
+pub spec fn is_pinched(cell: Cell, plan: Plan, blank: Blank, limit: Limit) -> Bool {
+  plan.at(cell.x, cell.y) == :wood and any a: Cell, b: Cell, within: Cell {
+    is_thin_wall(plan, limit, a, b)
+      and is_wood_between(a, b, within, plan)
+      and copies(within, blank.repeats).has(cell)
   }
 }
 

@@ -14,7 +14,7 @@ pub spec fn has_thin_wall(plan: Plan, limit: Limit) -> Bool {
 
 // Whether these are cells of groove with half the limit or less between them, and no short way
 // round.
-spec fn is_thin_wall(plan: Plan, limit: Limit, a: Cell, b: Cell) -> Bool {
+pub spec fn is_thin_wall(plan: Plan, limit: Limit, a: Cell, b: Cell) -> Bool {
   plan.at(a.x, a.y) == :groove
     and plan.at(b.x, b.y) == :groove
     and are_close(a, b, limit)
@@ -46,6 +46,22 @@ spec fn are_neighbors(a: Cell, b: Cell) -> Bool { (a.x - b.x).abs() + (a.y - b.y
 // A straight line between two cells of groove that face each other, and the wood that it crosses.
 pub data Crossing { from: Cell, to: Cell, wood: Patch }
 
+pub spec fn Crossing.lies_on(self, plan: Plan) -> Bool {
+  @from != @to
+    and plan.at(@from.x, @from.y) == :groove
+    and plan.at(@to.x, @to.y) == :groove
+    and @wood.material == :wood
+    and every cell in @wood.cells { is_wood_between(@from, @to, cell, plan) }
+}
+
+pub spec fn is_wood_between(a: Cell, b: Cell, cell: Cell, plan: Plan) -> Bool {
+  plan.at(cell.x, cell.y) == :wood and is_between(a, b, cell)
+}
+
+spec fn is_between(a: Cell, b: Cell, cell: Cell) -> Bool {
+  min(a.x, b.x) <= cell.x <= max(a.x, b.x) and min(a.y, b.y) <= cell.y <= max(a.y, b.y)
+}
+
 pub spec fn spans_thin_wall(found: [Crossing], plan: Plan, limit: Limit) -> Bool {
   any it in found { is_thin_wall(plan, limit, it.from, it.to) }
 }
@@ -53,6 +69,7 @@ pub spec fn spans_thin_wall(found: [Crossing], plan: Plan, limit: Limit) -> Bool
 // Returns the crossings whose wood is thinner than the limit, at every angle.
 pub fn crossings(plan: Plan, limit: Limit) -> List<Crossing> {
   claim if has_thin_wall(plan, limit) { spans_thin_wall(result, plan, limit) }
+  claim every it in result { it.lies_on(plan) }
 
   var found = List<Crossing>()
   for y in 0..side {
@@ -77,6 +94,7 @@ pub fn crossings(plan: Plan, limit: Limit) -> List<Crossing> {
 
 // Each crossing is found from its upper end, or its left end if it's level.
 fn crossings_from(from: Cell, plan: Plan, limit: Limit) -> List<Crossing> {
+  claim every it in result { it.lies_on(plan) }
   claim every to: Cell {
     if is_thinnest_place(plan, limit, from, to) { spans_thin_wall(result, plan, limit) }
   }
@@ -113,8 +131,14 @@ fn toward(from: Int, to: Int) -> Int { from + (to - from).clamp(-1, 1) }
 
 // The line takes no diagonal steps, so that cutting its wood away joins the grooves.
 fn wood_between(from: Cell, to: Cell, plan: Plan) -> Patch {
+  claim result.material == :wood
+  claim every cell in result.cells { is_wood_between(from, to, cell, plan) }
+
   var wood = List<Cell>(), cell = from
   while cell != to {
+    invariant is_between(from, to, cell)
+      and every it in wood { is_wood_between(from, to, it, plan) }
+
     (across, down) = ((to.x - cell.x).abs(), (to.y - cell.y).abs())
     if (2 * across - 1) * (to.y - from.y).abs() > (2 * down - 1) * (to.x - from.x).abs() {
       cell.x = toward(cell.x, to.x)
@@ -141,6 +165,9 @@ const tip_slack = 2
 // room, or it would be taken for a wall well inside a sharp corner.
 pub fn Crossing.is_wall(self, plan: Plan, limit: Limit) -> Bool {
   claim if is_thin_wall(plan, limit, @from, @to) { result }
+  claim if result and @lies_on(plan) and are_close(@from, @to, limit) {
+    is_thin_wall(plan, limit, @from, @to)
+  }
 
   span = max((@to.x - @from.x).abs(), (@to.y - @from.y).abs())
   way_out = span + if @is_thin(limit) { tip_slack } else { limit }
@@ -148,17 +175,41 @@ pub fn Crossing.is_wall(self, plan: Plan, limit: Limit) -> Bool {
 }
 
 fn can_walk(from: Cell, to: Cell, steps: Int, plan: Plan) -> Bool {
-  require plan.at(from.x, from.y) == :groove
+  require plan.at(from.x, from.y) == :groove and steps >= 0
   claim if result { has_way(plan, from, to, steps) }
+  claim if from != to and has_way(plan, from, to, steps) { result }
 
   var seen = Set.of([from])
   var front: List<Cell> = [from]
-  for taken in 1..=steps {
+  for taken in 1..steps + 1 {
     invariant every it in front { has_way(plan, from, it, taken - 1) }
+    invariant seen.has(from) and (from == to or not seen.has(to))
+    invariant has_seen_all(seen, plan, from, to, taken - 1, steps)
+    invariant every it: Cell {
+      if seen.has(it) {
+        front.has(it) or has_seen_around(it, seen, plan, to, steps - taken)
+      }
+    }
 
+    spec before = seen
     var reached = List<Cell>()
-    for cell in front {
-      for step in patches.sides {
+    for done, cell in front {
+      invariant every it in reached { has_way(plan, from, it, taken) }
+      invariant from == to or not seen.has(to)
+      invariant every it: Cell { seen.has(it) == (before.has(it) or reached.has(it)) }
+      invariant every it in front[..done] { has_seen_around(it, seen, plan, to, steps - taken) }
+
+      for index, step in patches.sides {
+        invariant every it in reached { has_way(plan, from, it, taken) }
+        invariant from == to or not seen.has(to)
+        invariant every it: Cell { seen.has(it) == (before.has(it) or reached.has(it)) }
+        invariant every it in front[..done] { has_seen_around(it, seen, plan, to, steps - taken) }
+        invariant every earlier in 0..index {
+          if cell.moved(patches.sides[earlier]) is some(it) {
+            is_dealt_with(it, seen, plan, to, steps - taken)
+          }
+        }
+
         next = cell.moved(step) else continue
         if plan.at(next.x, next.y) == :wood or taken + steps_apart(next, to) > steps { continue }
         proof spare_steps_do_no_harm(plan, from, next, taken, steps - taken)
@@ -166,8 +217,13 @@ fn can_walk(from: Cell, to: Cell, steps: Int, plan: Plan) -> Bool {
         if not seen.has(next) { reached.push(next) }
         seen.add(next)
       }
+
+      prove has_seen_around(cell, seen, plan, to, steps - taken) by {
+        each_neighbor_is_a_side_away(cell)
+      }
     }
 
+    proof one_step_further(before, seen, plan, from, to, taken, steps)
     front = reached
   }
 

@@ -79,3 +79,58 @@ proof fn spare_steps_do_no_harm(plan: Plan, a: Cell, b: Cell, steps: Int, spare:
     spare_steps_do_no_harm(plan, a, last, steps - 1, spare)
   }
 }
+
+// Whether the walk has seen each cell that it can reach in `taken` steps, and still be in time.
+spec fn has_seen_all(
+  seen: Set<Cell>,
+  plan: Plan,
+  from: Cell,
+  to: Cell,
+  taken: Int,
+  steps: Int,
+) -> Bool {
+  every it: Cell {
+    if has_way(plan, from, it, taken) { is_dealt_with(it, seen, plan, to, steps - taken) }
+  }
+}
+
+spec fn has_seen_around(cell: Cell, seen: Set<Cell>, plan: Plan, to: Cell, left: Int) -> Bool {
+  every next: Cell {
+    if are_neighbors(cell, next) { is_dealt_with(next, seen, plan, to, left) }
+  }
+}
+
+spec fn is_dealt_with(cell: Cell, seen: Set<Cell>, plan: Plan, to: Cell, left: Int) -> Bool {
+  seen.has(cell) or plan.at(cell.x, cell.y) == :wood or steps_apart(cell, to) > left
+}
+
+proof fn one_step_further(
+  before: Set<Cell>,
+  seen: Set<Cell>,
+  plan: Plan,
+  from: Cell,
+  to: Cell,
+  taken: Int,
+  steps: Int,
+) {
+  require seen.has(from) and has_seen_all(before, plan, from, to, taken - 1, steps)
+  require every it: Cell {
+    if before.has(it) { has_seen_around(it, seen, plan, to, steps - taken) }
+  }
+
+  claim has_seen_all(seen, plan, from, to, taken, steps)
+
+  prove every last: Cell, it: Cell {
+    if are_neighbors(last, it) and has_way(plan, from, last, taken - 1) {
+      is_dealt_with(it, seen, plan, to, steps - taken)
+    }
+  }
+}
+
+proof fn each_neighbor_is_a_side_away(cell: Cell) {
+  claim every next: Cell {
+    if are_neighbors(cell, next) {
+      any index in 0..4 { cell.moved(patches.sides[index]) == next }
+    }
+  }
+}
