@@ -38,8 +38,15 @@ pub fn find(plan: Plan, blank: Blank, limit: Limit) -> List<Patch> {
     }
   }
 
+  // A repair goes by the same survey.
+  claim if survey(plan, blank, limit) returns surveyed {
+    result.is_empty() == surveyed.is_sound()
+      and identical(result[..surveyed.narrow.size], surveyed.narrow[..])
+  }
+
   found = survey(plan, blank, limit)
   pinched = found.pinches.map(it => in_every_copy(it, plan, blank, limit))
+  prove if not pinched.is_empty() { is_in(pinched, pinched[0].cells[0]) }
   found.narrow + patches.among(patches.cells_in(pinched), plan)
 }
 
@@ -63,6 +70,8 @@ pub spec fn are_narrow(flaws: [Patch], plan: Plan, blank: Blank, limit: Limit) -
 // can between two sharp points.
 pub data Survey { narrow: List<Patch>, pinches: List<Crossing> }
 
+pub spec fn Survey.is_sound(self) -> Bool { @narrow.is_empty() and @pinches.is_empty() }
+
 pub fn survey(plan: Plan, blank: Blank, limit: Limit) -> Survey {
   claim has_every_weak_part(result.narrow, plan, blank, limit)
   claim are_narrow(result.narrow, plan, blank, limit)
@@ -70,7 +79,7 @@ pub fn survey(plan: Plan, blank: Blank, limit: Limit) -> Survey {
     it.lies_on(plan) and is_thin_wall(plan, limit, it.from, it.to)
   }
 
-  claim if result.narrow.is_empty() and result.pinches.is_empty() { not has_thin_wall(plan, limit) }
+  claim if result.is_sound() { not has_thin_wall(plan, limit) }
 
   crossings = walls.crossings(plan, limit)
   found = narrow_flaws(crossings, plan, blank, limit)

@@ -78,6 +78,7 @@ pub spec fn is_in(patches: [Patch], cell: Cell) -> Bool {
 pub fn among(take chosen: Grid<Bool>, plan: Plan) -> List<Patch> {
   claim every patch in result { patch.is_whole(old chosen, plan) }
   claim every it: Cell { (old chosen).at(it.x, it.y) == is_in(result, it) }
+  claim result.is_empty() == every it: Cell { not (old chosen).at(it.x, it.y) }
 
   var found = List<Patch>()
   for y in 0..grid.side {
@@ -96,6 +97,7 @@ pub fn among(take chosen: Grid<Bool>, plan: Plan) -> List<Patch> {
     }
   }
 
+  prove if not found.is_empty() { is_in(found, found[0].cells[0]) }
   found
 }
 

@@ -1,14 +1,16 @@
 // A repair cuts slivers away and fills fine grooves in. Widening a groove isn't offered, since that
 // would cut into the broad wood beside it.
 import ./blank { Blank }
-import ./flaws { Kind }
+import ./flaws { Kind, Survey }
 import ./grid { Coordinate, Grid }
-import ./narrow { Limit, is_broad }
+import ./narrow { Limit, is_broad, marks_narrow_cells }
 import ./patches { Cell, Patch }
-import ./plan { Plan }
+import ./plan { Material, Plan }
 import ./runs { Run }
 import ./vector { Vector }
 import ./walls { Crossing }
+
+part lemmas/repair
 
 // Mending one flaw can uncover another, so the search goes round again, up to this many times.
 const most_rounds = 16
@@ -25,12 +27,53 @@ pub fn plan_for(kinds: [Kind], plan: Plan, blank: Blank, limit: Limit) -> List<R
     }
   }
 
-  // The search only proposes, and each run is checked against the plan as the baker left it.
-  is_narrow = narrow.narrow_cells(plan, limit)
-  proposed = runs.between(plan, mended(plan, is_narrow, kinds, blank, limit))
-  proposed.filter(
-    run => (run.last + 1 - run.first).all_below(step => is_narrow.at(run.first + step, run.y))
-  )
+  // Doing nothing would keep that rule too.
+  claim if flaws.survey(plan, blank, limit) returns found {
+    any after: Plan {
+      runs.leads_between(result, plan, after)
+        and Job { kinds, plan, blank, limit, marked: found.narrow }.is_done_by(after)
+    }
+  }
+
+  runs.between(plan, mended(plan, narrow.narrow_cells(plan, limit), kinds, blank, limit))
+}
+
+// What the baker asked for, and the narrow flaws that were marked then.
+spec data Job { kinds: [Kind], plan: Plan, blank: Blank, limit: Limit, marked: [Patch] }
+
+spec fn Job.is_done_by(self, after: Plan) -> Bool {
+  // Filling in fills each fine groove that was chosen, and cuts no wood.
+  fills = if has_only_grooves(@kinds) {
+    every it: Cell {
+      if @plan.at(it.x, it.y) == :wood or is_chosen(it, @marked, @kinds) {
+        after.at(it.x, it.y) == :wood
+      }
+    }
+  }
+
+  // If cutting the chosen slivers away is enough, the repair does just that.
+  fills and every cut: Plan {
+    if @is_made_sound_by(cut) { identical(after, cut) }
+  }
+}
+
+spec fn Job.is_made_sound_by(self, cut: Plan) -> Bool {
+  is_cut = every it: Cell {
+    cut.at(it.x, it.y)
+      == if is_chosen(it, @marked, @kinds) { :groove } else { @plan.at(it.x, it.y) }
+  }
+
+  is_cut
+    and flaws.survey(cut, @blank, @limit) returns _
+    and flaws.survey(cut, @blank, @limit).is_sound()
+}
+
+spec fn has_only_grooves(kinds: [Kind]) -> Bool {
+  every kind in kinds { kind.material == :groove }
+}
+
+spec fn is_chosen(cell: Cell, marked: [Patch], kinds: [Kind]) -> Bool {
+  any flaw in marked { kinds.has(flaws.kind_of(flaw)) and flaw.cells.has(cell) }
 }
 
 // This states the rule from the baker's side, for the plan that results. Only the prover uses it.
@@ -49,45 +92,102 @@ pub fn repairs_touch_only_narrow_cells(
   proof_only(if is_broad(plan, limit, x, y) { repaired.at(x, y) == plan.at(x, y) })
 }
 
-// Wood comes first. Cutting a sliver away can join two fine grooves into a sound one, which keeps
-// more of the drawing than filling them would.
 fn mended(drawn: Plan, is_narrow: Grid<Bool>, kinds: [Kind], blank: Blank, limit: Limit) -> Plan {
-  var plan = copy drawn, before_cuts = copy drawn, fills = 0
-  for _ in 0..most_rounds {
-    found = flaws.survey(plan, blank, limit)
-    flawed = found.narrow
-      .filter(flaw => kinds.has(flaws.kind_of(flaw)))
-      .flat_map(flaw => if fills < whole_fills { flaw.cells } else { flaw.edge(plan) })
-      .filter(cell => is_narrow.at(cell.x, cell.y))
-
-    to_cut = flawed.filter(cell => plan.at(cell.x, cell.y) == :wood)
-    if not to_cut.is_empty() {
-      flip(to_cut, edit plan)
-      continue
-    }
-
-    var changes = found.narrow.flat_map(flaw => overcut(flaw, before_cuts, limit))
-    if changes.is_empty() {
-      pinches = found.pinches.filter(pinch => kinds.has(flaws.kind_of(pinch.wood)))
-      changes = flawed + pinches.flat_map(pinch => to_ease(pinch, is_narrow))
-      fills += 1
-    }
-
-    if changes.is_empty() { break }
-    flip(changes, edit plan)
-    before_cuts = plan
+  proved require marks_narrow_cells(is_narrow, drawn, limit)
+  claim differs_only_in(is_narrow, drawn, result)
+  claim if flaws.survey(drawn, blank, limit) returns first {
+    Job { kinds, plan: drawn, blank, limit, marked: first.narrow }.is_done_by(result)
   }
 
-  plan
+  var work = Work { plan: drawn, before_cuts: drawn, fills: 0 }
+  var found = flaws.survey(drawn, blank, limit)
+  spec job = Job { kinds, plan: drawn, blank, limit, marked: found.narrow }
+  for round in 0..most_rounds {
+    invariant work.is_on_course(job, is_narrow, round == 0) and work.has_survey(found, job)
+    invariant round > 0 or identical(found.narrow[..], job.marked)
+
+    spec before = work
+    change = work.next_change(found, is_narrow, kinds, limit)
+    work.make(change)
+    proof a_round_stays_on_course(job, before, found, change, work, is_narrow, round == 0)
+    if change.cells.is_empty() { break }
+    found = flaws.survey(work.plan, blank, limit)
+  }
+
+  work.plan
+}
+
+// A plan that's being mended, and how it was before its latest cuts.
+data Work { plan: Plan, before_cuts: Plan, fills: Int }
+
+type Move = cut | shorten_cut | fill
+data Change { move: Move, cells: List<Cell> }
+
+// Wood comes first. Cutting a sliver away can join two fine grooves into a sound one, which keeps
+// more of the drawing than filling them would.
+fn Work.next_change(
+  self,
+  found: Survey,
+  is_narrow: Grid<Bool>,
+  kinds: [Kind],
+  limit: Limit,
+) -> Change {
+  claim if is_true_to(found, @plan) { result.suits(self, found, is_narrow, kinds) }
+
+  flawed = @cells_of(found.narrow, is_narrow, kinds)
+  to_cut = flawed.filter(cell => @plan.at(cell.x, cell.y) == :wood)
+  if not to_cut.is_empty() { return Change { move: :cut, cells: to_cut } }
+
+  to_restore = found.narrow.flat_map(flaw => overcut(flaw, @before_cuts, limit))
+  if not to_restore.is_empty() { return Change { move: :shorten_cut, cells: to_restore } }
+
+  pinches = found.pinches.filter(pinch => kinds.has(flaws.kind_of(pinch.wood)))
+  Change { move: :fill, cells: flawed + pinches.flat_map(pinch => to_ease(pinch, is_narrow)) }
+}
+
+// Returns the cells of the chosen flaws that may be changed in this round.
+fn Work.cells_of(self, found: [Patch], is_narrow: Grid<Bool>, kinds: [Kind]) -> List<Cell> {
+  claim every it in result { is_narrow.at(it.x, it.y) and is_chosen(it, found, kinds) }
+  claim every it: Cell {
+    if @fills == 0 and is_narrow.at(it.x, it.y) and is_chosen(it, found, kinds) { result.has(it) }
+  }
+
+  found
+    .filter(flaw => kinds.has(flaws.kind_of(flaw)))
+    .flat_map(flaw => if @fills < whole_fills { flaw.cells } else { flaw.edge(@plan) })
+    .filter(cell => is_narrow.at(cell.x, cell.y))
+}
+
+fn Work.make(edit self, change: Change) {
+  claim @follows(old self, change)
+
+  flip(change.cells, edit @plan)
+  if change.move != :cut { @before_cuts = @plan }
+  if change.move == :fill { @fills += 1 }
 }
 
 fn flip(cells: [Cell], edit plan: Plan) {
-  for cell in Set.of(cells) { plan.set(cell.x, cell.y, plan.at(cell.x, cell.y).opposite()) }
+  claim every it: Cell {
+    (plan.at(it.x, it.y) != (old plan).at(it.x, it.y)) == cells.has(it)
+  }
+
+  distinct = Set.of(cells)
+  for cell in distinct {
+    invariant every it: Cell {
+      (plan.at(it.x, it.y) != (old plan).at(it.x, it.y)) == (cells.has(it) and not _rest.has(it))
+    }
+
+    plan.set(cell.x, cell.y, plan.at(cell.x, cell.y).opposite())
+  }
 }
 
 // Cutting a short wall away leaves a waist, which is a fine groove if the cut ran too far along its
 // sides. Filling it would bring the wall back, so this returns just the cut's outer cells to fill.
 fn overcut(flaw: Patch, before_cuts: Plan, limit: Limit) -> List<Cell> {
+  claim every it in result {
+    flaw.material == :groove and flaw.cells.has(it) and before_cuts.at(it.x, it.y) == :wood
+  }
+
   cut = flaw.cells.filter(cell => before_cuts.at(cell.x, cell.y) == :wood)
   if flaw.material == :wood or 2 * cut.size <= flaw.cells.size { return [] }
   var middle = Vector {}
@@ -98,6 +198,8 @@ fn overcut(flaw: Patch, before_cuts: Plan, limit: Limit) -> List<Cell> {
 // A pinch is made thicker by blunting the grooves' points. If neither may be touched, as much of
 // its wood is cut as may be.
 fn to_ease(pinch: Crossing, is_narrow: Grid<Bool>) -> List<Cell> {
+  claim every it in result { is_narrow.at(it.x, it.y) }
+
   points = [pinch.from, pinch.to].filter(cell => is_narrow.at(cell.x, cell.y))
   if points.is_empty() {
     pinch.wood.cells.filter(cell => is_narrow.at(cell.x, cell.y))

@@ -39,6 +39,18 @@ test "one repair leaves a scribble with no flaws, and its sections alike" {
   expect has_like_pieces(made, ready)
 }
 
+test "a repair of one zone's slivers or fine grooves keeps to that zone, and mends them" {
+  set_time_limit(2m)
+  (seed, kind) = (each(1, 2), each(flaws.kinds))
+  (ready, limit) = (Blank(scribble(seed).repeats), 5 + seed % 4 * 2)
+  var made = scribble(seed).cut_into(ready)
+  changes = plan_for([kind], made, ready, limit)
+  expect not changes.is_empty()
+  expect changes.all(run => blank.zone_near(grid.center_of(run.first, run.y)) == kind.zone)
+  runs.apply(changes, edit made)
+  expect not flaws.find(made, ready, limit).map(flaws.kind_of).has(kind)
+}
+
 test "a line that's on the edge of the limit is treated alike in every section" {
   ready = Blank(each(5, 8, 13))
   var made = copy ready.frame
