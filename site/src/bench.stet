@@ -25,9 +25,14 @@ pub data Preview { paper: Picture, mold: Picture, flaws: List<Kind> }
 
 // A bench keeps what it can from one order to the next, so that it can follow a moving hand.
 pub unique type Bench { block: Picture, stock: Stock, piece: Workpiece }
+  claim is_fresh(@stock.blank)
 
 // What only changes with the number of repeats.
 data Stock { blank: Blank, sheet: Grid<Rgb> }
+
+spec fn is_fresh(blank: Blank) -> Bool {
+  if Blank(blank.repeats) returns fresh { identical(blank, fresh) }
+}
 
 fn Stock.new(repeats: Repeats) -> Stock {
   ready = Blank(repeats)
@@ -35,9 +40,13 @@ fn Stock.new(repeats: Repeats) -> Stock {
 }
 
 // A design that has been cut and checked.
-data Workpiece { design: Design, limit: Limit, plan: Plan, flaws: List<Kind>, tints: Grid<Rgba> }
+type Workpiece { design: Design, limit: Limit, plan: Plan, flaws: List<Kind>, tints: Grid<Rgba> }
+  claim if plan_of(@design) returns cut { identical(@plan, cut) }
+  claim if flaws_in(@design, @limit) returns found { @flaws == found }
 
 fn Workpiece.new(order: Order, blank: Blank) -> Workpiece {
+  proved require is_fresh(blank) and blank.repeats == order.design.repeats
+
   cut = order.design.cut_into(blank)
   found = flaws.find(cut, blank, order.limit)
   Workpiece {
@@ -55,6 +64,10 @@ export fn set_up(order: Order) -> Bench {
 }
 
 export fn Bench.preview(edit self, order: Order) -> Preview {
+  // The flaws that are listed are this order's, and never an earlier one's.
+  claim result.flaws == @piece.flaws and @piece.limit == order.limit
+  claim @piece.design == order.design or identical(@piece.design, order.design)
+
   if order.design.repeats != @stock.blank.repeats { @stock = Stock(order.design.repeats) }
   if order.design != @piece.design or order.limit != @piece.limit {
     @piece = Workpiece(order, @stock.blank)
