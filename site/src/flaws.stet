@@ -46,7 +46,6 @@ pub fn find(plan: Plan, blank: Blank, limit: Limit) -> List<Patch> {
 
   found = survey(plan, blank, limit)
   pinched = found.pinches.map(it => in_every_copy(it, plan, blank, limit))
-  prove if not pinched.is_empty() { is_in(pinched, pinched[0].cells[0]) }
   found.narrow + patches.among(patches.cells_in(pinched), plan)
 }
 

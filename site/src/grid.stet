@@ -27,8 +27,6 @@ pub fn Grid.set(edit self, x: Coordinate, y: Coordinate, take value: T) { @rows[
 pub proof fn cells_make_the_grid<T: Copy>(a: Grid<T>, b: Grid<T>) {
   require every x: Coordinate, y: Coordinate { identical(a.at(x, y), b.at(x, y)) }
   claim identical(a, b)
-
-  prove every y in 0..side { identical(a.rows[y], b.rows[y]) }
 }
 
 pub fn center_of(x: Coordinate, y: Coordinate) -> Vector {

@@ -43,13 +43,7 @@ pub fn Mark.cut_into(self, edit plan: Plan, blank: Blank) {
   claim @stays_in_zone(old plan, plan, blank)
 
   for dabs in @trails(blank.repeats) {
-    invariant @stays_in_zone(old plan, plan, blank)
-
-    for index, dab in dabs {
-      invariant @stays_in_zone(old plan, plan, blank)
-
-      @cut_between(dabs[max(index - 1, 0)], dab, edit plan, blank)
-    }
+    for index, dab in dabs { @cut_between(dabs[max(index - 1, 0)], dab, edit plan, blank) }
   }
 }
 

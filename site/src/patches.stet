@@ -82,13 +82,9 @@ pub fn among(take chosen: Grid<Bool>, plan: Plan) -> List<Patch> {
 
   var found = List<Patch>()
   for y in 0..grid.side {
-    invariant is_sorted_out(found, chosen, old chosen, plan)
     invariant every it: Cell { it.y >= y or not chosen.at(it.x, it.y) }
 
     for x in 0..grid.side {
-      invariant is_sorted_out(found, chosen, old chosen, plan)
-      invariant every it: Cell { (it.y, it.x) >= (y, x) or not chosen.at(it.x, it.y) }
-
       if not chosen.at(x, y) { continue }
       spec before = chosen
       patch = take_patch(edit chosen, plan, Cell { x, y })
@@ -97,7 +93,6 @@ pub fn among(take chosen: Grid<Bool>, plan: Plan) -> List<Patch> {
     }
   }
 
-  prove if not found.is_empty() { is_in(found, found[0].cells[0]) }
   found
 }
 
@@ -111,11 +106,7 @@ fn take_patch(edit remaining: Grid<Bool>, plan: Plan, start: Cell) -> Patch {
   var cells: List<Cell> = [start]
   var visited = 0
   while visited < cells.size {
-    invariant 0 <= visited <= cells.size and cells.size > 0 and cells[0] == start
-    invariant is_growing(cells, visited, material, remaining, old remaining, plan)
-
     for done, step in sides_and_corners {
-      invariant visited < cells.size and cells[0] == start
       invariant is_growing(cells, visited, material, remaining, old remaining, plan)
       invariant every taken in 0..done {
         if cells[visited].moved(sides_and_corners[taken]) is some(it) {
@@ -125,7 +116,6 @@ fn take_patch(edit remaining: Grid<Bool>, plan: Plan, start: Cell) -> Patch {
 
       next = cells[visited].moved(step) else continue
       if not remaining.at(next.x, next.y) or plan.at(next.x, next.y) != material { continue }
-      prove cells[visited].touches(next)
       remaining.set(next.x, next.y, false)
       cells.push(next)
     }
@@ -163,8 +153,6 @@ pub fn cells_in(patches: [Patch]) -> Grid<Bool> {
 
   var marked = Grid.filled(false)
   for done, patch in patches {
-    invariant every it: Cell { marked.at(it.x, it.y) == is_in(patches[..done], it) }
-
     for count, cell in patch.cells {
       invariant every it: Cell {
         marked.at(it.x, it.y) == (is_in(patches[..done], it) or patch.cells[..count].has(it))

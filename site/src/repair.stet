@@ -103,8 +103,8 @@ fn mended(drawn: Plan, is_narrow: Grid<Bool>, kinds: [Kind], blank: Blank, limit
   var found = flaws.survey(drawn, blank, limit)
   spec job = Job { kinds, plan: drawn, blank, limit, marked: found.narrow }
   for round in 0..most_rounds {
+    // The first round does what the claim asks for, and no later one undoes it.
     invariant work.is_on_course(job, is_narrow, round == 0) and work.has_survey(found, job)
-    invariant round > 0 or identical(found.narrow[..], job.marked)
 
     spec before = work
     change = work.next_change(found, is_narrow, kinds, limit)

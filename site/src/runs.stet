@@ -30,13 +30,7 @@ pub fn apply(runs: [Run], edit plan: Plan) {
     plan.at(x, y) == material_after(runs, (old plan).at(x, y), x, y)
   }
 
-  for done, run in runs {
-    invariant every x: Coordinate, y: Coordinate {
-      plan.at(x, y) == material_after(runs[..done], (old plan).at(x, y), x, y)
-    }
-
-    run.apply(edit plan)
-  }
+  for run in runs { run.apply(edit plan) }
 }
 
 fn Run.apply(self, edit plan: Plan) {
@@ -84,12 +78,8 @@ pub fn between(before: Plan, after: Plan) -> List<Run> {
   var found = List<Run>()
   for y in 0..side {
     invariant every run in found { run.is_change(before, after) }
-    invariant every column: Coordinate, row: Coordinate {
-      row >= y or is_accounted_for(found, before, after, column, row)
-    }
 
     for x in 0..side {
-      invariant every run in found { run.is_change(before, after) }
       invariant every column: Coordinate, row: Coordinate {
         (row, column) >= (y, x) or is_accounted_for(found, before, after, column, row)
       }

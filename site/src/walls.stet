@@ -184,7 +184,6 @@ fn can_walk(from: Cell, to: Cell, steps: Int, plan: Plan) -> Bool {
   for taken in 1..steps + 1 {
     invariant every it in front { has_way(plan, from, it, taken - 1) }
     invariant seen.has(from) and (from == to or not seen.has(to))
-    invariant has_seen_all(seen, plan, from, to, taken - 1, steps)
     invariant every it: Cell {
       if seen.has(it) {
         front.has(it) or has_seen_around(it, seen, plan, to, steps - taken)
@@ -194,14 +193,9 @@ fn can_walk(from: Cell, to: Cell, steps: Int, plan: Plan) -> Bool {
     spec before = seen
     var reached = List<Cell>()
     for done, cell in front {
-      invariant every it in reached { has_way(plan, from, it, taken) }
-      invariant from == to or not seen.has(to)
       invariant every it: Cell { seen.has(it) == (before.has(it) or reached.has(it)) }
-      invariant every it in front[..done] { has_seen_around(it, seen, plan, to, steps - taken) }
 
       for index, step in patches.sides {
-        invariant every it in reached { has_way(plan, from, it, taken) }
-        invariant from == to or not seen.has(to)
         invariant every it: Cell { seen.has(it) == (before.has(it) or reached.has(it)) }
         invariant every it in front[..done] { has_seen_around(it, seen, plan, to, steps - taken) }
         invariant every earlier in 0..index {

@@ -24,9 +24,7 @@ proof fn a_weak_part_is_harmful(
   } else if parts.first_where(it => it.cells.has(cells[0])) is some(patch) {
     harm.a_chain_stays_in_its_patch(cells, patch, is_suspect, plan)
     prove patch.cells.has(cells[cells.size - 1])
-    prove patch.is_longer_than(limit)
     prove every cell in cells { plan.at(cell.x, cell.y) == patch.material }
     prove if narrow.is_rind(patch, plan, limit) { harm.is_around_a_coin(cells, plan, limit) }
-    prove is_too_long(patch, plan, limit)
   }
 }

@@ -9,8 +9,6 @@ pub proof fn a_chain_stays_in_its_patch(
   require is_chain(cells, plan) and every cell in cells { chosen.at(cell.x, cell.y) }
   require patch.is_whole(chosen, plan) and patch.cells.has(cells[0])
   claim every cell in cells { patch.cells.has(cell) }
-
-  prove every index in 0..cells.size { patch.cells.has(cells[index]) }
 }
 
 pub proof fn a_patch_stays_on_its_island(

@@ -55,8 +55,6 @@ proof fn one_more_patch(
       }
     }
   }
-
-  prove patch.is_whole(chosen, plan)
 }
 
 proof fn a_step_leads_to(from: Cell, to: Cell) {

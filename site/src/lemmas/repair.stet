@@ -4,7 +4,7 @@ spec fn differs_only_in(allowed: Grid<Bool>, before: Plan, after: Plan) -> Bool 
   every x: Coordinate, y: Coordinate { allowed.at(x, y) or after.at(x, y) == before.at(x, y) }
 }
 
-// The first round does the job, and no later one undoes it.
+// What holds at the start of each round.
 spec fn Work.is_on_course(self, job: Job, is_narrow: Grid<Bool>, is_first: Bool) -> Bool {
   differs_only_in(is_narrow, job.plan, @plan)
     and differs_only_in(is_narrow, job.plan, @before_cuts)
@@ -110,7 +110,6 @@ proof fn a_round_stays_on_course(
       has_same_cells(after.plan, cut)
     } else {
       if is_first { has_same_cells(before.plan, cut) }
-      prove found.is_sound()
       has_same_cells(after.plan, before.plan)
     }
   }

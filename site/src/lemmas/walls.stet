@@ -119,12 +119,6 @@ proof fn one_step_further(
   }
 
   claim has_seen_all(seen, plan, from, to, taken, steps)
-
-  prove every last: Cell, it: Cell {
-    if are_neighbors(last, it) and has_way(plan, from, last, taken - 1) {
-      is_dealt_with(it, seen, plan, to, steps - taken)
-    }
-  }
 }
 
 proof fn each_neighbor_is_a_side_away(cell: Cell) {
