@@ -21,31 +21,71 @@ It's written in Stet, whose pages are experimental. It has only been tried in Ch
 
 ## The rules that it keeps
 
-The mold is a grid of 0.2 mm cells, and the proofs are about that grid. The files named here are in
-site/src.
+The mold is a grid of 0.2 mm cells, and the proofs are about that grid. They cover the calls that
+return, so they don't rule out a panic: indexes and sums that aren't proved are checked at run time.
+No proof reaches into ui/ or paint/. The files named here are in site/src.
 
 **The border repeats a whole number of times,** from 4 to 16.
 
-- Proved (border.stet): a border's path gets exactly that many copies. Their turns are evenly spaced
-  and close the circle, and the number of scallops is a multiple of the repeats.
-- Only tested: bending each copy onto the mold, cutting it, and shaping the scallops. So is keeping
-  the sections alike after a repair, where they can differ by a few cells. Rarely, that joins two
-  marks in only some sections, if the wall or the marks are within a cell or so of the limit.
+- Proved (border.stet, mark.stet): a border's mark gets exactly that many copies, or twice as many
+  with Symmetry. Each has its own turn, and the turns are evenly spaced and close the circle. The
+  number of scallops is a multiple of the repeats.
+- Checked at run time: the repeats of a saved design, as it's read.
+- Only tested: the sines and cosines that place each copy, smoothing and cutting it, and shaping the
+  scallops.
+- Only tested: that the sections are alike after a repair. On 23 dense scribbles, no cell is out of
+  place by three cells or more, and the same marks are joined in every section.
+- **Where that falls short:** if a wall or a mark is within a cell or so of the limit, a repair may
+  treat the sections differently. In a trial of 240 dense scribbles, the worst cell was out by four,
+  and 7 had marks that were joined in only some sections.
+
+**A stroke stays in the zone where it starts.**
+
+- Proved (mark.stet, design.stet): a mark changes only the floor of its own zone, and only to its
+  tool's material. Each zone's cells depend on that zone's steps alone.
+- Only tested: choosing a stroke's zone, and which cells in it the stroke cuts.
 
 **Repairs touch only features narrower than the chosen limit.** A cell is *broad* if a coin as wide
 as the limit can cover it while lying wholly on wood, or wholly in a groove. Any other is *narrow*.
 A repair fills a fine groove in, and never widens it into broad wood. A change of repeats drops the
 border's repairs, and the page says so.
 
-- Proved (narrow.stet, repair.stet): the narrow cells are found exactly, and a repair changes no
-  broad cell.
+- Proved (narrow.stet, repair.stet, design.stet, bench.stet): the narrow cells are found exactly,
+  and a repair changes no broad cell. That's proved of the design with the repair added, as it's cut
+  from then on. The design keeps all of its earlier steps.
+- Proved (repair.stet): filling in fills every fine groove that was chosen, and cuts no wood. If
+  cutting the chosen narrow slivers away is enough to make the mold sound, the repair does just
+  that. So it leaves a sound mold alone.
+- Proved (bench.stet): a repair is called complete just when the search finds no flaw of the chosen
+  kinds in the new design.
 - Proved (design.stet): a change of repeats drops the border's repairs, which would otherwise land
-  in the wrong places.
-- Only tested: which narrow cells count as flaws, that a repair mends them, and that it's stored and
-  replayed as it was made. A narrow patch is a flaw if it's longer than the limit, stands alone or
-  has a wall in it. So the tip of a corner isn't one, and nor is the short waist where two broad
-  grooves just touch. A part within a cell of the limit may pass.
+  in the wrong places. It keeps the emblem, and the border's marks in their order.
+- Only tested: that any other repair mends its flaws and keeps to its zone, that a button passes on
+  its own kind and the chosen limit, and that the design is saved and read back. The tests also
+  look over a repaired mold in a way that shares nothing with the search.
 - Now and then a dense tangle can't be fully repaired. The page then says so, and goes on marking it.
+
+**A mold is never called sound while it has a long sliver or fine groove, a pin or a pinhole.** A
+narrow patch is a flaw if it's longer than the limit, stands alone or has a wall in it. So the tip
+of a corner isn't one, and nor is the short waist where two broad grooves just touch. Nor is the
+narrow rind that the coin leaves at the round end of a line that's as wide as the limit.
+
+- Proved (flaws.stet, harm.stet): a chain of narrow cells of one material is marked if it's longer
+  than the limit from end to end. The exception is a rind, which is at most two cells longer, and
+  lies within four cells of one coin. An island of narrow cells is marked whatever its size.
+- In the border, that covers the cells that are narrow in every section: at the same place, each
+  section is narrow too, or has no broad part of that material within a cell. An island that's two
+  cells under the limit is marked whatever the other sections have.
+- Proved: nothing is marked but narrow cells, the wood of a thin wall (see below), and the wood at
+  that wall's place in the other sections.
+- Proved (bench.stet): the flaws that the bench lists are those of the design and the limit that it
+  was asked about, though it keeps its work from one time to the next. The page shows them a moment
+  after each change.
+- Only tested: finding the same place in each section, naming a flaw's zone, and that tips, waists
+  and rinds aren't marked. So a line that's as wide as the limit is sound at any angle, and one
+  that's two cells less is a flaw.
+- **What can go either way:** a part within a cell of the limit may pass. A dot or a very short dash
+  that's just as wide as the limit may be marked, if the grid leaves no room for the coin in it.
 
 **A mold is never called sound while it has a wall that's half the limit thick or less.** A *wall*
 is wood with a groove on each side, and no short way round through the groove. The sides may be one
@@ -81,7 +121,8 @@ Chinese looks, which depends on your fonts.
 ## The code
 
 The rules are at the top of site/src, paint/ turns grids into pixels, and ui/ has the state and the
-views. bench.stet is the way in to the heavy work, which runs as Wasm, mostly in a worker.
+views. harm.stet and lemmas/ are only for proofs. bench.stet is the way in to the heavy work, which
+runs as Wasm, mostly in a worker.
 
 The page uses Stet's look, icons, dialog, toasts, tooltips, shortcuts and undo. It leaves out
 extra/zoomable, since that takes a drag to mean panning, and here a drag draws. It leaves out tabs,
