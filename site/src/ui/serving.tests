@@ -83,16 +83,27 @@ test "with reduced motion, the cake is there at once" {
   expect is_golden(top_color(tab, (0.0, 0.0)))
 }
 
+// Chromium encodes a picture in real time, which the page's clock doesn't wait for. Each look at
+// the screen lets a little of that pass.
+fn wait_for_downloads(tab: BrowserTab, count: Int) {
+  for _ in 0..3000 {
+    wait(1s)
+    if tab.downloads().size >= count { return }
+    _ = tab.screen()
+  }
+}
+
 test "the saved picture has the greeting, and can't be saved before the cake is out" {
+  set_time_limit(2m)
   tab = open_empty()
   tab.set_frame_rate(4)
   tab.double_click("Knock out a cake")
   expect tab.is_disabled("Save the picture")
   wait(4s)
-  for words in ["For Grandma", "", "For Grandma"] {
+  for index, words in ["For Grandma", "", "For Grandma"] {
     tab.type("Greeting", words)
     tab.click("Save the picture")
-    wait(1s)
+    wait_for_downloads(tab, index + 1)
   }
 
   [first, plain, again] = tab.downloads() else panic("three pictures were saved")
