@@ -27,12 +27,12 @@ No proof reaches into ui/ or paint/. The files named here are in site/src.
 
 **The border repeats a whole number of times,** from 4 to 16.
 
-- Proved (border.stet, mark.stet): a border's mark gets exactly that many copies, or twice as many
-  with Symmetry. Each has its own turn, and the turns are evenly spaced and close the circle. The
+- Proved (border.stet, mark.stet): a border's mark gets exactly that many copies. Each has its own
+  turn, and the turns are evenly spaced and close the circle. Symmetry adds as many again. The
   number of scallops is a multiple of the repeats.
 - Checked at run time: the repeats of a saved design, as it's read.
-- Only tested: the sines and cosines that place each copy, smoothing and cutting it, and shaping the
-  scallops.
+- Only tested: the sines and cosines that place each copy, mirroring, smoothing and cutting it, and
+  shaping the scallops.
 - Only tested: that the sections are alike after a repair. On 23 dense scribbles, no cell is out of
   place by three cells or more, and the same marks are joined in every section.
 - **Where that falls short:** if a wall or a mark is within a cell or so of the limit, a repair may
