@@ -119,3 +119,10 @@ test "a wall between two sharp points is mended by blunting them" {
   expect runs.between(made, blunted).all(it => it.material == :wood)
   expect flaws.find(blunted, Blank(12), 7) == []
 }
+
+test "a tap that's as wide as the limit needs no repair" {
+  (ready, limit) = (Blank(12), each(5, 7, 9, 11))
+  var made = copy ready.frame
+  cut_line(edit made, ready, limit, [Vector { x: 20.0, y: 30.0 }])
+  expect plan_for(flaws.kinds, made, ready, limit) == []
+}

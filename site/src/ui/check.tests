@@ -72,6 +72,18 @@ test "a repair spares a line that's as wide as the chosen limit" {
   expect tab.texts(css("#limit-shown")) == ["1.0 mm"]
 }
 
+test "a repair spares the lotus's dots, which are as wide as the chosen limit" {
+  set_time_limit(2m)
+  tab = open_empty()
+  tab.click("Lotus")
+  for _ in 0..5 { tab.click("Fewer repeats") }
+  tab.type("Narrowest part allowed", "11")
+  settle()
+  tab.click("Repair all")
+  dots = List.filled_by(7, section => Vector.polar(tau * (F64(section) + 0.5) / 7.0, 162.0))
+  expect is_sound(tab) and dots.all(it => is_inked(tab, (it.x, it.y)))
+}
+
 test "a repaired border is checked again when its repeats change" {
   tab = open_flawed()
   settle()
