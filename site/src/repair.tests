@@ -1,6 +1,7 @@
 import math { tau }
+import random
 import ./inspector { has_like_pieces, misplaced_cells, stranded_cells }
-import ./mark { Mark, Tool }
+import ./mark { Mark, Nib, Tool }
 import ./shapes { boxes, cut_line, near_miss, scribble }
 import ./vector { Vector }
 
@@ -124,5 +125,37 @@ test "a tap that's as wide as the limit needs no repair" {
   (ready, limit) = (Blank(12), each(5, 7, 9, 11))
   var made = copy ready.frame
   cut_line(edit made, ready, limit, [Vector { x: 20.0, y: 30.0 }])
+  expect plan_for(flaws.kinds, made, ready, limit) == []
+}
+
+test "no mark that's as wide as the limit needs repair, whatever its length, place or bend" {
+  set_time_limit(5m)
+  seed = each(0..48)
+  var rng = random.new(seed)
+  (ready, limit, nib) = (Blank(4 + seed % 13), 5 + seed % 4 * 2, Nib.all[seed % 3])
+
+  // The eraser's marks are wood, so they stand in a floor that's all cut away.
+  var made: Plan = Grid.filled_by((x, y) => {
+    if ready.zones.at(x, y) is none { ready.frame.at(x, y) } else { nib.leaves.opposite() }
+  })
+
+  in_emblem = List.filled_by(16, place => {
+    Vector { x: F64(place % 4) - 1.5, y: F64(place / 4) - 1.5 } * 48.0
+  })
+
+  for place in in_emblem + [Vector { y: -175.0 }, Vector { y: -215.0 }] {
+    // A brush tapers once its stroke is longer than half its width.
+    longest = if nib == :brush { 2.0 } else { [0.0, 3.0, 8.0, 16.0][rng.below(4)] }
+    (step, heading) = (rng.float() * longest / 2.0, rng.float() * tau)
+    middle = place + Vector { x: rng.float(), y: rng.float() }
+    stroke = [
+      middle - Vector.polar(heading, step),
+      middle,
+      middle + Vector.polar(heading + rng.float() - 0.5, step),
+    ]
+
+    Mark.drawn(Tool { nib, width: limit }, stroke, ready.repeats).cut_into(edit made, ready)
+  }
+
   expect plan_for(flaws.kinds, made, ready, limit) == []
 }
