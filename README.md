@@ -82,10 +82,9 @@ narrow rind that the coin leaves at the round end of a line that's as wide as th
   was asked about, though it keeps its work from one time to the next. The page shows them a moment
   after each change.
 - Only tested: finding the same place in each section, naming a flaw's zone, and that tips, waists
-  and rinds aren't marked. So a line that's as wide as the limit is sound at any angle, and one
-  that's two cells less is a flaw.
-- **What can go either way:** a part within a cell of the limit may pass. A dot or a very short dash
-  that's just as wide as the limit may be marked, if the grid leaves no room for the coin in it.
+  and rinds aren't marked. So a line, a dash or a dot that's as wide as the limit is sound at any
+  angle, and a line that's two cells less is a flaw.
+- **What can go either way:** a part within a cell of the limit may pass.
 
 **A mold is never called sound while it has a wall that's half the limit thick or less.** A *wall*
 is wood with a groove on each side, and no short way round through the groove. The sides may be one

@@ -5,6 +5,7 @@ import ./blank { Blank, Zone }
 import ./border { Repeats }
 import ./curve
 import ./grid { Coordinate, center_of, coordinate_of }
+import ./narrow { Limit }
 import ./plan { Material, Plan }
 import ./vector { Vector }
 
@@ -44,6 +45,7 @@ pub fn Mark.cut_into(self, edit plan: Plan, blank: Blank) {
 
   for dabs in @trails(blank.repeats) {
     for index, dab in dabs { @cut_between(dabs[max(index - 1, 0)], dab, edit plan, blank) }
+    for dab in @tool.room_for_coin(dabs) { @cut_between(dab, dab, edit plan, blank) }
   }
 }
 
@@ -103,6 +105,21 @@ fn Tool.radius_at(self, along: F64, length: F64) -> F64 {
   if @nib != :brush or length < full { return full }
   tip = min(full, brush_tip)
   tip + (full - tip) * (pi * along / length).sin()
+}
+
+// A mark that goes this far, in cells, has room for a coin of its own width without help.
+const longest_dot = 8.0
+
+// A dot or a short dash that falls between cells has no room for a coin of its own width, and a
+// repair at that limit would erase it. So it also gets these dabs, which are on the nearest cells,
+// and are just big enough.
+fn Tool.room_for_coin(self, dabs: [Dab]) -> List<Dab> {
+  is_dot = dabs.all(it => (it.center - dabs[0].center).length() < longest_dot)
+  if not is_dot or Limit.of(@width) is none { return [] }
+  dabs.map(it => Dab {
+    center: center_of(coordinate_of(it.center.x), coordinate_of(it.center.y)),
+    radius: it.radius - 0.25,
+  })
 }
 
 // If a straight edge ran exactly through the cells' centers, rounding would leave it ragged.

@@ -130,7 +130,9 @@ test "a tap that's as wide as the limit needs no repair" {
 
 test "no mark that's as wide as the limit needs repair, whatever its length, place or bend" {
   set_time_limit(5m)
-  seed = each(0..48)
+
+  // The last seed has a short, bent dash, which needs room for the coin at both ends.
+  seed = each(List.filled_by(48, it => it) + [708])
   var rng = random.new(seed)
   (ready, limit, nib) = (Blank(4 + seed % 13), 5 + seed % 4 * 2, Nib.all[seed % 3])
 
