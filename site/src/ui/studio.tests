@@ -66,6 +66,18 @@ test "two tabs that draw at once keep each other's marks" {
   expect is_inked(second, left) and is_inked(second, right) and second.is_disabled("Undo")
 }
 
+test "Undo brings back a drawing that another tab has cleared" {
+  first = open_empty()
+  draw(first, [left])
+  second = open_tab("/")
+  second.click("Blank mold")
+  second.close()
+  expect not is_inked(first, left) and not first.is_disabled("Undo")
+  first.click("Undo")
+  first.reload()
+  expect is_inked(first, left)
+}
+
 test "the border is laid out afresh for each number of repeats, from 4 to 16" {
   tab = open_empty()
   draw(tab, [(0.0, -200.0)])
