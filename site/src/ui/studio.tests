@@ -1,4 +1,5 @@
-import test_tabs { css, open_tab }
+import random
+import test_tabs { BrowserTab, css, open_tab }
 import ../baker { draw, is_inked, open_empty, settle, start_stroke }
 
 with test_tabs
@@ -76,6 +77,37 @@ test "Undo brings back a drawing that another tab has cleared" {
   first.click("Undo")
   first.reload()
   expect is_inked(first, left)
+}
+
+const changes = [
+  "Blank mold", "Jade rabbit", "Blossom", "Clear the emblem", "Waves", "Clear the border",
+  "More repeats",
+]
+
+fn saved_design(tab: BrowserTab) -> Text {
+  settle()
+  tab.stored(:local, "design") else panic("a design is saved")
+}
+
+test "Undo goes back through every design that a tab has shown, whichever tab made it" {
+  set_time_limit(3m)
+  var rng = random.new(each(0..3))
+  first = open_empty()
+  first.click("Lotus")
+  second = open_tab("/")
+  var shown: List<Text> = [saved_design(first)]
+  for _ in 0..8 {
+    change = changes[rng.below(changes.size)]
+    if rng.below(2) == 0 { first.click(change) } else { second.click(change) }
+    if saved_design(first) != shown.last() { shown.push(saved_design(first)) }
+  }
+
+  second.close()
+  for design in reverse shown {
+    is_back = saved_design(first) == design
+    expect is_back
+    first.press("ctrl+z")
+  }
 }
 
 test "the border is laid out afresh for each number of repeats, from 4 to 16" {
