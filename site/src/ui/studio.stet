@@ -23,10 +23,11 @@ pub var limit: Limit = @saved_limit.value
 
 pub live repeats = @current.repeats
 
-// Another tab has changed the design, and Undo mustn't erase its work.
+// Another tab's change is a step like any other, so Undo brings back whatever it replaced. That tab
+// then hears of the Undo as a step, and can get its own work back in the same way.
 fn adopt_saved() {
-  @current = @saved.value
-  @history.clear()
+  theirs = @saved.value
+  @history.change(edit @current, it => it = theirs)
 }
 
 fn adopt_saved_limit() { @limit = @saved_limit.value }

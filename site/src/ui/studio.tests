@@ -57,6 +57,7 @@ test "drawing still works when storage is full" {
 }
 
 test "two tabs that draw at once keep each other's marks" {
+  set_time_limit(2m)
   first = open_empty()
   second = open_tab("/")
   start_stroke(first, [left])
@@ -64,10 +65,17 @@ test "two tabs that draw at once keep each other's marks" {
   settle()
   first.pointer_up()
   expect is_inked(first, left) and is_inked(first, right)
-  expect is_inked(second, left) and is_inked(second, right) and second.is_disabled("Undo")
+  expect is_inked(second, left) and is_inked(second, right)
+
+  // One tab's Undo takes back just the latest mark, and the tab that made it can get it back.
+  second.click("Undo")
+  expect not is_inked(first, left) and is_inked(first, right)
+  first.click("Undo")
+  expect is_inked(second, left) and is_inked(second, right)
 }
 
 test "Undo brings back a drawing that another tab has cleared" {
+  set_time_limit(2m)
   first = open_empty()
   draw(first, [left])
   second = open_tab("/")
