@@ -37,4 +37,6 @@ pub fn traced(is_inked: pure fn(Coordinate, Coordinate) -> Bool) -> List<Run> {
 expect lines_of(" For  Mei ") == ["For", "Mei"]
 expect lines_of("花好月圆") == ["花好", "月圆"]
 expect lines_of("Moon") == ["Moon"]
+expect lines_of("中秋\u{3000}快乐") == ["中秋", "快乐"]
+expect lines_of("花好月圆\u{3000}") == ["花好", "月圆"]
 expect lines_of("  ").is_empty()
