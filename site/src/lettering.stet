@@ -1,4 +1,5 @@
 // Lays typed lettering out in the emblem.
+import unicode
 import ./grid { Coordinate, Grid, center_of }
 import ./plan { Material }
 import ./runs { Run }
@@ -12,7 +13,7 @@ const furthest = 130.0
 // Each word gets a line. A phrase of four Chinese characters is set in a square, as on most
 // mooncakes.
 pub fn lines_of(text: Str) -> List<Str> {
-  words = text.words().list()
+  words = unicode.words(text)
   if words is [word]
       and word.char_count() == 4
       and word.chars.all(it => it is '\u{4e00}'..='\u{9fff}') {
