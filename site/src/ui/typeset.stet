@@ -3,6 +3,7 @@ import browser
 import ../grid { side }
 import ../lettering
 import ../runs { Run }
+import ../vector { Vector }
 import ./studio
 
 pub view LetteringForm() {
@@ -20,41 +21,58 @@ pub view LetteringForm() {
 }
 
 const font = "100px sans-serif"
-const line_height = 100.0
+
+// These are in the font's pixels. The gap is between one line's ink and the next's.
+const line_gap = 20.0
+const least_reach = 25.0
 
 fn typeset(text: Str) -> List<Run> {
   lines = lettering.lines_of(text)
   pen = OffscreenCanvas(side, side).get_context("2d") else panic("a new canvas has a 2D context")
   pen.font = font
-  pen.text_align = :center
 
   // Letters that nearly touch would leave slivers between them.
   pen.letter_spacing = "7px"
 
-  fit_to_emblem(pen, lines.map(line => pen.measure_text(line)))
+  sizes = lines.map(line => pen.measure_text(line))
+  origins = stacked(sizes)
+  fit_to_emblem(pen, sizes, origins)
 
   // An outline makes thin strokes wide enough for dough. A bold font would close the letters'
   // holes.
   pen.line_width = 3.5 / pen.get_transform().a
   pen.line_join = :round
   for index, line in lines {
-    pen.fill_text(line, 0, F64(index) * line_height)
-    pen.stroke_text(line, 0, F64(index) * line_height)
+    pen.fill_text(line, origins[index].x, origins[index].y)
+    pen.stroke_text(line, origins[index].x, origins[index].y)
   }
 
   bytes = pen.get_image_data(0, 0, side, side).data.list()
   lettering.traced((x, y) => bytes[(y * side + x) * 4 + 3] >= 128)
 }
 
-// Centers the lines, and scales them until the farthest corner of any of them is on the circle.
-fn fit_to_emblem(pen: OffscreenCanvasRenderingContext2D, sizes: [TextMetrics]) {
-  (some(first), some(last)) = (sizes.first(), sizes.last()) else return
-  bottom = F64(sizes.size - 1) * line_height + last.actual_bounding_box_descent
-  middle = (bottom - first.actual_bounding_box_ascent) / 2.0
-  var reach = line_height / 4.0
+// Returns where each line starts, so that their ink is centered. A font's own spacing won't do,
+// since it leaves room after the last letter, and none for an accent on a capital.
+fn stacked(sizes: [TextMetrics]) -> List<Vector> {
+  var origins = List<Vector>(), top = 0.0
+  for size in sizes {
+    origins.push(Vector {
+      x: (size.actual_bounding_box_left - size.actual_bounding_box_right) / 2.0,
+      y: top + size.actual_bounding_box_ascent,
+    })
+
+    top += size.actual_bounding_box_ascent + size.actual_bounding_box_descent + line_gap
+  }
+
+  origins.map(origin => origin - Vector { y: (top - line_gap) / 2.0 })
+}
+
+// Scales the lines until the farthest corner of any of them is on the circle.
+fn fit_to_emblem(pen: OffscreenCanvasRenderingContext2D, sizes: [TextMetrics], origins: [Vector]) {
+  var reach = least_reach
   for index, size in sizes {
-    baseline = F64(index) * line_height - middle
-    across = max(size.actual_bounding_box_left, size.actual_bounding_box_right)
+    baseline = origins[index].y
+    across = origins[index].x + size.actual_bounding_box_right
     down =
       max(size.actual_bounding_box_ascent - baseline, size.actual_bounding_box_descent + baseline)
     reach = max(reach, across.hypot(down))
@@ -62,5 +80,4 @@ fn fit_to_emblem(pen: OffscreenCanvasRenderingContext2D, sizes: [TextMetrics]) {
 
   pen.translate(side / 2, side / 2)
   pen.scale(lettering.radius / reach, lettering.radius / reach)
-  pen.translate(0, -middle)
 }
