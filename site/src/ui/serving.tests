@@ -1,4 +1,4 @@
-import test_tabs { BrowserTab, TestColor, css, wait }
+import test_tabs { BrowserTab, TestColor, css, open_tab, wait }
 import ../baker { Point, draw, open_empty, settle }
 
 with test_tabs
@@ -50,6 +50,19 @@ test "a cake from a flawed mold comes with a warning" {
   tab.click("Repair all")
   knock_out(tab)
   expect tab.count(css("p.warning")) == 0
+}
+
+test "a flawed cake keeps its warning when another tab repairs the mold" {
+  set_time_limit(2m)
+  tab = open_empty()
+  tab.type("Width", "3")
+  draw(tab, [(-40.0, 0.0), (40.0, 0.0)])
+  knock_out(tab)
+  other = open_tab("/")
+  settle()
+  other.click("Repair all")
+  settle()
+  expect tab.has_text(css("dialog"), "still has 1 weak spot,")
 }
 
 test "the depth that's quoted follows the width" {
