@@ -65,6 +65,31 @@ test "a flawed cake keeps its warning when another tab repairs the mold" {
   expect tab.has_text(css("dialog"), "still has 1 weak spot,")
 }
 
+test "the warning is about the cake on the plate, whatever happens at the bench" {
+  set_time_limit(3m)
+  (width, weak_spots) = each(("5", 1), ("9", 0))
+  tab = open_empty()
+  tab.type("Width", width)
+  draw(tab, [(-40.0, 0.0), (40.0, 0.0)])
+  knock_out(tab)
+  other = open_tab("/")
+  for limit in ["5", "11"] {
+    other.type("Narrowest part allowed", limit)
+    expect is_warned_of(tab, weak_spots)
+  }
+
+  for change in ["Mid-Autumn", "Lotus", "More repeats", "Blank mold"] {
+    other.click(change)
+    expect is_warned_of(tab, weak_spots)
+  }
+}
+
+fn is_warned_of(tab: BrowserTab, weak_spots: Int) -> Bool {
+  settle()
+  if weak_spots == 0 { return tab.count(css("p.warning")) == 0 }
+  tab.has_text(css("dialog"), "still has {weak_spots} weak spot")
+}
+
 test "the depth that's quoted follows the width" {
   tab = open_empty()
   tab.type("Width", "25")
