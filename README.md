@@ -112,8 +112,10 @@ an exact cake too, with a warning.
   cake is raised just where the drawing has a groove, and the same way round.
 - Proved: each cell of a groove is as deep as it's far from the nearest wood, down to 4 mm. So walls
   slope at 45°, and widening a mark never makes it shallower.
-- Only tested: turning strokes and typed letters into cells, and all three pictures. Page tests read
-  their pixels back. The pictures blur the cells slightly, to hide their square edges.
+- Proved (bench.stet): a cake comes with the flaws of the design and the limit that it was baked from.
+- Only tested: turning strokes and typed letters into cells, showing the warning, and all three
+  pictures. Page tests read their pixels back. The pictures blur the cells slightly, to hide their
+  square edges.
 
 The controls, Undo and saving are only tested. Nothing checks how the knock sounds, or how typed
 Chinese looks, which depends on your fonts.

@@ -127,16 +127,20 @@ fn flaws_in(design: Design, limit: Limit) -> List<Kind> {
   flaws.find(plan_of(design), Blank(design.repeats), limit).map(flaws.kind_of)
 }
 
-// The cake, and both sides of the mold that it comes out of.
-pub data Baking { cake: Picture, face: Picture, back: Picture }
+// The cake, both sides of the mold that it comes out of, and that mold's flaws.
+pub data Baking { cake: Picture, face: Picture, back: Picture, flaws: List<Kind> }
 
-export fn bake(design: Design) -> Baking {
+export fn bake(design: Design, limit: Limit) -> Baking {
+  claim if flaws_in(design, limit) returns found { result.flaws == found }
+
   ready = Blank(design.repeats)
-  carved = mold.carve(design.cut_into(ready), ready.basin)
+  cut = design.cut_into(ready)
+  carved = mold.carve(cut, ready.basin)
   block = wood.block()
   Baking {
     cake: pastry.paint(carved.turn_out()),
     back: block.turned_over(),
     face: wood.paint(carved, Grid.filled(transparent), block),
+    flaws: flaws.find(cut, ready, limit).map(flaws.kind_of),
   }
 }

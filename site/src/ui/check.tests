@@ -148,6 +148,7 @@ test "a row of beads has a sliver between each two" {
   tab = open_drawn(11, beads.map(it => List.filled(1, it)))
   expect findings(tab) == "8 slivers in the emblem would chip"
   tab.click("Knock on the mold")
+  settle()
   expect tab.has_text(css("p.warning"), "still has 8 weak spots,")
   tab.press("escape")
   tab.click("Repair all")

@@ -7,7 +7,6 @@ import widgets/toasts
 import ../bench
 import ../ceremony
 import ./easel { sprite_of }
-import ./preview
 import ./scenery { Pen }
 import ./sound
 import ./stage { Props }
@@ -15,18 +14,27 @@ import ./studio
 
 pub var is_open = false
 var is_served = false
+var weak_spots = 0
 var greeting = "Happy Mid-Autumn"
 
 pub fn knock() {
   sound.wake()
   @is_served = false
+  @weak_spots = 0
   @is_open = true
 }
 
 fn serve(canvas: HTMLCanvasElement) {
   pen = canvas.get_context("2d") else return
   scenery.draw(pen)
-  props = await bake()
+  baked = await bake()
+  @weak_spots = baked.flaws.size
+  props = Props {
+    cake: sprite_of(baked.cake),
+    face: sprite_of(baked.face),
+    back: sprite_of(baked.back),
+  }
+
   if not window.match_media("(prefers-reduced-motion: reduce)").matches {
     await perform(pen, props)
   }
@@ -40,10 +48,9 @@ fn serve(canvas: HTMLCanvasElement) {
   }
 }
 
-fn bake() -> Props {
-  design = studio.current
-  baked = await worker.run(() => bench.bake(design)) else bench.bake(design)
-  Props { cake: sprite_of(baked.cake), face: sprite_of(baked.face), back: sprite_of(baked.back) }
+fn bake() -> bench.Baking {
+  (design, limit) = (studio.current, studio.limit)
+  await worker.run(() => bench.bake(design, limit)) else bench.bake(design, limit)
 }
 
 fn perform(pen: Pen, props: Props) {
@@ -82,9 +89,9 @@ pub view Serving() {
         <Icon name={icons.download}/>"Save the picture"
       </button>
     </div>
-    if preview.flaws_found is some(found) and not found.is_empty() {
+    if @weak_spots > 0 {
       <p class="warning">
-        "The mold still has {found.size.with_noun("weak spot")}, so a real cake might not come out this cleanly."
+        "The mold still has {@weak_spots.with_noun("weak spot")}, so a real cake might not come out this cleanly."
       </p>
     }
   </dialog.Dialog>

@@ -67,7 +67,7 @@ test "a flawed cake keeps its warning when another tab repairs the mold" {
 
 test "the warning is about the cake on the plate, whatever happens at the bench" {
   set_time_limit(3m)
-  (width, weak_spots) = each(("5", 1), ("9", 0))
+  (width, count) = each(("5", 1), ("9", 0))
   tab = open_empty()
   tab.type("Width", width)
   draw(tab, [(-40.0, 0.0), (40.0, 0.0)])
@@ -75,19 +75,19 @@ test "the warning is about the cake on the plate, whatever happens at the bench"
   other = open_tab("/")
   for limit in ["5", "11"] {
     other.type("Narrowest part allowed", limit)
-    expect is_warned_of(tab, weak_spots)
+    expect is_warned_of(tab, count)
   }
 
   for change in ["Mid-Autumn", "Lotus", "More repeats", "Blank mold"] {
     other.click(change)
-    expect is_warned_of(tab, weak_spots)
+    expect is_warned_of(tab, count)
   }
 }
 
-fn is_warned_of(tab: BrowserTab, weak_spots: Int) -> Bool {
+fn is_warned_of(tab: BrowserTab, count: Int) -> Bool {
   settle()
-  if weak_spots == 0 { return tab.count(css("p.warning")) == 0 }
-  tab.has_text(css("dialog"), "still has {weak_spots} weak spot")
+  if count == 0 { return tab.count(css("p.warning")) == 0 }
+  tab.has_text(css("dialog"), "still has {count} weak spot")
 }
 
 test "the depth that's quoted follows the width" {
