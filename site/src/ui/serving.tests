@@ -148,3 +148,23 @@ test "the saved picture has the greeting, and can't be saved before the cake is 
   expect first.name == "mooncake.png" and first.body[1..].starts_with("PNG")
   expect first.body != plain.body and first.body == again.body
 }
+
+test "a reload keeps the greeting, even an empty one" {
+  set_time_limit(2m)
+  (tab, words) = (open_empty(), each("For Grandma, 中秋快乐", ""))
+  tab.click("Knock out a cake")
+  tab.type("Greeting", words)
+  tab.reload()
+  tab.click("Knock out a cake")
+  expect tab.value("Greeting") == words
+}
+
+test "a greeting can still be written when storage is full" {
+  tab = open_empty()
+  tab.set_storage_full(true)
+  tab.click("Knock out a cake")
+  tab.type("Greeting", "For Grandma")
+  tab.press("escape")
+  tab.click("Knock out a cake")
+  expect tab.value("Greeting") == "For Grandma"
+}
