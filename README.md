@@ -10,8 +10,8 @@ Draw a pattern, watch it carved into a wooden mold, and knock out a golden moonc
 4. **Knock** on the mold. Add a greeting, and save the picture as a gift.
 
 L, B and E pick the line, the brush and the eraser. Ctrl+Z or ⌘Z undoes, and Escape drops a stroke.
-The design is kept in your browser. All tabs share it, and Undo takes back the latest change,
-whichever tab made it.
+The design and the greeting are kept in your browser. All tabs share them, and Undo takes back the
+latest change to the design, whichever tab made it.
 
 It's written in Stet, whose pages are experimental. It has only been tried in Chromium.
 

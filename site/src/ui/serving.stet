@@ -1,6 +1,7 @@
 // The cake on its plate, which shows after a knock on the mold.
 import browser
 import icons { Icon }
+import storage
 import worker
 import widgets/dialog
 import widgets/toasts
@@ -15,7 +16,19 @@ import ./studio
 pub var is_open = false
 var is_served = false
 var weak_spots = 0
-var greeting = "Happy Mid-Autumn"
+
+// The greeting is kept apart from what's saved, so that it can be written even if storage is full.
+live saved_greeting =
+  storage.slot<Text>("greeting", "Happy Mid-Autumn", on.outside_change: adopt_saved_greeting())
+
+var greeting: Text = @saved_greeting.value
+
+fn adopt_saved_greeting() { @greeting = @saved_greeting.value }
+
+fn set_greeting(words: Str) {
+  @greeting = words
+  @saved_greeting.set(words)
+}
 
 pub fn knock() {
   sound.wake()
@@ -83,7 +96,9 @@ pub view Serving() {
       on.mount={await serve(element)}
     ></canvas>
     <div class="controls">
-      <label>"Greeting" <input maxlength="48" value={edit @greeting}/></label>
+      <label>
+        "Greeting" <input maxlength="48" value={@greeting} on.input={set_greeting(value)}/>
+      </label>
       <button autofocus on.click={@is_open = false}>"Back to the bench"</button>
       <button class="primary" disabled={not @is_served} on.click={await save_picture()}>
         <Icon name={icons.download}/>"Save the picture"
