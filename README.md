@@ -20,6 +20,24 @@ It's written in Stet, whose pages are experimental. It has only been tried in Ch
     stet prove          # proves the claims
     stet release        # writes the site to site/dist
 
+## Questions for the owner
+
+1. **Should a short, fine part be a flaw?** Today one that's no longer than the limit counts as a
+   tip or a waist, so a stricter limit can hide it. A spur 0.6 mm wide and 2 mm long is marked at
+   1.0, 1.4 and 1.8 mm, and is called sound at 2.2 mm. A repair can leave such a part too: on Lotus
+   at 15 repeats and 1.0 mm, it joins the petals by threads 0.2 mm wide. Marking whatever a lower
+   limit marks would end the first, at up to four times the work. A least width for a waist would
+   end the second, but a repair would then have to cut broad wood, or give up.
+2. **May a short wall that's under the limit pass?** At 1.8 mm, a wall 1.4 mm thick between two
+   round dots is called sound. It could be marked, but a coin reaches into it, so no repair could
+   cut it away.
+3. **Must the sections be exactly alike after a repair?** Now and then they aren't, as below. Making
+   them so would mean changing cells that are broad in some sections, which repairs never do.
+4. **Should the keyboard be able to draw?** It can pick patterns, type lettering, repair and knock.
+   It can't draw or erase, which is what the page advises for a spot that can't be repaired.
+5. **Should lettering that won't read be refused?** A word of ten letters is cut so small that
+   Repair all runs its letters together, and an emoji is cut as its silhouette. Undo takes both back.
+
 ## The rules that it keeps
 
 The mold is a grid of 0.2 mm cells, and the proofs are about that grid. They cover the calls that
@@ -38,7 +56,8 @@ No proof reaches into ui/ or paint/. The files named here are in site/src.
   place by three cells or more, and the same marks are joined in every section.
 - **Where that falls short:** if a wall or a mark is within a cell or so of the limit, a repair may
   treat the sections differently. In a trial of 240 dense scribbles, the worst cell was out by four,
-  and 7 had marks that were joined in only some sections.
+  and 7 had marks that were joined in only some sections. Of the ready-made borders, Lotus at 15
+  repeats and 1.0 mm is joined unevenly, and Waves at 5 repeats and 1.4 mm has cells out of place.
 
 **A stroke stays in the zone where it starts.**
 
@@ -61,6 +80,8 @@ border's repairs, and the page says so.
   kinds in the new design.
 - Proved (design.stet): a change of repeats drops the border's repairs, which would otherwise land
   in the wrong places. It keeps the emblem, and the border's marks in their order.
+- Only tested: that a line, a dash or a dot that's drawn as wide as the limit has room for the coin,
+  so that a repair leaves it alone.
 - Only tested: that any other repair mends its flaws and keeps to its zone, that a button passes on
   its own kind and the chosen limit, and that the design is saved and read back. The tests also
   look over a repaired mold in a way that shares nothing with the search.
@@ -85,7 +106,8 @@ narrow rind that the coin leaves at the round end of a line that's as wide as th
 - Only tested: finding the same place in each section, naming a flaw's zone, and that tips, waists
   and rinds aren't marked. So a line, a dash or a dot that's as wide as the limit is sound at any
   angle, and a line that's two cells less is a flaw.
-- **What can go either way:** a part within a cell of the limit may pass.
+- **What can still pass:** a part within a cell of the limit. So can a spur or a link of groove,
+  however fine, if it's no longer than the limit.
 
 **A mold is never called sound while it has a wall that's half the limit thick or less.** A *wall*
 is wood with a groove on each side, and no short way round through the groove. The sides may be one
@@ -112,13 +134,13 @@ an exact cake too, with a warning.
   cake is raised just where the drawing has a groove, and the same way round.
 - Proved: each cell of a groove is as deep as it's far from the nearest wood, down to 4 mm. So walls
   slope at 45°, and widening a mark never makes it shallower.
-- Proved (bench.stet): a cake comes with the flaws of the design and the limit that it was baked from.
+- Proved (bench.stet): a cake comes with the flaws of the design that it was baked from.
 - Only tested: turning strokes and typed letters into cells, showing the warning, and all three
   pictures. Page tests read their pixels back. The pictures blur the cells slightly, to hide their
   square edges.
 
-The controls, Undo and saving are only tested. Nothing checks how the knock sounds, or how typed
-Chinese looks, which depends on your fonts.
+The controls, Undo, saving and the layout of lettering are only tested. Nothing checks how the
+knock sounds, or how typed Chinese looks, which depends on your fonts.
 
 ## The code
 
