@@ -31,8 +31,8 @@ It's written in Stet, whose pages are experimental. It has only been tried in Ch
 2. **May a short wall that's under the limit pass?** At 1.8 mm, a wall 1.4 mm thick between two
    round dots is called sound. It could be marked, but a coin reaches into it, so no repair could
    cut it away.
-3. **Must the sections be exactly alike after a repair?** Now and then they aren't, as below. Making
-   them so would mean changing cells that are broad in some sections, which repairs never do.
+3. **Must the sections be exactly alike after a repair?** Now and then they aren't, as below.
+   Copying one section's repair to the others would mend that, but would change a few broad cells.
 4. **Should the keyboard be able to draw?** It can pick patterns, type lettering, repair and knock.
    It can't draw or erase, which is what the page advises for a spot that can't be repaired.
 5. **Should lettering that won't read be refused?** A word of ten letters is cut so small that
