@@ -186,3 +186,46 @@ test "a thick wall, a short waist and a cross are sound" {
     expect is_sound(tab)
   }
 }
+
+// What's listed at each limit, from the lowest up.
+fn findings_by_limit(tab: BrowserTab) -> List<Text> {
+  limits.map(limit => {
+    tab.type("Narrowest part allowed", limit)
+    findings(tab)
+  })
+}
+
+const one_fine_groove = "1 fine groove in the emblem would clog"
+
+test "a stricter limit doesn't hide a spur, and its repair keeps the wide line" {
+  set_time_limit(2m)
+  tab = open_drawn(19, [[(-40.0, 0.5), (40.0, 0.5)]])
+  tab.type("Width", "3")
+  draw(tab, [(0.5, 0.5), (0.5, -17.5)])
+  expect findings_by_limit(tab) == List<Text>.filled(4, one_fine_groove)
+  expect paper_color(tab, (0.5, -14.5)) == blue
+  tab.click("Repair all")
+  expect paper_color(tab, (0.5, -14.5)) == paper_color(tab, (0.5, 100.0))
+  expect [(-40.0, 0.5), (0.5, -7.5), (0.5, 8.5), (40.0, 0.5)].all(it => is_inked(tab, it))
+  expect findings_by_limit(tab) == ["", "", "", ""] and is_sound(tab)
+}
+
+test "a fine link between two wide lines is a flaw at every limit" {
+  set_time_limit(2m)
+  tab = open_drawn(19, [[(-40.0, -13.5), (40.0, -13.5)], [(-40.0, 13.5), (40.0, 13.5)]])
+  tab.type("Width", "3")
+  draw(tab, [(0.5, -13.5), (0.5, 13.5)])
+  with_slivers = "2 slivers in the emblem would chip {one_fine_groove}"
+  expect findings_by_limit(tab) == [one_fine_groove, one_fine_groove, with_slivers, with_slivers]
+}
+
+test "an emblem that's repaired at the highest limit is sound at every limit" {
+  set_time_limit(2m)
+  tab = open_empty()
+  tab.click("Mid-Autumn")
+  tab.type("Narrowest part allowed", "11")
+  settle()
+  tab.click("Repair all")
+  expect is_sound(tab)
+  expect findings_by_limit(tab) == ["", "", "", ""]
+}
