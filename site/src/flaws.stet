@@ -49,6 +49,16 @@ pub fn find(plan: Plan, blank: Blank, limit: Limit) -> List<Patch> {
   found.narrow + patches.among(patches.cells_in(pinched), plan)
 }
 
+// A baker raises the limit to be safer.
+pub proof fn a_stricter_limit_hides_nothing(plan: Plan, blank: Blank, lower: Limit, higher: Limit) {
+  require lower <= higher
+  claim if find(plan, blank, lower) returns before and find(plan, blank, higher) returns after {
+    (if after.is_empty() { before.is_empty() }) and every cell: Cell {
+      if is_in(before, cell) { is_in(after, cell) }
+    }
+  }
+}
+
 pub spec fn has_every_weak_part(flaws: [Patch], plan: Plan, blank: Blank, limit: Limit) -> Bool {
   every cells: List<Cell> {
     if is_weak_part(cells, plan, blank, limit) {
