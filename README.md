@@ -22,12 +22,9 @@ It's written in Stet, whose pages are experimental. It has only been tried in Ch
 
 ## Questions for the owner
 
-1. **Should a short, fine part be a flaw?** Today one that's no longer than the limit counts as a
-   tip or a waist, so a stricter limit can hide it. A spur 0.6 mm wide and 2 mm long is marked at
-   1.0, 1.4 and 1.8 mm, and is called sound at 2.2 mm. A repair can leave such a part too: on Lotus
-   at 15 repeats and 1.0 mm, it joins the petals by threads 0.2 mm wide. Marking whatever a lower
-   limit marks would end the first, at up to four times the work. A least width for a waist would
-   end the second, but a repair would then have to cut broad wood, or give up.
+1. **Should a short, fine waist be a flaw?** On Lotus at 15 repeats and 1.0 mm, a repair joins the
+   petals by threads 0.2 mm wide. A least width for a waist would end that, but a repair would then
+   have to cut broad wood, or give up.
 2. **May a short wall that's under the limit pass?** At 1.8 mm, a wall 1.4 mm thick between two
    round dots is called sound. It could be marked, but a coin reaches into it, so no repair could
    cut it away.
@@ -52,7 +49,7 @@ No proof reaches into ui/ or paint/. The files named here are in site/src.
 - Checked at run time: the repeats of a saved design, as it's read.
 - Only tested: the sines and cosines that place each copy, mirroring, smoothing and cutting it, and
   shaping the scallops.
-- Only tested: that the sections are alike after a repair. On 23 dense scribbles, no cell is out of
+- Only tested: that the sections are alike after a repair. On 24 dense scribbles, no cell is out of
   place by three cells or more, and the same marks are joined in every section.
 - **Where that falls short:** if a wall or a mark is within a cell or so of the limit, a repair may
   treat the sections differently. In a trial of 240 dense scribbles, the worst cell was out by four,
@@ -65,6 +62,12 @@ No proof reaches into ui/ or paint/. The files named here are in site/src.
   tool's material. Each zone's cells depend on that zone's steps alone.
 - Only tested: choosing a stroke's zone, and which cells in it the stroke cuts.
 
+**A mold that's called sound at one limit is sound at every lower limit.** Whatever is a flaw at a
+lower limit is a flaw at the chosen one too, and each spot is counted once.
+
+- Proved (flaws.stet): every cell that's marked at one limit is marked at each higher one.
+- Only tested: that a spot is counted once, and that repairs mend the lower limits' flaws too.
+
 **Repairs touch only features narrower than the chosen limit.** A cell is *broad* if a coin as wide
 as the limit can cover it while lying wholly on wood, or wholly in a groove. Any other is *narrow*.
 A repair fills a fine groove in, and never widens it into broad wood. A change of repeats drops the
@@ -73,9 +76,10 @@ border's repairs, and the page says so.
 - Proved (narrow.stet, repair.stet, design.stet, bench.stet): the narrow cells are found exactly,
   and a repair changes no broad cell. That's proved of the design with the repair added, as it's cut
   from then on. The design keeps all of its earlier steps.
-- Proved (repair.stet): filling in fills every fine groove that was chosen, and cuts no wood. If
-  cutting the chosen narrow slivers away is enough to make the mold sound, the repair does just
-  that. So it leaves a sound mold alone.
+- Proved (repair.stet): filling in fills every narrow cell of the fine grooves that were chosen, and
+  cuts no wood. If cutting away the narrow cells of the chosen slivers is enough to make the mold
+  sound, the repair does just that. So it leaves a sound mold alone. Those two leave out a wall
+  that a coin reaches into.
 - Proved (bench.stet): a repair is called complete just when the search finds no flaw of the chosen
   kinds in the new design.
 - Proved (design.stet): a change of repeats drops the border's repairs, which would otherwise land
@@ -85,12 +89,16 @@ border's repairs, and the page says so.
 - Only tested: that any other repair mends its flaws and keeps to its zone, that a button passes on
   its own kind and the chosen limit, and that the design is saved and read back. The tests also
   look over a repaired mold in a way that shares nothing with the search.
-- Now and then a dense tangle can't be fully repaired. The page then says so, and goes on marking it.
+- Now and then a spot can't be repaired. The page then says so, and goes on marking it. It's most
+  often a neck of wood between two broad parts, which is a sliver if it stays, and a lower limit's
+  fine groove if it's cut. That happened to 14 of 240 dense scribbles, all at 1.8 or 2.2 mm, and to
+  no ready-made pattern.
 
 **A mold is never called sound while it has a long sliver or fine groove, a pin or a pinhole.** A
 narrow patch is a flaw if it's longer than the limit, stands alone or has a wall in it. So the tip
 of a corner isn't one, and nor is the short waist where two broad grooves just touch. Nor is the
-narrow rind that the coin leaves at the round end of a line that's as wide as the limit.
+narrow rind that the coin leaves at the round end of a line that's as wide as the limit. Any of
+these is still a flaw if a lower limit marks it.
 
 - Proved (flaws.stet, harm.stet): a chain of narrow cells of one material is marked if it's longer
   than the limit from end to end. The exception is a rind, which is at most two cells longer, and
@@ -98,8 +106,8 @@ narrow rind that the coin leaves at the round end of a line that's as wide as th
 - In the border, that covers the cells that are narrow in every section: at the same place, each
   section is narrow too, or has no broad part of that material within a cell. An island that's two
   cells under the limit is marked whatever the other sections have.
-- Proved: nothing is marked but narrow cells, the wood of a thin wall (see below), and the wood at
-  that wall's place in the other sections.
+- Proved: nothing is marked but cells that are narrow at this limit or a lower one, the wood of a
+  thin wall (see below), and the wood at that wall's place in the other sections.
 - Proved (bench.stet): the flaws that the bench lists are those of the design and the limit that it
   was asked about, though it keeps its work from one time to the next. The page shows them a moment
   after each change.
@@ -107,7 +115,7 @@ narrow rind that the coin leaves at the round end of a line that's as wide as th
   and rinds aren't marked. So a line, a dash or a dot that's as wide as the limit is sound at any
   angle, and a line that's two cells less is a flaw.
 - **What can still pass:** a part within a cell of the limit. So can a spur or a link of groove,
-  however fine, if it's no longer than the limit.
+  however fine, if it's no longer than 1.0 mm, which is the lowest limit.
 
 **A mold is never called sound while it has a wall that's half the limit thick or less.** A *wall*
 is wood with a groove on each side, and no short way round through the groove. The sides may be one
@@ -121,7 +129,8 @@ groove, or the ring or the rim. It's a sliver however short it is, even if a rep
 - A thicker wall is a sliver if it's narrow right across, in every section.
 - **What can still pass:** a short wall that's over half the limit thick, if a coin can reach its
   thinnest place. So can a stub with a free end, which counts as a tip if it's at most about 0.6 mm
-  longer than it's thick, or is over half the limit thick and no longer than the limit.
+  longer than it's thick, or is over half the limit thick and no longer than the limit. Neither
+  passes if a lower limit marks it.
 - A coin can reach into a thin wall between two sharp points, and then a repair may not cut through
   it. It's still a sliver, and its repair blunts the points instead.
 - The grid may lose a wall that's under 0.2 mm thick, and then the mold has none. It may also break

@@ -2,8 +2,8 @@
 import ./blank { Blank, Zone }
 import ./border { Repeats }
 import ./grid { Grid }
-import ./harm { is_narrow_floor, is_pinched, is_weak_part }
-import ./narrow { Limit }
+import ./harm { is_ever_narrow, is_narrow_floor, is_pinched, is_weak_part }
+import ./narrow { Limit, lowest_limit }
 import ./patches { Cell, Patch, is_in }
 import ./plan { Material, Plan }
 import ./suspects { copies }
@@ -22,7 +22,7 @@ pub fn kind_of(flaw: Patch) -> Kind {
 }
 
 // Returns a patch for each flaw, to count and to mark. The page calls a mold sound if there are
-// none.
+// none. A spot that's a flaw at several limits has one patch.
 pub fn find(plan: Plan, blank: Blank, limit: Limit) -> List<Patch> {
   claim if result.is_empty() { not has_thin_wall(plan, limit) }
   claim has_every_weak_part(result, plan, blank, limit)
@@ -34,19 +34,19 @@ pub fn find(plan: Plan, blank: Blank, limit: Limit) -> List<Patch> {
   claim every flaw in result {
     every cell in flaw.cells {
       plan.at(cell.x, cell.y) == flaw.material
-        and (is_narrow_floor(cell, plan, blank, limit) or is_pinched(cell, plan, blank, limit))
+        and (is_ever_narrow(cell, plan, blank, limit) or is_pinched(cell, plan, blank, limit))
     }
   }
 
   // A repair goes by the same survey.
   claim if survey(plan, blank, limit) returns surveyed {
-    result.is_empty() == surveyed.is_sound()
-      and identical(result[..surveyed.narrow.size], surveyed.narrow[..])
+    result.is_empty() == surveyed.is_sound() and every cell: Cell {
+      is_in(result, cell) == is_in(surveyed.marked(plan, blank), cell)
+    }
   }
 
-  found = survey(plan, blank, limit)
-  pinched = found.pinches.map(it => in_every_copy(it, plan, blank, limit))
-  found.narrow + patches.among(patches.cells_in(pinched), plan)
+  marked = survey(plan, blank, limit).marked(plan, blank)
+  grouped(patches.cells_in(marked), marked.filter(it => it.material == :wood), plan, blank.repeats)
 }
 
 // A baker raises the limit to be safer.
@@ -56,6 +56,11 @@ pub proof fn a_stricter_limit_hides_nothing(plan: Plan, blank: Blank, lower: Lim
     (if after.is_empty() { before.is_empty() }) and every cell: Cell {
       if is_in(before, cell) { is_in(after, cell) }
     }
+  }
+
+  a_survey_has_the_lower_ones(plan, blank, lower, higher)
+  if survey(plan, blank, lower) returns less and survey(plan, blank, higher) returns more {
+    a_fuller_survey_marks_more(less, more, plan, blank)
   }
 }
 
@@ -70,7 +75,7 @@ pub spec fn has_every_weak_part(flaws: [Patch], plan: Plan, blank: Blank, limit:
 pub spec fn are_narrow(flaws: [Patch], plan: Plan, blank: Blank, limit: Limit) -> Bool {
   every flaw in flaws {
     every cell in flaw.cells {
-      plan.at(cell.x, cell.y) == flaw.material and is_narrow_floor(cell, plan, blank, limit)
+      plan.at(cell.x, cell.y) == flaw.material and is_ever_narrow(cell, plan, blank, limit)
     }
   }
 }
@@ -81,7 +86,28 @@ pub data Survey { narrow: List<Patch>, pinches: List<Crossing> }
 
 pub spec fn Survey.is_sound(self) -> Bool { @narrow.is_empty() and @pinches.is_empty() }
 
+fn Survey.marked(self, plan: Plan, blank: Blank) -> List<Patch> {
+  @narrow + @pinches.map(it => in_every_copy(it, plan, blank))
+}
+
+// A part that's no longer than the limit passes for a tip or a waist, however fine it is. So every
+// lower limit is searched too, and a spot is listed for each limit that it's a flaw at.
 pub fn survey(plan: Plan, blank: Blank, limit: Limit) -> Survey {
+  claim has_every_weak_part(result.narrow, plan, blank, limit)
+  claim are_narrow(result.narrow, plan, blank, limit)
+  claim every it in result.pinches {
+    it.lies_on(plan) and is_thin_wall(plan, limit, it.from, it.to)
+  }
+
+  claim if result.is_sound() { not has_thin_wall(plan, limit) }
+
+  found = survey_at(plan, blank, limit)
+  if limit == lowest_limit { return found }
+  lower = survey(plan, blank, limit - 2)
+  Survey { narrow: found.narrow + lower.narrow, pinches: found.pinches + lower.pinches }
+}
+
+fn survey_at(plan: Plan, blank: Blank, limit: Limit) -> Survey {
   claim has_every_weak_part(result.narrow, plan, blank, limit)
   claim are_narrow(result.narrow, plan, blank, limit)
   claim every it in result.pinches {
@@ -223,9 +249,11 @@ fn is_near_wood(cell: Cell, plan: Plan, is_wanted: fn(Cell) -> Bool) -> Bool {
   cell.is_at_or_around(near => plan.at(near.x, near.y) == :wood and is_wanted(near))
 }
 
-fn in_every_copy(pinch: Crossing, plan: Plan, blank: Blank, limit: Limit) -> Patch {
-  claim if pinch.lies_on(plan) and is_thin_wall(plan, limit, pinch.from, pinch.to) {
-    every cell in result.cells { is_pinched(cell, plan, blank, limit) }
+fn in_every_copy(pinch: Crossing, plan: Plan, blank: Blank) -> Patch {
+  claim every limit: Limit {
+    if pinch.lies_on(plan) and is_thin_wall(plan, limit, pinch.from, pinch.to) {
+      every cell in result.cells { is_pinched(cell, plan, blank, limit) }
+    }
   }
 
   twins = copies_of(pinch.wood, blank.repeats).filter(it => plan.at(it.x, it.y) == :wood)

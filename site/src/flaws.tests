@@ -1,7 +1,7 @@
 import math { tau }
 import random
 import ./mark { Mark, Tool }
-import ./shapes { boxes, cut_line, near_miss }
+import ./shapes { boxes, cut_line, near_miss, scribble }
 import ./vector { Vector }
 
 const sliver = Kind { material: :wood, zone: :emblem }
@@ -71,9 +71,9 @@ test "a dash at any angle is sound if it's as wide as the limit, and a flaw if i
   }
 }
 
-test "a hairline that sticks out of a broad groove is a flaw once it's longer than the limit" {
+test "a hairline that sticks out of a broad groove is a flaw once it's over 1.0 mm long" {
   limit = each(5, 7, 9, 11)
-  for (length, expected) in [(limit, 0), (limit + 1, 1)] {
+  for (length, expected) in [(5, 0), (6, 1), (limit + 1, 1)] {
     made = boxes([(250, 280, 30, 41), (280, 300, length, 1)])
     expect kinds_in(made, limit) == List.filled(expected, fine_groove)
   }
@@ -157,4 +157,23 @@ fn with_speck(take plan: Plan, cell: Cell, material: Material) -> Plan {
 
   plan.set(cell.x, cell.y, material)
   plan
+}
+
+test "a spot that's a flaw at several limits is listed once" {
+  set_time_limit(2m)
+  drawing = scribble(each(0..4))
+  ready = Blank(drawing.repeats)
+  var listed_in = Grid<Int?>.filled(none)
+  found = find(drawing.cut_into(ready), ready, narrow.highest_limit)
+  for index, flaw in found {
+    for cell in flaw.cells {
+      expect not cell.is_at_or_around(near => {
+        listed_in.at(near.x, near.y) is some(other)
+          and other != index
+          and found[other].material == flaw.material
+      })
+
+      listed_in.set(cell.x, cell.y, index)
+    }
+  }
 }

@@ -81,6 +81,12 @@ pub spec fn is_narrow_floor(cell: Cell, plan: Plan, blank: Blank, limit: Limit) 
   blank.zones.at(cell.x, cell.y) is not none and not is_broad(plan, limit, cell.x, cell.y)
 }
 
+// A smaller coin misses a few cells that a larger one covers, so a cell can be narrow at a lower
+// limit and broad at this one.
+pub spec fn is_ever_narrow(cell: Cell, plan: Plan, blank: Blank, limit: Limit) -> Bool {
+  any lower: Limit { lower <= limit and is_narrow_floor(cell, plan, blank, lower) }
+}
+
 // In the border, each section has to be narrow at the same place too, or else have no broad part of
 // that material within a cell of it.
 pub spec fn is_narrow_throughout(cell: Cell, plan: Plan, blank: Blank, limit: Limit) -> Bool {

@@ -1,19 +1,21 @@
 // A repair cuts slivers away and fills fine grooves in. Widening a groove isn't offered, since that
 // would cut into the broad wood beside it.
 import ./blank { Blank }
+import ./border { Repeats }
 import ./flaws { Kind, Survey }
 import ./grid { Coordinate, Grid }
 import ./narrow { Limit, is_broad, marks_narrow_cells }
 import ./patches { Cell, Patch }
 import ./plan { Material, Plan }
 import ./runs { Run }
+import ./suspects { copies }
 import ./vector { Vector }
 import ./walls { Crossing }
 
 part lemmas/repair
 
 // Mending one flaw can uncover another, so the search goes round again, up to this many times.
-const most_rounds = 16
+const most_rounds = 24
 
 // Where grooves cross, cutting a sliver away can leave a fine groove, and filling that brings the
 // sliver back. So after this many fills, a flaw is only pared at its edge, to find a shape between.
@@ -45,9 +47,7 @@ spec fn Job.is_done_by(self, after: Plan) -> Bool {
   // Filling in fills each fine groove that was chosen, and cuts no wood.
   fills = if has_only_grooves(@kinds) {
     every it: Cell {
-      if @plan.at(it.x, it.y) == :wood or is_chosen(it, @marked, @kinds) {
-        after.at(it.x, it.y) == :wood
-      }
+      if @plan.at(it.x, it.y) == :wood or @may_mend(it) { after.at(it.x, it.y) == :wood }
     }
   }
 
@@ -59,13 +59,17 @@ spec fn Job.is_done_by(self, after: Plan) -> Bool {
 
 spec fn Job.is_made_sound_by(self, cut: Plan) -> Bool {
   is_cut = every it: Cell {
-    cut.at(it.x, it.y)
-      == if is_chosen(it, @marked, @kinds) { :groove } else { @plan.at(it.x, it.y) }
+    cut.at(it.x, it.y) == if @may_mend(it) { :groove } else { @plan.at(it.x, it.y) }
   }
 
   is_cut
     and flaws.survey(cut, @blank, @limit) returns _
     and flaws.survey(cut, @blank, @limit).is_sound()
+}
+
+// A flaw from a lower limit can have cells that are broad at this one.
+spec fn Job.may_mend(self, cell: Cell) -> Bool {
+  is_chosen(cell, @marked, @kinds) and not is_broad(@plan, @limit, cell.x, cell.y)
 }
 
 spec fn has_only_grooves(kinds: [Kind]) -> Bool {
@@ -107,7 +111,7 @@ fn mended(drawn: Plan, is_narrow: Grid<Bool>, kinds: [Kind], blank: Blank, limit
     invariant work.is_on_course(job, is_narrow, round == 0) and work.has_survey(found, job)
 
     spec before = work
-    change = work.next_change(found, is_narrow, kinds, limit)
+    change = work.next_change(found, is_narrow, kinds, blank.repeats, limit)
     work.make(change)
     proof a_round_stays_on_course(job, before, found, change, work, is_narrow, round == 0)
     if change.cells.is_empty() { break }
@@ -130,6 +134,7 @@ fn Work.next_change(
   found: Survey,
   is_narrow: Grid<Bool>,
   kinds: [Kind],
+  repeats: Repeats,
   limit: Limit,
 ) -> Change {
   claim if is_true_to(found, @plan) { result.suits(self, found, is_narrow, kinds) }
@@ -138,7 +143,15 @@ fn Work.next_change(
   to_cut = flawed.filter(cell => @plan.at(cell.x, cell.y) == :wood)
   if not to_cut.is_empty() { return Change { move: :cut, cells: to_cut } }
 
-  to_restore = found.narrow.flat_map(flaw => overcut(flaw, @before_cuts, limit))
+  // Cutting a short wall away leaves a waist, which may be a fine groove. Filling that would bring
+  // the wall back, so it's shortened instead, or widened if it's already short.
+  waists = found.narrow.filter(flaw => @has_just_cut(flaw))
+  to_widen = waists
+    .filter(waist => @overcut(waist, limit).is_empty())
+    .flat_map(waist => @undercut(waist, is_narrow, repeats))
+  if not to_widen.is_empty() { return Change { move: :cut, cells: to_widen } }
+
+  to_restore = waists.flat_map(waist => @overcut(waist, limit))
   if not to_restore.is_empty() { return Change { move: :shorten_cut, cells: to_restore } }
 
   pinches = found.pinches.filter(pinch => kinds.has(flaws.kind_of(pinch.wood)))
@@ -181,18 +194,36 @@ fn flip(cells: [Cell], edit plan: Plan) {
   }
 }
 
-// Cutting a short wall away leaves a waist, which is a fine groove if the cut ran too far along its
-// sides. Filling it would bring the wall back, so this returns just the cut's outer cells to fill.
-fn overcut(flaw: Patch, before_cuts: Plan, limit: Limit) -> List<Cell> {
-  claim every it in result {
-    flaw.material == :groove and flaw.cells.has(it) and before_cuts.at(it.x, it.y) == :wood
+// Whether this is a groove that was mostly made by the latest cuts.
+fn Work.has_just_cut(self, flaw: Patch) -> Bool {
+  claim if result {
+    flaw.material == :groove and any it in flaw.cells { @before_cuts.at(it.x, it.y) == :wood }
   }
 
-  cut = flaw.cells.filter(cell => before_cuts.at(cell.x, cell.y) == :wood)
-  if flaw.material == :wood or 2 * cut.size <= flaw.cells.size { return [] }
+  flaw.material == :groove
+    and 2 * flaw.cells.count(cell => @before_cuts.at(cell.x, cell.y) == :wood) > flaw.cells.size
+}
+
+// Returns the outer cells of a cut that ran too far along its wall's sides.
+fn Work.overcut(self, waist: Patch, limit: Limit) -> List<Cell> {
+  claim every it in result { waist.cells.has(it) and @before_cuts.at(it.x, it.y) == :wood }
+
+  cut = waist.cells.filter(cell => @before_cuts.at(cell.x, cell.y) == :wood)
   var middle = Vector {}
   for cell in cut { middle += cell.center() / F64(cut.size) }
   cut.filter(cell => (cell.center() - middle).length() > F64(limit - 1) / 2.0)
+}
+
+// Returns the wood beside a waist that may be cut in every section, so that they stay alike.
+fn Work.undercut(self, waist: Patch, is_narrow: Grid<Bool>, repeats: Repeats) -> List<Cell> {
+  claim every it in result { is_narrow.at(it.x, it.y) }
+
+  waist.cells
+    .flat_map(cell => patches.sides.filter_map(step => cell.moved(step)))
+    .filter(cell => @plan.at(cell.x, cell.y) == :wood)
+    .filter(cell => {
+      copies(cell, repeats).all(it => @plan.at(it.x, it.y) == :groove or is_narrow.at(it.x, it.y))
+    })
 }
 
 // A pinch is made thicker by blunting the grooves' points. If neither may be touched, as much of

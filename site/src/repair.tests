@@ -28,8 +28,9 @@ test "two hairlines side by side become one sound groove" {
 test "one repair leaves a scribble with no flaws, and its sections alike" {
   set_time_limit(5m)
 
-  // The last seeds once left a pin in some sections, where the coin only just fit in another.
-  seed = each(List.filled_by(20, it => it) + [31, 41, 54])
+  // 31, 41 and 54 once left a pin in some sections, where the coin only just fit in another. 18 and
+  // 31 need a waist to be widened, and 215 has wood beside one that only some sections may lose.
+  seed = each(List.filled_by(20, it => it) + [31, 41, 54, 215])
   (ready, limit) = (Blank(scribble(seed).repeats), 5 + seed % 4 * 2)
   var made = scribble(seed).cut_into(ready)
   expect not flaws.find(made, ready, limit).is_empty()
@@ -119,6 +120,26 @@ test "a wall between two sharp points is mended by blunting them" {
   expect blunted.at(299, 299) == :wood and blunted.at(302, 302) == :wood
   expect runs.between(made, blunted).all(it => it.material == :wood)
   expect flaws.find(blunted, Blank(12), 7) == []
+}
+
+test "a short spur at any angle is one fine groove in each section, and a repair fills it" {
+  set_time_limit(3m)
+  seed = each(0..6)
+  var rng = random.new(seed)
+  (ready, limit) = (Blank(5 + seed), 7 + seed % 3 * 2)
+  var made = copy ready.frame, tips = List<Vector>()
+  for middle in [Vector {}, Vector { y: -200.0 }] {
+    heading = rng.float() * tau
+    cut_line(edit made, ready, 19, [-15.0, 15.0].map(it => middle + Vector.polar(heading, it)))
+    tips.push(middle + Vector.polar(heading + tau / 4.0, 17.0))
+    cut_line(edit made, ready, 3, [middle, tips[tips.size - 1]])
+  }
+
+  expect flaws.find(made, ready, limit).map(it => it.material)
+    == List.filled(1 + ready.repeats, Material.groove)
+  runs.apply(plan_for(flaws.kinds, made, ready, limit), edit made)
+  expect tips.all(it => made.at(grid.coordinate_of(it.x), grid.coordinate_of(it.y)) == :wood)
+  expect flaws.find(made, ready, limit) == []
 }
 
 test "a tap that's as wide as the limit needs no repair" {

@@ -28,3 +28,27 @@ proof fn a_weak_part_is_harmful(
     prove if narrow.is_rind(patch, plan, limit) { harm.is_around_a_coin(cells, plan, limit) }
   }
 }
+
+spec fn Survey.includes(self, other: Survey) -> Bool {
+  (every it in other.narrow { @narrow.has(it) }) and every it in other.pinches { @pinches.has(it) }
+}
+
+proof fn a_survey_has_the_lower_ones(plan: Plan, blank: Blank, lower: Limit, higher: Limit) {
+  require lower <= higher
+  claim if survey(plan, blank, lower) returns before and survey(plan, blank, higher) returns after {
+    after.includes(before)
+  }
+
+  decreases higher
+
+  if lower < higher { a_survey_has_the_lower_ones(plan, blank, lower, higher - 2) }
+}
+
+proof fn a_fuller_survey_marks_more(before: Survey, after: Survey, plan: Plan, blank: Blank) {
+  require after.includes(before)
+  claim if before.marked(plan, blank) returns fewer and after.marked(plan, blank) returns more {
+    every cell: Cell {
+      if is_in(fewer, cell) { is_in(more, cell) }
+    }
+  }
+}

@@ -14,7 +14,6 @@ spec fn Work.is_on_course(self, job: Job, is_narrow: Grid<Bool>, is_first: Bool)
 
 spec fn Work.has_survey(self, found: Survey, job: Job) -> Bool {
   is_true_to(found, @plan)
-    and flaws.are_narrow(found.narrow, @plan, job.blank, job.limit)
     and if flaws.survey(@plan, job.blank, job.limit) returns fresh {
       fresh.is_sound() == found.is_sound()
     }
@@ -99,10 +98,6 @@ proof fn a_round_stays_on_course(
   }
 
   prove differs_only_in(is_narrow, job.plan, after.plan)
-  prove every it: Cell {
-    if is_first and is_chosen(it, job.marked, job.kinds) { is_narrow.at(it.x, it.y) }
-  }
-
   prove every cut: Plan {
     if job.is_made_sound_by(cut) { identical(after.plan, cut) }
   } by {
