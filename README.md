@@ -109,8 +109,8 @@ these is still a flaw if a lower limit marks it.
 - Proved: nothing is marked but cells that are narrow at this limit or a lower one, the wood of a
   thin wall (see below), and the wood at that wall's place in the other sections.
 - Proved (bench.stet): the flaws that the bench lists are those of the design and the limit that it
-  was asked about, though it keeps its work from one time to the next. The page shows them a moment
-  after each change.
+  was asked about. That the page ends up showing the latest ones is only tested. It shows them a
+  moment after each change.
 - Only tested: finding the same place in each section, naming a flaw's zone, and that tips, waists
   and rinds aren't marked. So a line, a dash or a dot that's as wide as the limit is sound at any
   angle, and a line that's two cells less is a flaw.
@@ -155,7 +155,8 @@ knock sounds, or how typed Chinese looks, which depends on your fonts.
 
 The rules are at the top of site/src, paint/ turns grids into pixels, and ui/ has the state and the
 views. harm.stet and lemmas/ are only for proofs. bench.stet is the way in to the heavy work, which
-runs as Wasm, mostly in a worker.
+runs as Wasm. One worker paints and another searches for flaws, so a stroke never waits for a search.
+A repair holds the page up until it's done, which can take several seconds on a dense tangle.
 
 The page uses Stet's look, icons, dialog, toasts, tooltips, shortcuts and undo. It leaves out
 extra/zoomable, since that takes a drag to mean panning, and here a drag draws. It leaves out tabs,

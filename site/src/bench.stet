@@ -13,18 +13,18 @@ import ./paint/paper
 import ./paint/pastry
 import ./paint/pixels { Picture }
 import ./paint/wood
+import ./patches { Patch }
 import ./plan { Plan }
 import ./repair
 import ./runs { Run }
 
 // What the page wants to see. The draft is a mark that's still being drawn, and isn't checked yet.
-pub data Order { design: Design, limit: Limit, draft: Mark? }
+pub data Order { design: Design, draft: Mark? }
 
-// `flaws` has an item for each flaw.
-pub data Preview { paper: Picture, mold: Picture, flaws: List<Kind> }
+pub data Preview { paper: Picture, mold: Picture }
 
 // A bench keeps what it can from one order to the next, so that it can follow a moving hand.
-pub unique type Bench { block: Picture, stock: Stock, piece: Workpiece }
+pub unique type Bench { block: Picture, stock: Stock, piece: Workpiece, tints: Grid<Rgba> }
   claim is_fresh(@stock.blank)
 
 // What only changes with the number of repeats.
@@ -39,47 +39,52 @@ fn Stock.new(repeats: Repeats) -> Stock {
   Stock { sheet: paper.sheet(ready), blank: ready }
 }
 
-// A design that has been cut and checked.
-type Workpiece { design: Design, limit: Limit, plan: Plan, flaws: List<Kind>, tints: Grid<Rgba> }
+// A design that has been cut.
+type Workpiece { design: Design, plan: Plan }
   claim if plan_of(@design) returns cut { identical(@plan, cut) }
-  claim if flaws_in(@design, @limit) returns found { @flaws == found }
 
-fn Workpiece.new(order: Order, blank: Blank) -> Workpiece {
-  proved require is_fresh(blank) and blank.repeats == order.design.repeats
+fn Workpiece.new(design: Design, blank: Blank) -> Workpiece {
+  proved require is_fresh(blank) and blank.repeats == design.repeats
 
-  cut = order.design.cut_into(blank)
-  found = flaws.find(cut, blank, order.limit)
-  Workpiece {
-    design: order.design,
-    limit: order.limit,
-    plan: cut,
-    flaws: found.map(flaws.kind_of),
-    tints: highlight.of(found),
-  }
+  Workpiece { design, plan: design.cut_into(blank) }
 }
 
 export fn set_up(order: Order) -> Bench {
   stock = Stock(order.design.repeats)
-  Bench { block: wood.block(), piece: Workpiece(order, stock.blank), stock }
+  piece = Workpiece(order.design, stock.blank)
+  Bench { block: wood.block(), stock, piece, tints: Grid.filled(transparent) }
 }
 
 export fn Bench.preview(edit self, order: Order) -> Preview {
-  // The flaws that are listed are this order's, and never an earlier one's.
-  claim result.flaws == @piece.flaws and @piece.limit == order.limit
+  // The design that's painted is this order's, and never an earlier one's.
   claim @piece.design == order.design or identical(@piece.design, order.design)
 
+  // A stroke would have to wait for the search.
+  claim flaws.find never called
+
   if order.design.repeats != @stock.blank.repeats { @stock = Stock(order.design.repeats) }
-  if order.design != @piece.design or order.limit != @piece.limit {
-    @piece = Workpiece(order, @stock.blank)
-  }
+  if order.design != @piece.design { @piece = Workpiece(order.design, @stock.blank) }
 
   var shown = copy @piece.plan
   if order.draft is some(draft) { draft.cut_into(edit shown, @stock.blank) }
   Preview {
-    paper: paper.paint(shown, @stock.blank, @stock.sheet, @piece.tints),
-    mold: wood.paint(mold.carve(shown, @stock.blank.basin), @piece.tints, @block),
-    flaws: @piece.flaws,
+    paper: paper.paint(shown, @stock.blank, @stock.sheet, @tints),
+    mold: wood.paint(mold.carve(shown, @stock.blank.basin), @tints, @block),
   }
+}
+
+// From now on, the pictures show these flaws and no others.
+export fn Bench.highlight(edit self, marked: [Patch]) { @tints = highlight.of(marked) }
+
+// Each list has an item for each flaw.
+pub data Inspection { flaws: List<Kind>, marked: List<Patch> }
+
+export fn inspect(design: Design, limit: Limit) -> Inspection {
+  claim if flaws_in(design, limit) returns found { result.flaws == found }
+
+  ready = Blank(design.repeats)
+  marked = flaws.find(design.cut_into(ready), ready, limit)
+  Inspection { flaws: marked.map(flaws.kind_of), marked }
 }
 
 // The design with its repair added. It's complete if no flaw of the chosen kinds is left.

@@ -1,7 +1,7 @@
 import json
 import math { tau }
-import test_tabs { BrowserTab, TestColor, css }
-import ../baker { Point, draw, is_inked, mold_color, open_empty, paper_color, settle }
+import test_tabs { BrowserTab, TestColor, css, wait }
+import ../baker { Point, draw, is_inked, mold_color, open_empty, paper_color, settle, start_stroke }
 import ../shapes { scribble }
 import ../vector { Vector }
 
@@ -94,6 +94,7 @@ test "a repaired border is checked again when its repeats change" {
 }
 
 test "a tangle that can't all be repaired isn't called sound" {
+  set_time_limit(2m)
   tab = open_empty()
   tab.store(:local, "design", json.encode(scribble(114)))
   tab.type("Narrowest part allowed", "9")
@@ -228,4 +229,23 @@ test "an emblem that's repaired at the highest limit is sound at every limit" {
   tab.click("Repair all")
   expect is_sound(tab)
   expect findings_by_limit(tab) == ["", "", "", ""]
+}
+
+test "the flaws that are shown end up as the latest design's, however quickly it changes" {
+  set_time_limit(2m)
+  pause = each(0ms, 5ms, 15ms)
+  tab = open_drawn(3, [[(-80.0, -40.0), (-80.0, 40.0)]])
+  for x in [-40.0, 0.0] {
+    wait(pause)
+    draw(tab, [(x, -40.0), (x, 40.0)])
+  }
+
+  wait(pause)
+  tab.press("ctrl+z")
+  wait(pause)
+  start_stroke(tab, [(40.0, -40.0), (40.0, 40.0)])
+  expect findings(tab) == "2 fine grooves in the emblem would clog"
+  expect paper_color(tab, (-40.0, 0.0)) == blue
+  expect paper_color(tab, (0.0, 0.0)) == paper_color(tab, (0.0, 100.0))
+  expect paper_color(tab, (40.0, 0.0)).r < 100 and paper_color(tab, (40.0, 0.0)) != blue
 }

@@ -1,9 +1,9 @@
 // Keeps the pictures up to date. They're painted in a worker, so that a stroke misses none of the
-// pointer's moves.
+// pointer's moves. The search for flaws has another, so that the next stroke doesn't wait for it.
 import browser
 import worker
 import widgets/toasts
-import ../bench { Order }
+import ../bench { Inspection, Order }
 import ../flaws { Kind }
 import ./easel { image_of }
 import ./hand
@@ -13,7 +13,19 @@ pub var paper: ImageData? = none
 pub var mold: ImageData? = none
 pub var flaws_found: List<Kind>? = none
 
-live order = Order { design: studio.current, limit: studio.limit, draft: hand.draft }
+live order = Order { design: studio.current, draft: hand.draft }
+
+// What the latest search found, until it's painted.
+var unshown: Inspection? = none
+
+task search_for_flaws {
+  loop {
+    (design, limit) = (studio.current, studio.limit)
+    found = await worker.run(() => bench.inspect(design, limit)) else bench.inspect(design, limit)
+    @unshown = found
+    await until studio.current != design or studio.limit != limit
+  }
+}
 
 task follow_orders {
   first = @order
@@ -27,11 +39,17 @@ task follow_orders {
   }
 
   loop {
-    sent = @order
-    shown = await kept.run((edit it) => it.preview(sent))
+    (sent, news) = (@order, @unshown.take())
+    shown = await kept.run((edit it) => {
+      if news is some(found) { it.highlight(found.marked) }
+      it.preview(sent)
+    })
+
     @paper = image_of(shown.paper)
     @mold = image_of(shown.mold)
-    @flaws_found = shown.flaws
-    await until @order != sent
+    if news is some(found) { @flaws_found = found.flaws }
+
+    // A stroke is painted at once. Any other change waits, to be shown with its own flaws.
+    await until hand.draft != sent.draft or @unshown is not none
   }
 }
