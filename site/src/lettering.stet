@@ -40,4 +40,5 @@ expect lines_of("花好月圆") == ["花好", "月圆"]
 expect lines_of("Moon") == ["Moon"]
 expect lines_of("中秋\u{3000}快乐") == ["中秋", "快乐"]
 expect lines_of("花好月圆\u{3000}") == ["花好", "月圆"]
+expect lines_of("Happy Mid-Autumn") == ["Happy", "Mid-", "Autumn"]
 expect lines_of("  ").is_empty()

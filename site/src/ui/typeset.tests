@@ -1,7 +1,7 @@
 import json
 import random
 import test_tabs { BrowserTab }
-import ../baker { open_empty }
+import ../baker { is_inked, open_empty }
 import ../design { Design }
 import ../grid { center_of, side }
 import ../lettering
@@ -11,11 +11,18 @@ with test_tabs
 
 // Returns the cells that are cut, from the top down.
 fn carve(tab: BrowserTab, text: Str) -> List<Run> {
+  submit(tab, text)
+  [:lettering(cut)] = saved(tab).emblem else panic("the emblem is just the lettering")
+  cut
+}
+
+fn submit(tab: BrowserTab, text: Str) {
   tab.type("Lettering", text)
   tab.click("Carve it")
-  saved = json.decode<Design>(tab.stored(:local, "design") else panic("a design is saved"))
-  [:lettering(cut)] = saved.emblem else panic("the emblem is just the lettering")
-  cut
+}
+
+fn saved(tab: BrowserTab) -> Design {
+  json.decode<Design>(tab.stored(:local, "design") else panic("a design is saved"))
 }
 
 // How many cells the middle of this ink is from the middle of the mold, from side to side.
@@ -66,4 +73,45 @@ fn parted(ink: [Run], count: Int) -> List<List<Run>> {
   by_gap = List.filled_by(ink.size - 1, index => index + 1).sorted_by(it => -gap_above(ink, it))
   starts = [0] + by_gap[..count - 1].sorted() + [ink.size]
   List.filled_by(count, line => ink[starts[line]..starts[line + 1]])
+}
+
+const too_small = "The letters would be too small. Use fewer, or lower the limit."
+
+// The height in cells of the H that a line starts with.
+fn height_of_h(line: [Run]) -> Int {
+  left = line.map(it => it.first).min() else panic("there's ink")
+  line.count(it => it.first <= left + 1)
+}
+
+test "a hyphen ends a line, so a wish gets capitals about 8 mm tall" {
+  set_time_limit(2m)
+  tab = open_empty()
+  ink = carve(tab, "Happy Mid-Autumn")
+  expect 37 <= height_of_h(parted(ink, 3)[0]) <= 43
+  is_in_three_lines = ink == carve(tab, "Happy Mid- Autumn")
+  expect is_in_three_lines
+}
+
+test "a word that's too long is refused, and leaves the design, Undo and its text alone" {
+  set_time_limit(2m)
+  tab = open_empty()
+  tab.click("Jade rabbit")
+  submit(tab, "Congratulations")
+  expect tab.is_visible(too_small) and tab.value("Lettering") == "Congratulations"
+  expect is_inked(tab, (-88.0, 50.0))
+  tab.click("Undo")
+  expect saved(tab) == Design {} and tab.is_disabled("Undo")
+}
+
+test "a name that's refused at 2.2 mm is carved at 1.4 mm, and stays when the limit goes up" {
+  set_time_limit(2m)
+  tab = open_empty()
+  tab.type("Narrowest part allowed", "11")
+  submit(tab, "Grandma")
+  expect tab.is_visible(too_small) and tab.is_disabled("Undo")
+  tab.type("Narrowest part allowed", "7")
+  ink = carve(tab, "Grandma")
+  tab.type("Narrowest part allowed", "11")
+  is_kept = saved(tab).emblem == [:lettering(ink)]
+  expect is_kept
 }
