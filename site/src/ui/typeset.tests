@@ -115,3 +115,19 @@ test "a name that's refused at 2.2 mm is carved at 1.4 mm, and stays when the li
   is_kept = saved(tab).emblem == [:lettering(ink)]
   expect is_kept
 }
+
+test "a word is carved just when its H is five times the limit tall, to within a cell" {
+  set_time_limit(3m)
+  length = each(4, 5, 6, 7, 8)
+  var rng = random.new(length)
+  word = "H" + List.filled_by(length, _ => ["a", "e", "n", "o", "r", "u"][rng.below(6)]).join("")
+  tab = open_empty()
+  tab.type("Narrowest part allowed", "5")
+  height = height_of_h(carve(tab, word))
+  for limit in [5, 7, 9, 11] {
+    tab.click("Clear the emblem")
+    tab.type("Narrowest part allowed", "{limit}")
+    submit(tab, word)
+    expect if saved(tab).emblem.is_empty() { height <= 5 * limit } else { height >= 5 * limit - 1 }
+  }
+}
