@@ -32,8 +32,7 @@ It's written in Stet, whose pages are experimental. It has only been tried in Ch
    Copying one section's repair to the others would mend that, but would change a few broad cells.
 4. **Should the keyboard be able to draw?** It can pick patterns, type lettering, repair and knock.
    It can't draw or erase, which is what the page advises for a spot that can't be repaired.
-5. **Should lettering that won't read be refused?** A word of ten letters is cut so small that
-   Repair all runs its letters together, and an emoji is cut as its silhouette. Undo takes both back.
+5. **Should an emoji be refused?** It's cut as its silhouette.
 
 ## The rules that it keeps
 
@@ -147,6 +146,12 @@ an exact cake too, with a warning.
 - Only tested: turning strokes and typed letters into cells, showing the warning, and all three
   pictures. Page tests read their pixels back. The pictures blur the cells slightly, to hide their
   square edges.
+
+**Lettering is refused if a capital H of its size would be less than five times the limit tall,**
+which is 7 mm at 1.4 mm. That's the H as it would be carved, in your browser's font. The page says
+so, and leaves the design, Undo and the text as they were. Lettering that's already carved stays as
+it is when the limit changes. A space ends a line, and so does a hyphen, which stays at the end of
+that line. All of this is only tested.
 
 The controls, Undo, saving and the layout of lettering are only tested. Nothing checks how the
 knock sounds, or how typed Chinese looks, which depends on your fonts.

@@ -1,7 +1,9 @@
 // Typed lettering takes its shapes from the browser's fonts, so it can be in any script.
 import browser
+import widgets/toasts
 import ../grid { side }
 import ../lettering
+import ../narrow { Limit }
 import ../runs { Run }
 import ../vector { Vector }
 import ./studio
@@ -9,7 +11,7 @@ import ./studio
 pub view LetteringForm() {
   var text = ""
 
-  <form on.submit={studio.letter_emblem(typeset(@text))}>
+  <form on.submit={carve_or_refuse(@text)}>
     <input
       aria-label="Lettering"
       placeholder="Type a name or a wish"
@@ -20,13 +22,26 @@ pub view LetteringForm() {
   </form>
 }
 
+fn carve_or_refuse(text: Str) {
+  match typeset(text, studio.limit) {
+    some(letters) => studio.letter_emblem(letters)
+    none =>
+      toasts.show("The letters would be too small. Use fewer, or lower the limit.", kind: :warning)
+  }
+}
+
 const font = "100px sans-serif"
 
 // These are in the font's pixels. The gap is between one line's ink and the next's.
 const line_gap = 20.0
 const least_reach = 25.0
 
-fn typeset(text: Str) -> List<Run> {
+// An outline makes thin strokes wide enough for dough. A bold font would close the letters' holes.
+// Its width is in cells, and half of that is outside the letter.
+const outline = 3.5
+
+// Returns none if the letters would be too small for the limit.
+fn typeset(text: Str, limit: Limit) -> List<Run>? {
   lines = lettering.lines_of(text)
   pen = OffscreenCanvas(side, side).get_context("2d") else panic("a new canvas has a 2D context")
   pen.font = font
@@ -37,10 +52,11 @@ fn typeset(text: Str) -> List<Run> {
   sizes = lines.map(line => pen.measure_text(line))
   origins = stacked(sizes)
   fit_to_emblem(pen, sizes, origins)
+  scale = pen.get_transform().a
+  capital_height = pen.measure_text("H").actual_bounding_box_ascent * scale + outline
+  if not lettering.is_legible(capital_height, limit) { return none }
 
-  // An outline makes thin strokes wide enough for dough. A bold font would close the letters'
-  // holes.
-  pen.line_width = 3.5 / pen.get_transform().a
+  pen.line_width = outline / scale
   pen.line_join = :round
   for index, line in lines {
     pen.fill_text(line, origins[index].x, origins[index].y)
