@@ -1,7 +1,9 @@
 import json
 import math { tau }
+import random
 import test_tabs { BrowserTab }
 import ../baker { draw, is_inked, open_empty }
+import ../blank { Zone }
 import ../design { Design }
 
 with test_tabs
@@ -31,4 +33,49 @@ test "a line that's drawn inward from the ring's outer half is cut in the emblem
   draw(tab, [(0.0, -143.0), (0.0, -40.0)])
   expect inked_around(tab, 80.0) == [true] + List.filled(11, false)
   expect saved(tab).border.is_empty()
+}
+
+// Draws a stroke on a blank mold, and returns the zones that it was added to.
+fn zones_of(tab: BrowserTab, points: [Vector]) -> List<Zone> {
+  tab.click("Blank mold")
+  draw(tab, points.map(it => (it.x, it.y)))
+  Zone.all.filter(zone => not saved(tab).steps_in(zone).is_empty())
+}
+
+// The ring runs from 133 to 147 cells from the center.
+test "a stroke that starts on the ring belongs to the first zone that the pointer enters" {
+  set_time_limit(3m)
+  (first, seed) = (each(Zone.all), each(0, 1))
+  var rng = random.new(seed)
+  tab = open_empty()
+  for _ in 0..6 {
+    angle = rng.float() * tau
+    on_ring = List.filled_by(1 + rng.below(3), step => {
+      Vector.polar(angle + 0.01 * F64(step), 134.5 + 11.0 * rng.float())
+    })
+
+    // The pointer may only dip in, by so little that the stroke keeps no point there.
+    (edge, inward) = if first == :emblem { (133.0, -1.0) } else { (147.0, 1.0) }
+    entering =
+      [-1.5, 1.5 + 20.0 * F64(rng.below(2))].map(it => Vector.polar(angle, edge + inward * it))
+    anywhere = List.filled_by(2, _ => Vector.polar(rng.float() * tau, rng.float() * 280.0))
+    approach = Vector.polar(angle, edge - inward * 9.0)
+    expect zones_of(tab, on_ring + [approach] + entering + anywhere) == [first]
+  }
+}
+
+test "a quick stroke from the ring belongs to the emblem if it crosses that between two moves" {
+  (start, end) = each((137.0, 230.0), (143.0, 230.0), (143.0, 143.0))
+  expect zones_of(open_empty(), [Vector { y: -start }, Vector { y: end }]) == [:emblem]
+}
+
+test "a stroke that never leaves the ring belongs to the zone that it starts nearer to" {
+  (start, zone) = each((137.0, Zone.emblem), (143.0, Zone.border))
+  along = [Vector { y: -start }, Vector.polar(0.1, 140.0), Vector.polar(0.2, 280.0 - start)]
+  expect zones_of(open_empty(), along) == [zone]
+}
+
+test "a stroke that starts beside the ring stays in that zone, however soon it leaves" {
+  (start, end, zone) = each((131.5, 230.0, Zone.emblem), (148.5, 40.0, Zone.border))
+  expect zones_of(open_empty(), [Vector { y: -start }, Vector { y: -end }]) == [zone]
 }
