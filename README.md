@@ -2,8 +2,8 @@
 
 Draw a pattern, watch it carved into a wooden mold, and knock out a golden mooncake.
 
-1. **Draw** an emblem in the ring, and one section of border outside it. A stroke stays in the zone
-   where it starts. You can also begin with a ready-made pattern, or type a name.
+1. **Draw** an emblem in the ring, and one section of border outside it. A stroke stays in the first
+   zone that it's in. You can also begin with a ready-made pattern, or type a name.
 2. The page **carves** as you draw, in mirror image. Wider marks go deeper.
 3. **Check** the mold. Red slivers of wood would chip, and blue grooves are too fine for dough.
    Choose the narrowest part that you'll allow, and repair one kind of flaw or all of them.
@@ -55,7 +55,9 @@ No proof reaches into ui/ or paint/. The files named here are in site/src.
   and 7 had marks that were joined in only some sections. Of the ready-made borders, Lotus at 15
   repeats and 1.0 mm is joined unevenly, and Waves at 5 repeats and 1.4 mm has cells out of place.
 
-**A stroke stays in the zone where it starts.**
+**A stroke cuts in one zone alone,** which is the one where it starts. If it starts on the ring, it
+belongs to the first zone that the pointer enters. If the pointer never leaves the ring, it belongs
+to the zone that it started nearer to.
 
 - Proved (mark.stet, design.stet): a mark changes only the floor of its own zone, and only to its
   tool's material. Each zone's cells depend on that zone's steps alone.

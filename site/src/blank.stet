@@ -50,17 +50,29 @@ pub fn Blank.new(repeats: Repeats) -> Blank {
   }
 }
 
-// The zone that a stroke belongs to if it starts here.
+// The zone on this side of the ring's middle.
 pub fn zone_near(point: Vector) -> Zone {
   if point.length() < ring_radius { :emblem } else { :border }
 }
+
+// The first zone that a straight move is in, or none if it's all on the ring.
+pub fn first_zone(from: Vector, to: Vector) -> Zone? {
+  if not is_on_ring(from) { return zone_near(from) }
+
+  // A quick move can pass right over the emblem.
+  travel = to - from
+  innermost = from + travel * (-from.dot(travel) / max(travel.dot(travel), 1e-9)).clamp(0.0, 1.0)
+  [innermost, to].first_where(point => not is_on_ring(point)).map(point => zone_near(point))
+}
+
+fn is_on_ring(point: Vector) -> Bool { (point.length() - ring_radius).abs() < frame_width / 2.0 }
 
 type Part = outside | frame | floor(Zone)
 
 fn part_at(point: Vector, inset: F64) -> Part {
   if inset < rim_groove_inset - frame_width / 2.0 { return :outside }
   if inset < rim_groove_inset + frame_width / 2.0 { return :frame }
-  if (point.length() - ring_radius).abs() < frame_width / 2.0 { return :frame }
+  if is_on_ring(point) { return :frame }
   :floor(zone_near(point))
 }
 

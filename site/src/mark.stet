@@ -30,11 +30,12 @@ pub Tool is Json
 pub data Mark { tool: Tool, zone: Zone, path: List<Vector> }
 pub Mark is Json
 
-// A stroke belongs to the zone where it starts, and only cuts there.
-pub fn Mark.drawn(tool: Tool, stroke: [Vector], repeats: Repeats) -> Mark {
+// A stroke belongs to the first zone that it entered, or else to the one nearest its start, and
+// only cuts there.
+pub fn Mark.drawn(tool: Tool, stroke: [Vector], repeats: Repeats, entered: Zone? = none) -> Mark {
   require stroke.size > 0
 
-  match blank.zone_near(stroke[0]) {
+  match entered else blank.zone_near(stroke[0]) {
     :emblem => Mark { tool, zone: :emblem, path: stroke }
     :border => Mark { tool, zone: :border, path: border.straightened(stroke, repeats) }
   }
