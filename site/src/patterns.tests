@@ -1,5 +1,7 @@
 import ./blank { Blank }
 import ./flaws
+import ./grid { coordinate_of }
+import ./plan { Plan }
 
 test "each border is sound at the usual repeats and limit" {
   pattern = each(Pattern.clouds, Pattern.lotus, Pattern.waves, Pattern.fret)
@@ -14,4 +16,24 @@ test "the rabbit and the blossom are sound at the usual limit" {
   made.replace(:emblem, each(Pattern.rabbit, Pattern.blossom).marks())
   ready = Blank(12)
   expect flaws.find(made.cut_into(ready), ready, 7).size == 0
+}
+
+// How far the first groove outside the ring is from the center, at this angle.
+fn first_groove(plan: Plan, angle: F64) -> F64 {
+  var point = Vector.polar(angle, 149.0)
+  while plan.at(coordinate_of(point.x), coordinate_of(point.y)) == :wood {
+    point += Vector.polar(angle, 0.1)
+  }
+
+  point.length()
+}
+
+test "Key fret at 4 repeats has no sliver, and its base line is even to within 0.4 mm" {
+  var made = Design { repeats: 4 }
+  made.replace(:border, Pattern.fret.marks())
+  ready = Blank(4)
+  cut = made.cut_into(ready)
+  expect flaws.find(cut, ready, 7).size == 0
+  edge = List.filled_by(720, step => first_groove(cut, tau * F64(step) / 720.0)).sorted_by(it => it)
+  expect edge[719] - edge[0] <= 2.0
 }
