@@ -1,4 +1,5 @@
 import ./blank { Blank }
+import ./border { fewest_repeats, most_repeats }
 import ./flaws
 import ./grid { coordinate_of }
 import ./plan { Plan }
@@ -36,4 +37,17 @@ test "Key fret at 4 repeats has no sliver, and its base line is even to within 0
   expect flaws.find(cut, ready, 7).size == 0
   edge = List.filled_by(720, step => first_groove(cut, tau * F64(step) / 720.0)).sorted_by(it => it)
   expect edge[719] - edge[0] <= 2.0
+}
+
+test "a border's lines that run round the mold stay as far from the ring, at any repeats" {
+  repeats = each(fewest_repeats..most_repeats + 1)
+  level = Pattern.all
+    .flat_map(pattern => pattern.marks())
+    .filter(it => it.zone == :border and it.path.size > 1)
+    .filter(it => it.path.all(point => point.y == it.path[0].y))
+  expect not level.is_empty()
+  for drawn in level {
+    radii = drawn.trails(repeats).flat_map(trail => trail.map(dab => dab.center.length()))
+    expect radii.all(it => it.is_near(-drawn.path[0].y, 0.25))
+  }
 }
