@@ -128,9 +128,15 @@ fn waves() -> List<Stroke> {
   ]
 }
 
+// If its top were any further out, it would leave slivers where the scallops meet.
 fn fret() -> List<Stroke> {
-  corners(11, [(-36, -166), (-36, -222), (0, -222), (36, -222), (36, -194), (-6, -194)])
-    + [line(11, [(-36, -166), (14, -166), (64, -166)])]
+  [
+    line(11, [(-36, -166), (-36, -218)]),
+    arc(11, -218, -36, 36),
+    line(11, [(36, -218), (36, -192)]),
+    arc(11, -192, -6, 36),
+    arc(11, -166, -36, 64),
+  ]
 }
 
 data Stroke { tool: Tool, path: List<Vector> }
@@ -150,6 +156,12 @@ fn brush(width: Width, points: [Point]) -> Stroke { stroke_with(:brush, width, p
 fn mirrored(take stroke: Stroke) -> Stroke {
   stroke.tool.is_mirrored = true
   stroke
+}
+
+// A level line on the strip. Only a stroke's points are bent round the mold, so it needs many, or
+// it would sag between them.
+fn arc(width: Width, y: Int, left: Int, right: Int) -> Stroke {
+  line(width, List.filled_by((right - left) / 2 + 1, step => (left + 2 * step, y)))
 }
 
 // A single stroke would round its corners off, so each side is a stroke of its own.

@@ -51,3 +51,11 @@ test "a border's lines that run round the mold stay as far from the ring, at any
     expect radii.all(it => it.is_near(-drawn.path[0].y, 0.25))
   }
 }
+
+test "Key fret is sound at the usual limit, at every number of repeats" {
+  set_time_limit(2m)
+  var made = Design { repeats: each(fewest_repeats..most_repeats + 1) }
+  made.replace(:border, Pattern.fret.marks())
+  ready = Blank(made.repeats)
+  expect flaws.find(made.cut_into(ready), ready, 7).size == 0
+}
