@@ -52,7 +52,7 @@ No proof reaches into ui/ or paint/. The files named here are in site/src.
   place by three cells or more, and the same marks are joined in every section.
 - **Where that falls short:** if a wall or a mark is within a cell or so of the limit, a repair may
   treat the sections differently. In a trial of 240 dense scribbles, the worst cell was out by four,
-  and 7 had marks that were joined in only some sections. Of the ready-made borders, Lotus at 15
+  and 6 had marks that were joined in only some sections. Of the ready-made borders, Lotus at 15
   repeats and 1.0 mm is joined unevenly, and Waves at 5 repeats and 1.4 mm has cells out of place.
 
 **A stroke cuts in one zone alone,** which is the one where it starts. If it starts on the ring, it
@@ -91,9 +91,11 @@ border's repairs, and the page says so.
   its own kind and the chosen limit, and that the design is saved and read back. The tests also
   look over a repaired mold in a way that shares nothing with the search.
 - Now and then a spot can't be repaired. The page then says so, and goes on marking it. It's most
-  often a neck of wood between two broad parts, which is a sliver if it stays, and a lower limit's
-  fine groove if it's cut. That happened to 14 of 240 dense scribbles, all at 1.8 or 2.2 mm, and to
-  no ready-made pattern.
+  often a wall that's a little under the limit. That's a sliver if it stays, and the broad wood on
+  each side leaves room to cut only a groove that a lower limit marks. The repair keeps its best
+  try. This happened to 26 of 400 walls that were over half the limit thick, to 14 of 240 dense
+  scribbles, and to no ready-made pattern. The repair doesn't try every shape, so it can miss one
+  that would do.
 
 **A mold is never called sound while it has a long sliver or fine groove, a pin or a pinhole.** A
 narrow patch is a flaw if it's longer than the limit, stands alone or has a wall in it. So the tip

@@ -105,20 +105,30 @@ fn mended(drawn: Plan, is_narrow: Grid<Bool>, kinds: [Kind], blank: Blank, limit
 
   var work = Work { plan: drawn, before_cuts: drawn, fills: 0 }
   var found = flaws.survey(drawn, blank, limit)
+  var best = copy drawn, least_left = 0
   spec job = Job { kinds, plan: drawn, blank, limit, marked: found.narrow }
   for round in 0..most_rounds {
     // The first round does what the claim asks for, and no later one undoes it.
     invariant work.is_on_course(job, is_narrow, round == 0) and work.has_survey(found, job)
+    invariant differs_only_in(is_narrow, drawn, best) and (round == 0 or job.is_done_by(best))
 
     spec before = work
     change = work.next_change(found, is_narrow, kinds, blank.repeats, limit)
     work.make(change)
     proof a_round_stays_on_course(job, before, found, change, work, is_narrow, round == 0)
-    if change.cells.is_empty() { break }
+    if change.cells.is_empty() { return work.plan }
     found = flaws.survey(work.plan, blank, limit)
+
+    // A fine part counts for more, since more limits mark it.
+    left = found.narrow.size + found.pinches.size
+    if round == 0 or left < least_left {
+      best = work.plan
+      least_left = left
+    }
   }
 
-  work.plan
+  // Some spot can't be mended, and trying may have made it worse.
+  best
 }
 
 // A plan that's being mended, and how it was before its latest cuts.

@@ -73,6 +73,14 @@ test "cutting a thin wall away joins its grooves in each section, and leaves no 
   expect flaws.find(made.plan, made.blank, made.limit) == []
 }
 
+test "a wall that can't be cut wide enough stays one flaw in each section" {
+  set_time_limit(5m)
+  var made = near_miss(each(11, 151), is_thick: true)
+  runs.apply(plan_for(flaws.kinds, made.plan, made.blank, made.limit), edit made.plan)
+  expect flaws.find(made.plan, made.blank, made.limit).size == made.sides.size
+  expect has_like_pieces(made.plan, made.blank)
+}
+
 // Whether dough could flow from one point to the other without straying far.
 fn are_joined(points: (Vector, Vector), plan: Plan) -> Bool {
   var wet = Set<(Int, Int)>()

@@ -62,10 +62,12 @@ table Neighbor      | radius: F64 {
 }
 
 // A line at any angle stops short of another groove, by anything from a cell to half the limit.
-pub fn near_miss(seed: Int) -> NearMiss {
+// A thick wall is from half the limit to all of it.
+pub fn near_miss(seed: Int, is_thick: Bool = false) -> NearMiss {
   var rng = random.new(seed)
   (ready, limit, neighbor) = (Blank(4 + rng.below(10)), 5 + seed % 4 * 2, Neighbor.all[seed % 5])
-  (width, gap) = (limit + 2 + rng.below(6), 1.0 + rng.float() * (F64(limit) / 2.0 - 1.0))
+  (width, share, half) = (limit + 2 + rng.below(6), rng.float(), F64(limit) / 2.0)
+  gap = if is_thick { half + share * half } else { 1.0 + share * (half - 1.0) }
 
   // The rim is only that far out at the top of a scallop.
   bearing = if neighbor == :rim { 0.0 } else { rng.float() * tau }
