@@ -1,5 +1,5 @@
 import random
-import test_tabs { BrowserTab, css, open_tab }
+import test_tabs { BrowserTab, css, open_blank_tab, open_tab }
 import ../baker { draw, is_inked, open_empty, settle, start_stroke }
 
 with test_tabs
@@ -127,4 +127,22 @@ test "the border is laid out afresh for each number of repeats, from 4 to 16" {
   for _ in 0..12 { tab.click("Fewer repeats") }
   expect tab.texts(css("#repeats")) == ["4 repeats"] and tab.is_disabled("Fewer repeats")
   expect is_inked(tab, (200.0, 0.0)) and not is_inked(tab, (141.0, -141.0))
+}
+
+const unreadable = "Your saved design couldn’t be read, so this is the sample."
+const lotus_petal = (0.0, -205.0)
+
+fn open_with_saved(text: Str) -> BrowserTab {
+  tab = open_blank_tab()
+  tab.store(:local, "design", text)
+  tab.visit("/")
+  tab
+}
+
+test "the page says that a saved design couldn't be read, and says nothing on a first visit" {
+  set_time_limit(2m)
+  tab = open_with_saved(`{"repeats": 99}`)
+  expect is_inked(tab, lotus_petal) and tab.is_visible(unreadable)
+  newcomer = open_tab("/", browser: "another")
+  expect is_inked(newcomer, lotus_petal) and not newcomer.is_visible(unreadable)
 }
