@@ -1,5 +1,5 @@
 import random
-import test_tabs { BrowserTab, css, open_blank_tab, open_tab }
+import test_tabs { BrowserTab, css, open_blank_tab, open_tab, wait }
 import ../baker { draw, is_inked, open_empty, settle, start_stroke }
 
 with test_tabs
@@ -145,4 +145,22 @@ test "the page says that a saved design couldn't be read, and says nothing on a 
   expect is_inked(tab, lotus_petal) and tab.is_visible(unreadable)
   newcomer = open_tab("/", browser: "another")
   expect is_inked(newcomer, lotus_petal) and not newcomer.is_visible(unreadable)
+}
+
+test "whatever can't be read is reported and kept, even if another tab saved it" {
+  set_time_limit(3m)
+  text = each("", "null", `{"repeats":12,"emb`, `{"repeats":7.5}`, `{"emblem":[{"stamp":[]}]}`)
+  is_from_another_tab = each(false, true)
+  tab = open_with_saved(if is_from_another_tab { `{}` } else { text })
+  if is_from_another_tab {
+    expect not tab.is_visible(unreadable)
+    tab.store(:local, "design", text)
+  }
+
+  // The baker may not be looking when the page opens.
+  wait(1m)
+  expect tab.is_visible(unreadable) and tab.stored(:local, "design") == text
+  tab.click("Jade rabbit")
+  tab.reload()
+  expect not tab.is_visible(unreadable) and tab.stored(:local, "design.unread") == text
 }
