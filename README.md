@@ -11,7 +11,8 @@ Draw a pattern, watch it carved into a wooden mold, and knock out a golden moonc
 
 L, B and E pick the line, the brush and the eraser. Ctrl+Z or ⌘Z undoes, and Escape drops a stroke.
 The design and the greeting are kept in your browser. All tabs share them, and Undo takes back the
-latest change to the design, whichever tab made it.
+latest change to the design, whichever tab made it. If the saved design can't be read, the page says
+so and shows the sample. Its text stays in the browser, under "design.unread" after the next change.
 
 It's written in Stet, whose pages are experimental. It has only been tried in Chromium.
 

@@ -23,6 +23,17 @@ pub var limit: Limit = @saved_limit.value
 
 pub live repeats = @current.repeats
 
+// The slot keeps such a design's text, and moves it to "design.unread" at the next save.
+task report_unreadable {
+  run while @saved.is_unreadable
+
+  toasts.show(
+    "Your saved design couldn’t be read, so this is the sample.",
+    kind: :warning,
+    duration: 0s,
+  )
+}
+
 // Another tab's change is a step like any other, so Undo brings back whatever it replaced. That tab
 // then hears of the Undo as a step, and can get its own work back in the same way.
 fn adopt_saved() {
