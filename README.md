@@ -21,19 +21,15 @@ It's written in Stet, whose pages are experimental. It has only been tried in Ch
     stet prove          # proves the claims
     stet release        # writes the site to site/dist
 
-## Questions for the owner
+## Limits
 
-1. **Should a short, fine waist be a flaw?** On Lotus at 15 repeats and 1.0 mm, a repair joins the
-   petals by threads 0.2 mm wide. A least width for a waist would end that, but a repair would then
-   have to cut broad wood, or give up.
-2. **May a short wall that's under the limit pass?** At 1.8 mm, a wall 1.4 mm thick between two
-   round dots is called sound. It could be marked, but a coin reaches into it, so no repair could
-   cut it away.
-3. **Must the sections be exactly alike after a repair?** Now and then they aren't, as below.
-   Copying one section's repair to the others would mend that, but would change a few broad cells.
-4. **Should the keyboard be able to draw?** It can pick patterns, type lettering, repair and knock.
-   It can't draw or erase, which is what the page advises for a spot that can't be repaired.
-5. **Should an emoji be refused?** It's cut as its silhouette.
+- A short wall that's over half the limit thick may pass if a coin reaches it, unless a lower limit
+  marks it. So at 1.8 mm, a wall 1.4 mm thick between two round dots is called sound.
+- After a repair, sections may differ where a part is within a cell or so of the limit, and a short
+  waist may be very fine. On Lotus at 15 repeats and 1.0 mm, a repair joins the petals by threads
+  0.2 mm wide. No broad part is ever changed to even them out.
+- The keyboard doesn't draw or erase. It can pick patterns, type lettering, repair and knock.
+- An emoji is cut as its silhouette.
 
 ## The rules that it keeps
 
