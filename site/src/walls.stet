@@ -196,7 +196,6 @@ fn can_walk(from: Cell, to: Cell, steps: Int, plan: Plan) -> Bool {
       invariant every it: Cell { seen.has(it) == (before.has(it) or reached.has(it)) }
 
       for index, step in patches.sides {
-        invariant every it: Cell { seen.has(it) == (before.has(it) or reached.has(it)) }
         invariant every it in front[..done] { has_seen_around(it, seen, plan, to, steps - taken) }
         invariant every earlier in 0..index {
           if cell.moved(patches.sides[earlier]) is some(it) {
