@@ -45,6 +45,8 @@ No proof reaches into ui/ or paint/. The files named here are in site/src.
 - Checked at run time: the repeats of a saved design, as it's read.
 - Only tested: the sines and cosines that place each copy, mirroring, smoothing and cutting it, and
   shaping the scallops.
+- Only tested: that Key fret's lines keep an even distance from the ring, at every number of
+  repeats. A design keeps the marks that a pattern had when it was chosen.
 - Only tested: that the sections are alike after a repair. On 24 dense scribbles, no cell is out of
   place by three cells or more, and the same marks are joined in every section.
 - **Where that falls short:** if a wall or a mark is within a cell or so of the limit, a repair may
@@ -76,7 +78,7 @@ border's repairs, and the page says so.
   from then on. The design keeps all of its earlier steps.
 - Proved (repair.stet): filling in fills every narrow cell of the fine grooves that were chosen, and
   cuts no wood. If cutting away the narrow cells of the chosen slivers is enough to make the mold
-  sound, the repair does just that. So it leaves a sound mold alone. Those two leave out a wall
+  sound, the repair does just that. So it leaves a sound mold alone. Neither covers a wall
   that a coin reaches into.
 - Proved (bench.stet): a repair is called complete just when the search finds no flaw of the chosen
   kinds in the new design.
@@ -161,8 +163,9 @@ knock sounds, or how typed Chinese looks, which depends on your fonts.
 
 The rules are at the top of site/src, paint/ turns grids into pixels, and ui/ has the state and the
 views. harm.stet and lemmas/ are only for proofs. bench.stet is the way in to the heavy work, which
-runs as Wasm. One worker paints and another searches for flaws, so a stroke never waits for a search.
-A repair holds the page up until it's done, which can take several seconds on a dense tangle.
+runs as Wasm. One worker paints and another searches for flaws, so a stroke never waits for a
+search. A repair holds the page up until it's done, which is about a second at 2.2 mm, and several
+if some spot can't be mended.
 
 The page uses Stet's look, icons, dialog, toasts, tooltips, shortcuts and undo. It leaves out
 extra/zoomable, since that takes a drag to mean panning, and here a drag draws. It leaves out tabs,
