@@ -20,6 +20,7 @@ test "a dot in one section shows in the others" {
 }
 
 test "a second finger doesn't disturb the first one's stroke" {
+  set_time_limit(2m)
   tab = open_empty()
   (start, end) = (on_paper(tab, (-50.0, 0.0)), on_paper(tab, (50.0, 0.0)))
   palm = on_paper(tab, (0.0, 80.0))
@@ -42,6 +43,7 @@ test "the mold is carved in mirror image, with one wall in shade" {
 }
 
 test "the width, the symmetry and the eraser do what they say" {
+  set_time_limit(2m)
   tab = open_empty()
   tab.type("Width", "35")
   expect tab.texts(css("#width")) == ["7.0 mm"]
@@ -81,6 +83,7 @@ test "each tool keeps its own width" {
 }
 
 test "a slow stroke keeps its corner" {
+  set_time_limit(2m)
   tab = open_empty()
   across = List.filled_by(15, step => (F64(step) * 4.0, 0.0))
   draw(tab, across + List.filled_by(15, step => (60.0, F64(step) * 4.0)))

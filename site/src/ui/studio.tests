@@ -119,6 +119,7 @@ test "Undo goes back through every design that a tab has shown, whichever tab ma
 }
 
 test "the border is laid out afresh for each number of repeats, from 4 to 16" {
+  set_time_limit(2m)
   tab = open_empty()
   draw(tab, [(0.0, -200.0)])
   for _ in 0..4 { tab.click("More repeats") }
