@@ -8,6 +8,8 @@ Draw a pattern, watch it carved into a wooden mold, and knock out a golden moonc
 3. **Check** the mold. Red slivers of wood would chip, and blue grooves are too fine for dough.
    Choose the narrowest part that you'll allow, and repair one kind of flaw or all of them.
 4. **Knock** on the mold. Add a greeting, and save the picture as a gift.
+5. **Make** it. Choose the hollow's depth, read off how much goes in it, and save a model (STL) for a
+   mill or a printer, or a paper template (SVG) for a carver.
 
 L, B and E pick the line, the brush and the eraser. Ctrl+Z or ⌘Z undoes, and Escape drops a stroke.
 The design and the greeting are kept in your browser. All tabs share them, and Undo takes back the
@@ -28,7 +30,11 @@ It's written in Stet, whose pages are experimental. It has only been tried in Ch
 - After a repair, sections may differ where a part is within a cell or so of the limit, and a short
   waist may be very fine. On Lotus at 15 repeats and 1.0 mm, a repair joins the petals by threads
   0.2 mm wide. No broad part is ever changed to even them out.
-- The keyboard doesn't draw or erase. It can pick patterns, type lettering, repair and knock.
+- The keyboard doesn't draw or erase. It can pick patterns, type lettering, repair, knock, set the
+  depth and save the files.
+- The check holds only at true size. A model or a template that's been scaled hasn't been checked,
+  so print at 100%, and measure the template's 50 mm bar.
+- The weights are estimates. Real dough and filling may be lighter or heavier than 1.2 g for each ml.
 - An emoji is cut as its silhouette.
 
 ## The rules that it keeps
@@ -155,6 +161,25 @@ which is 7 mm at 1.4 mm. That's the H as it would be carved, in your browser's f
 so, and leaves the design, Undo and the text as they were. Lettering that's already carved stays as
 it is when the limit changes. A space ends a line, and so does a hyphen, which stays at the end of
 that line. All of this is only tested.
+
+**A change of depth changes no groove, flaw or repair.** The hollow is from 16 to 36 mm deep, in whole
+millimeters. Its wall keeps its outline, and its depths scale in proportion. Depth is part of the
+design, and Blank mold keeps it. An older saved design has 26 mm, and one outside the range is
+unreadable. A drag or a key press is one step of Undo, however long the key is held. It joins the
+design when it ends, as a stroke does.
+
+**The measures follow the mold as Carve shows it.** The room includes the grooves. The cake weighs
+1.2 g for each ml of the unrounded room, and dough is 30% of the weight that's shown. Halves round up.
+
+**The model is a closed solid, and a cake pressed in it is the cake that the page shows.** It's a
+block 134 mm square and 10 mm thicker than the hollow is deep, in a binary STL of under 40 MB.
+
+**The template is black just where the mold has a groove,** in mirror image and at true size.
+
+**A file is named "unrepaired" just when the design in it has a flaw at the chosen limit.** It holds
+the design as it was when its button was pressed. A press while a file is being made waits its turn,
+unless it asks for the very same file as the press before. The warning is about the latest file, and
+stays until the next one is saved.
 
 The controls, Undo, saving and the layout of lettering are only tested. Nothing checks how the
 knock sounds, or how typed Chinese looks, which depends on your fonts.
