@@ -69,7 +69,7 @@ export fn Bench.preview(edit self, order: Order) -> Preview {
   if order.draft is some(draft) { draft.cut_into(edit shown, @stock.blank) }
   Preview {
     paper: paper.paint(shown, @stock.blank, @stock.sheet, @tints),
-    mold: wood.paint(mold.carve(shown, @stock.blank.basin), @tints, @block),
+    mold: wood.paint(mold.carve(shown, @stock.blank.basin, order.design.depth), @tints, @block),
   }
 }
 
@@ -140,7 +140,7 @@ export fn bake(design: Design, limit: Limit) -> Baking {
 
   ready = Blank(design.repeats)
   cut = design.cut_into(ready)
-  carved = mold.carve(cut, ready.basin)
+  carved = mold.carve(cut, ready.basin, design.depth)
   block = wood.block()
   Baking {
     cake: pastry.paint(carved.turn_out()),

@@ -4,7 +4,7 @@ import json { Json }
 import math { tau }
 import ./border { Repeats }
 import ./grid { Coordinate, Grid, center_of }
-import ./mold { Basin }
+import ./mold { Basin, BasinDepth, basin_floor }
 import ./plan { Plan }
 import ./vector { Vector }
 
@@ -16,9 +16,6 @@ const rim_groove_inset = 28.0
 
 // This is wider than the highest limit, so the blank's own grooves never need repair.
 const frame_width = 14.0
-
-// This is in microns.
-pub const floor_depth = 26_000
 
 // The two parts of the floor that can be drawn on.
 pub type Zone = emblem | border
@@ -77,9 +74,9 @@ fn part_at(point: Vector, inset: F64) -> Part {
 }
 
 // The wall leans outward so that the cake can drop free, and curves into the floor.
-fn depth_at(inset: F64) -> u16 {
+fn depth_at(inset: F64) -> BasinDepth {
   from_floor = 1.0 - (inset / wall_width).clamp(0.0, 1.0)
-  u16((F64(floor_depth) * (1.0 - from_floor.powi(3))).to_int_clamped(0, floor_depth))
+  u16((F64(basin_floor) * (1.0 - from_floor.powi(3))).to_int_clamped(0, basin_floor))
 }
 
 // How far inside the outline each cell is. Each scallop is the round end of a thick spoke, and the

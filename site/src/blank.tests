@@ -2,11 +2,11 @@ import ./grid { coordinate_of }
 
 test "going up from the center crosses the emblem, the ring, the border, the rim and the wall" {
   blank = Blank(12)
-  expect blank.zones.at(300, 300) == :emblem and blank.basin.at(300, 300) == floor_depth
+  expect blank.zones.at(300, 300) == :emblem and blank.basin.at(300, 300) == basin_floor
   expect blank.zones.at(300, 160) is none and blank.frame.at(300, 160) == :groove
   expect blank.zones.at(300, 100) == :border and blank.frame.at(300, 100) == :wood
   expect blank.zones.at(300, 34) is none and blank.frame.at(300, 34) == :groove
-  expect 0 < blank.basin.at(300, 10) < blank.basin.at(300, 20) < floor_depth
+  expect 0 < blank.basin.at(300, 10) < blank.basin.at(300, 20) < basin_floor
   expect blank.basin.at(300, 5) == 0
 }
 

@@ -4,6 +4,7 @@ import ./blank { Blank, Zone }
 import ./border { Repeats }
 import ./grid { Coordinate, Grid, center_of }
 import ./mark { Mark }
+import ./mold { Depth, usual_depth }
 import ./plan { Material, Plan }
 import ./runs { Run }
 
@@ -12,7 +13,13 @@ part lemmas/design
 pub type Step = mark(Mark) | lettering(List<Run>) | repair(List<Run>)
 pub Step is Json
 
-pub data Design { repeats: Repeats = 12, emblem: List<Step> = [], border: List<Step> = [] }
+pub data Design {
+  repeats: Repeats = 12,
+  emblem: List<Step> = [],
+  border: List<Step> = [],
+  depth: Depth = usual_depth,
+}
+
 pub Design is Json
 
 pub fn Design.steps_in(self, zone: Zone) -> edit List<Step> {
@@ -40,6 +47,7 @@ pub fn Design.add_repair(edit self, changes: [Run]) {
 
 pub spec fn Design.is_repair_of(self, before: Design, changes: [Run]) -> Bool {
   @repeats == before.repeats
+    and @depth == before.depth
     and is_followed_by(share_of(changes, :emblem), before.emblem, @emblem)
     and is_followed_by(share_of(changes, :border), before.border, @border)
 }
@@ -70,7 +78,7 @@ pub fn Design.is_border_repaired(self) -> Bool { @border.any(step => step is :re
 
 // The border's marks move, so its repairs are dropped. They would now land on parts that are sound.
 pub fn Design.set_repeats(edit self, repeats: Repeats) {
-  claim @repeats == repeats and identical(@emblem, old @emblem)
+  claim @repeats == repeats and identical(@emblem, old @emblem) and @depth == old @depth
   claim repeats == old @repeats or not @is_border_repaired()
 
   // The baker loses nothing else, and the marks keep their order.

@@ -68,3 +68,10 @@ test "a design reads back as it was saved" {
   made = repaired(flawed())
   expect json.decode<Design>(json.encode(made)) == made
 }
+
+test "an older design is 26 mm deep, and one whose depth is out of range can't be read" {
+  expect json.decode<Design>(`{"repeats":7,"emblem":[],"border":[]}`).depth == 26
+  expect json.decode<Design>(`{"depth":16}`).depth == 16
+  expect json.decode<Design>(`{"depth":36}`).depth == 36
+  expect json.decode<Design>(each(`{"depth":15}`, `{"depth":37}`, `{"depth":26.5}`)) fails _
+}

@@ -1,7 +1,6 @@
 // Paints the baked cake, as someone at the table would see it.
 import shading { Rgb, Vec2, mix, noise, rgb, saturate, smoothstep, vec2, vec3 }
-import ../blank { floor_depth }
-import ../grid { Coordinate, Grid, side }
+import ../grid { Coordinate, Grid, cells_per_mm, side }
 import ../mold { Cake }
 import ./light { Surface, in_cells }
 import ./pixels { Picture, after, hex, softened }
@@ -27,31 +26,37 @@ pub fn paint(cake: Cake) -> Picture {
   surface = Surface(Grid.filled_by((x, y) => in_cells(cake.heights.at(x, y))))
   var surroundings = copy surface.heights
   for _ in 0..12 { surroundings = softened(surroundings) }
-  colors = Grid.filled_by((x, y) => color_at(surface, surroundings.at(x, y), x, y))
+  top = F32(cake.height * cells_per_mm)
+  colors = Grid.filled_by((x, y) => color_at(surface, top, surroundings.at(x, y), x, y))
 
   var picture = Picture.clear(picture_width)
   for column in 0..picture_width { paint_column(edit picture, column, surface.heights, colors) }
   picture
 }
 
-fn color_at(surface: Surface, surrounding_height: F32, x: Coordinate, y: Coordinate) -> Rgb {
+fn color_at(
+  surface: Surface,
+  top: F32,
+  surrounding_height: F32,
+  x: Coordinate,
+  y: Coordinate,
+) -> Rgb {
   (height, normal) = (surface.heights.at(x, y), surface.normal(x, y))
   prominence = height - surrounding_height
-  is_on_top = smoothstep(-6, 0, height - in_cells(floor_depth))
+  is_on_top = smoothstep(-6, 0, height - top)
   crease = smoothstep(0, -1.6, prominence) * is_on_top
   behind_ridge = smoothstep(0.2, 3.5, surface.heights.at(max(x - 4, 0), max(y - 5, 0)) - height)
 
   // The plate throws some light back onto the side that faces us.
   from_lamp = light.brightness(normal) * (1 - 0.5 * crease) * (1 - 0.75 * behind_ridge * is_on_top)
   brightness = from_lamp + 0.5 * saturate(normal.dot(to_plate)) * (1 - is_on_top)
-  lit = baked(vec2(F32(x), F32(y)), height, prominence * is_on_top)
+  lit = baked(vec2(F32(x), F32(y)), height, height - top, prominence * is_on_top)
     * (shade_color + lamp_color * brightness)
   lit + gloss_color * light.gloss(normal, vec3(0, 0, 1)) * is_on_top
 }
 
 // The egg wash catches on whatever stands highest, and the oven browns that most, and the foot too.
-fn baked(point: Vec2, height: F32, prominence: F32) -> Rgb {
-  relief = height - in_cells(floor_depth)
+fn baked(point: Vec2, height: F32, relief: F32, prominence: F32) -> Rgb {
   mottle = noise(point * 0.018) * 0.7 + noise(point * 0.09) * 0.3
   glaze = smoothstep(0.4, 2.2, relief) * 0.8 + smoothstep(45, 0, height) * 0.6 + mottle * 0.3
   scorch = smoothstep(1, 5, relief) * (smoothstep(0.3, 2.6, prominence) * 0.5 + mottle * 0.4)

@@ -1,7 +1,6 @@
 // Paints the mold as a block of pearwood.
 import shading { Rgb, Rgba, Vec2, fract, noise, rgb, saturate, smoothstep, vec2, vec3 }
-import ../blank { floor_depth }
-import ../grid { Coordinate, Grid, side }
+import ../grid { Coordinate, Grid, cells_per_mm, side }
 import ../mold { Mold, mirrored }
 import ./light { Surface, in_cells }
 import ./pixels { Picture, hex, tinted }
@@ -52,11 +51,12 @@ fn lit(color: Rgb, brightness: F32) -> Rgb { color * (shade_color + lamp_color *
 // Paints the carving onto a picture of the block. The tints lie the same way as the plan.
 pub fn paint(mold: Mold, tints: Grid<Rgba>, take picture: Picture) -> Picture {
   surface = Surface(Grid.filled_by((x, y) => -in_cells(mold.depths.at(x, y))))
+  floor = F32(mold.depth * cells_per_mm)
   for y in 0..side {
     for x in 0..side {
       if surface.heights.at(x, y) == 0 { continue }
       bare = picture.at(x + margin, y + margin).rgb()
-      color = tinted(carved(bare, surface, x, y), tints.at(mirrored(x), y))
+      color = tinted(carved(bare, surface, floor, x, y), tints.at(mirrored(x), y))
       picture.set(x + margin, y + margin, color)
     }
   }
@@ -64,12 +64,12 @@ pub fn paint(mold: Mold, tints: Grid<Rgba>, take picture: Picture) -> Picture {
   picture
 }
 
-fn carved(bare: Rgb, surface: Surface, x: Coordinate, y: Coordinate) -> Rgb {
+fn carved(bare: Rgb, surface: Surface, floor: F32, x: Coordinate, y: Coordinate) -> Rgb {
   normal = surface.normal(x, y)
   in_the_open = 1 - 0.7 * surface.shadow(x, y)
 
   // Less light finds its way down a deeper groove.
-  groove_depth = max(-surface.heights.at(x, y) - in_cells(floor_depth), 0)
+  groove_depth = max(-surface.heights.at(x, y) - floor, 0)
   reach = 1 - 0.46 * groove_depth / (groove_depth + 3.5)
 
   sheen = light.gloss(normal, vec3(0, 0, 1)) * in_the_open * 0.14

@@ -85,4 +85,6 @@ pub fn repair(kinds: [Kind]) {
   }
 }
 
-pub fn start_over() { change(it => it = Design { repeats: it.repeats }) }
+pub fn start_over() {
+  change(it => it = Design { repeats: it.repeats, depth: it.depth })
+}
