@@ -28,7 +28,7 @@ canvas { display: block; width: 100%; height: auto }
 .workshop {
   display: grid;
   grid-template-columns: minmax(0, 1fr) minmax(0, 1fr) 17rem;
-  grid-template-areas: "top top top" "draw carve finish" "emblem border finish";
+  grid-template-areas: "top top top" "draw carve finish" "emblem border finish" "make make make";
   gap: 0.75rem 1.5rem;
   /* On a low screen the pictures shrink, so that their tools stay in view. */
   max-width: clamp(80rem, 200dvh - 18rem, 104rem);
@@ -71,11 +71,12 @@ button[aria-pressed="true"] { background: #f6dfa9; color: #2a1d05 }
 .emblem-area { grid-area: emblem }
 .border-area { grid-area: border }
 .finish-area { grid-area: finish }
+.make-area { grid-area: make }
 
 @media (max-width: 66rem) {
   .workshop {
     grid-template-columns: repeat(2, minmax(0, 1fr));
-    grid-template-areas: "top top" "draw carve" "emblem border" "finish finish";
+    grid-template-areas: "top top" "draw carve" "emblem border" "finish finish" "make make";
   }
 
   .knock { position: static }
@@ -84,7 +85,7 @@ button[aria-pressed="true"] { background: #f6dfa9; color: #2a1d05 }
 @media (max-width: 44rem) {
   .workshop {
     grid-template-columns: minmax(0, 1fr);
-    grid-template-areas: "top" "draw" "emblem" "border" "carve" "finish";
+    grid-template-areas: "top" "draw" "emblem" "border" "carve" "finish" "make";
     row-gap: 1rem;
     padding: 1rem;
   }

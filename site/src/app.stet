@@ -5,6 +5,7 @@ import widgets/tooltips
 import ./ui/carving { Carving }
 import ./ui/check { Check }
 import ./ui/commands
+import ./ui/make { Make }
 import ./ui/serving { Serving }
 import ./ui/sheet { Sheet }
 import ./ui/studio
@@ -34,6 +35,10 @@ view Page() {
       <button class="primary knock" on.click={serving.knock()}>
         <Icon name={icons.gavel}/>"Knock out a cake"
       </button>
+    </section>
+    <section class="make-area">
+      <Step number={5} title="Make">"the mold in a workshop"</Step>
+      <Make/>
     </section>
     if serving.is_open { <Serving/> }
     <toasts.ToastList/>

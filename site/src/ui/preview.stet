@@ -4,6 +4,7 @@ import browser
 import worker
 import widgets/toasts
 import ../bench { Inspection, Order }
+import ../design { Design }
 import ../flaws { Kind }
 import ./easel { image_of }
 import ./hand
@@ -13,7 +14,7 @@ pub var paper: ImageData? = none
 pub var mold: ImageData? = none
 pub var flaws_found: List<Kind>? = none
 
-live order = Order { design: studio.current, draft: hand.draft }
+live order = Order { design: Design { ..studio.current, depth: studio.depth }, draft: hand.draft }
 
 // What the latest search found, until it's painted.
 var unshown: Inspection? = none
@@ -23,7 +24,9 @@ task search_for_flaws {
     (design, limit) = (studio.current, studio.limit)
     found = await worker.run(() => bench.inspect(design, limit)) else bench.inspect(design, limit)
     @unshown = found
-    await until studio.current != design or studio.limit != limit
+
+    // The depth makes no difference to the flaws.
+    await until Design { ..studio.current, depth: design.depth } != design or studio.limit != limit
   }
 }
 
@@ -49,7 +52,7 @@ task follow_orders {
     @mold = image_of(shown.mold)
     if news is some(found) { @flaws_found = found.flaws }
 
-    // A stroke is painted at once. Any other change waits, to be shown with its own flaws.
-    await until hand.draft != sent.draft or @unshown is not none
+    // A stroke or a depth is painted at once. Any other change waits, to be shown with its own flaws.
+    await until hand.draft != sent.draft or studio.depth != sent.design.depth or @unshown is not none
   }
 }

@@ -8,6 +8,7 @@ import ../border { Repeats }
 import ../design { Design }
 import ../flaws { Kind }
 import ../mark { Mark }
+import ../mold { Depth }
 import ../narrow { Limit }
 import ../patterns
 import ../runs { Run }
@@ -22,6 +23,10 @@ live saved_limit = storage.slot<Limit>("limit", 7, on.outside_change: adopt_save
 pub var limit: Limit = @saved_limit.value
 
 pub live repeats = @current.repeats
+
+// A depth is only tried until the slider is let go, so that a drag is one step in every tab.
+var tried_depth: Depth? = none
+pub live depth: Depth = @tried_depth else @current.depth
 
 // The slot keeps such a design's text, and moves it to "design.unread" at the next save.
 task report_unreadable {
@@ -53,7 +58,9 @@ fn change(make_change: fn(edit Design)) {
   @saved.set(@current)
 }
 
+// In the middle of a drag, this takes back that drag and not the step before.
 pub fn step_back() {
+  keep_depth()
   if @history.undo(edit @current) { @saved.set(@current) }
 }
 
@@ -75,6 +82,14 @@ pub fn set_repeats(count: Repeats) {
   }
 
   change(it => it.set_repeats(count))
+}
+
+pub fn try_depth(chosen: Depth) { @tried_depth = chosen }
+
+pub fn keep_depth() {
+  if @tried_depth.take() is some(chosen) and chosen != @current.depth {
+    change(it => it.depth = chosen)
+  }
 }
 
 pub fn repair(kinds: [Kind]) {

@@ -165,3 +165,36 @@ test "whatever can't be read is reported and kept, even if another tab saved it"
   tab.reload()
   expect not tab.is_visible(unreadable) and tab.stored(:local, "design.unread") == text
 }
+
+// This is how a design was saved before it had a depth. Its lettering is one bar, and a repair has
+// filled in the middle of that.
+fn older_design(more_fields: Str) -> Text {
+  (bar, gap) = (rows_of_runs(240, 360, "groove"), rows_of_runs(290, 310, "wood"))
+  `{"repeats":7,"emblem":[{"lettering":[`
+    + bar
+    + `]},{"repair":[`
+    + gap
+    + `]}],"border":[]`
+    + more_fields
+    + "}"
+}
+
+fn rows_of_runs(first: Int, last: Int, material: Str) -> Text {
+  List
+    .filled_by(
+      11,
+      row => "\{\"y\":{295 + row},\"first\":{first},\"last\":{last},\"material\":\"{material}\"}",
+    )
+    .join(",")
+}
+
+test "an older design opens whole at 26 mm, and one that's 37 mm deep can't be read" {
+  set_time_limit(2m)
+  tab = open_with_saved(older_design(""))
+  expect is_inked(tab, left) and is_inked(tab, right) and not is_inked(tab, (0.0, 0.0))
+  expect tab.texts(css("#repeats, #hollow-shown")) == ["7 repeats", "26 mm"]
+  expect not tab.is_visible(unreadable)
+  tab.store(:local, "design", older_design(`,"depth":37`))
+  tab.reload()
+  expect is_inked(tab, lotus_petal) and tab.is_visible(unreadable)
+}
