@@ -6,6 +6,7 @@ import ./design { Design, replays_as_made }
 import ./flaws { Kind }
 import ./grid { Coordinate, Grid }
 import ./mark { Mark }
+import ./measures { Measures }
 import ./mold
 import ./narrow { Limit, is_broad }
 import ./paint/highlight
@@ -21,7 +22,7 @@ import ./runs { Run }
 // What the page wants to see. The draft is a mark that's still being drawn, and isn't checked yet.
 pub data Order { design: Design, draft: Mark? }
 
-pub data Preview { paper: Picture, mold: Picture }
+pub data Preview { paper: Picture, mold: Picture, measures: Measures }
 
 // A bench keeps what it can from one order to the next, so that it can follow a moving hand.
 pub unique type Bench { block: Picture, stock: Stock, piece: Workpiece, tints: Grid<Rgba> }
@@ -67,9 +68,11 @@ export fn Bench.preview(edit self, order: Order) -> Preview {
 
   var shown = copy @piece.plan
   if order.draft is some(draft) { draft.cut_into(edit shown, @stock.blank) }
+  carved = mold.carve(shown, @stock.blank.basin, order.design.depth)
   Preview {
     paper: paper.paint(shown, @stock.blank, @stock.sheet, @tints),
-    mold: wood.paint(mold.carve(shown, @stock.blank.basin, order.design.depth), @tints, @block),
+    mold: wood.paint(carved, @tints, @block),
+    measures: measures.of(carved),
   }
 }
 

@@ -24,6 +24,8 @@ pub fn Grid.at<T: Copy>(self, x: Coordinate, y: Coordinate) -> T { @rows[y][x] }
 
 pub fn Grid.set(edit self, x: Coordinate, y: Coordinate, take value: T) { @rows[y][x] = value }
 
+pub fn total(values: Grid<i32>) -> Int { values.rows.sum(row => row.sum(it => Int(it))) }
+
 pub proof fn cells_make_the_grid<T: Copy>(a: Grid<T>, b: Grid<T>) {
   require every x: Coordinate, y: Coordinate { identical(a.at(x, y), b.at(x, y)) }
   claim identical(a, b)

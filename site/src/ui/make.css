@@ -3,3 +3,7 @@ small { display: block; color: var(--muted-foreground) }
 
 .depth { display: grid; grid-template-columns: 1fr auto; gap: 0.25rem }
 .depth input, .depth small { grid-column: 1 / -1; width: 100% }
+
+dl { display: grid; grid-template-columns: repeat(3, minmax(0, 1fr)); gap: 0.5rem; margin: 0 }
+dt { color: var(--muted-foreground); font-size: 0.875em; font-weight: normal }
+dd { margin: 0; font-size: 1.15rem; font-variant-numeric: tabular-nums; white-space: nowrap }

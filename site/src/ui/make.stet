@@ -1,10 +1,13 @@
 // What a baker takes to the workshop.
+import ../measures { width_mm }
 import ../mold { greatest_depth, least_depth }
+import ./preview
 import ./studio
 
 pub view Make() {
   <div class="tray make">
     <DepthSlider/>
+    <Figures/>
   </div>
 }
 
@@ -36,5 +39,27 @@ view DepthSlider() {
       on.blur={let_go()}
     />
     <small>"A deeper hollow makes a taller cake, with the same pattern."</small>
+  </div>
+}
+
+view Figures() {
+  found = preview.measured
+
+  <dl>
+    <Figure name="Width" amount={width_mm} unit="mm"/>
+    <Figure name="Depth" amount={studio.depth} unit="mm"/>
+    <Figure name="Room" amount={found?.room_ml} unit="ml"/>
+    <Figure name="Cake" amount={found?.cake_grams} unit="g"/>
+    <Figure name="Dough" amount={found?.dough_grams} unit="g"/>
+    <Figure name="Filling" amount={found?.filling_grams} unit="g"/>
+  </dl>
+}
+
+view Figure(name: Str, amount: Int?, unit: Str) {
+  <div>
+    <dt>{name}</dt>
+    <dd>
+      if amount is some(known) { "{known} {unit}" } else { "…" }
+    </dd>
   </div>
 }

@@ -96,3 +96,24 @@ test "the mold is carved deeper as the slider moves, so its wall casts a longer 
   expect mold_color(tab, (-152.0, -152.0)).r < by_the_wall.r - 30
   expect mold_color(tab, (0.0, 0.0)) == floor
 }
+
+fn figures(tab: BrowserTab) -> Text {
+  settle()
+  tab.texts(css(".make dt, .make dd")).join(" ")
+}
+
+test "the measures follow every change" {
+  set_time_limit(2m)
+  tab = open_tab("/")
+  expect figures(tab) == "Width 118 mm Depth 26 mm Room 264 ml Cake 317 g Dough 95 g Filling 222 g"
+  tab.click("Blank mold")
+  expect figures(tab) == "Width 118 mm Depth 26 mm Room 262 ml Cake 314 g Dough 94 g Filling 220 g"
+  start_drag(tab, [0.5, 0.0])
+  expect figures(tab) == "Width 118 mm Depth 16 mm Room 162 ml Cake 194 g Dough 58 g Filling 136 g"
+  point_along(tab, 1.0)
+  tab.pointer_up()
+  expect figures(tab) == "Width 118 mm Depth 36 mm Room 362 ml Cake 435 g Dough 131 g Filling 304 g"
+  tab.click("Undo")
+  for _ in 0..4 { tab.click("More repeats") }
+  expect figures(tab) == "Width 118 mm Depth 26 mm Room 265 ml Cake 318 g Dough 95 g Filling 223 g"
+}

@@ -1,4 +1,4 @@
-// Keeps the pictures up to date. They're painted in a worker, so that a stroke misses none of the
+// Keeps the pictures and the measures up to date. They're painted in a worker, so that a stroke misses none of the
 // pointer's moves. The search for flaws has another, so that the next stroke doesn't wait for it.
 import browser
 import worker
@@ -6,12 +6,14 @@ import widgets/toasts
 import ../bench { Inspection, Order }
 import ../design { Design }
 import ../flaws { Kind }
+import ../measures { Measures }
 import ./easel { image_of }
 import ./hand
 import ./studio
 
 pub var paper: ImageData? = none
 pub var mold: ImageData? = none
+pub var measured: Measures? = none
 pub var flaws_found: List<Kind>? = none
 
 live order = Order { design: Design { ..studio.current, depth: studio.depth }, draft: hand.draft }
@@ -50,6 +52,7 @@ task follow_orders {
 
     @paper = image_of(shown.paper)
     @mold = image_of(shown.mold)
+    @measured = shown.measures
     if news is some(found) { @flaws_found = found.flaws }
 
     // A stroke or a depth is painted at once. Any other change waits, to be shown with its own flaws.
