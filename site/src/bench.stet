@@ -3,11 +3,12 @@ import shading { Rgb, Rgba, transparent }
 import ./blank { Blank }
 import ./border { Repeats }
 import ./design { Design, replays_as_made }
+import ./download { Download, Format }
 import ./flaws { Kind }
 import ./grid { Coordinate, Grid }
 import ./mark { Mark }
 import ./measures { Measures }
-import ./mold
+import ./mold { Mold }
 import ./narrow { Limit, is_broad }
 import ./paint/highlight
 import ./paint/paper
@@ -18,6 +19,8 @@ import ./patches { Patch }
 import ./plan { Plan }
 import ./repair
 import ./runs { Run }
+import ./stl
+import ./template
 
 // What the page wants to see. The draft is a mark that's still being drawn, and isn't checked yet.
 pub data Order { design: Design, draft: Mark? }
@@ -124,12 +127,16 @@ export fn repair_for(kinds: [Kind], design: Design, limit: Limit) -> Repair {
   Repair { design: repaired, is_complete }
 }
 
-// These three are for the claims.
+// These are for the claims.
 fn planned_for(kinds: [Kind], design: Design, limit: Limit) -> List<Run> {
   repair.plan_for(kinds, plan_of(design), Blank(design.repeats), limit)
 }
 
 fn plan_of(design: Design) -> Plan { design.cut_into(Blank(design.repeats)) }
+
+fn mold_of(design: Design) -> Mold {
+  mold.carve(plan_of(design), Blank(design.repeats).basin, design.depth)
+}
 
 fn flaws_in(design: Design, limit: Limit) -> List<Kind> {
   flaws.find(plan_of(design), Blank(design.repeats), limit).map(flaws.kind_of)
@@ -140,6 +147,7 @@ pub data Baking { cake: Picture, face: Picture, back: Picture, flaws: List<Kind>
 
 export fn bake(design: Design, limit: Limit) -> Baking {
   claim if flaws_in(design, limit) returns found { result.flaws == found }
+  claim if pastry.paint(mold_of(design).turn_out()) returns cake { identical(result.cake, cake) }
 
   ready = Blank(design.repeats)
   cut = design.cut_into(ready)
@@ -151,4 +159,28 @@ export fn bake(design: Design, limit: Limit) -> Baking {
     face: wood.paint(carved, Grid.filled(transparent), block),
     flaws: flaws.find(cut, ready, limit).map(flaws.kind_of),
   }
+}
+
+// This starts again from the design, so a file's name is right even if the check hasn't caught up.
+export fn file_for(format: Format, design: Design, limit: Limit) -> Download {
+  claim if flaws_in(design, limit) returns found {
+    result.weak_spots == found.size and result.name.contains("unrepaired") == not found.is_empty()
+  }
+
+  // The model is of the very mold that the cake is baked in.
+  claim if format == :model and stl.of(mold_of(design)) returns model { result.bytes == model }
+
+  ready = Blank(design.repeats)
+  cut = design.cut_into(ready)
+  carved = mold.carve(cut, ready.basin, design.depth)
+  weak_spots = flaws.find(cut, ready, limit).size
+  bytes = match format {
+    :model => stl.of(carved)
+    :template => {
+      caption = template.caption(measures.of(carved), weak_spots, limit)
+      template.of(cut, ready.basin, caption).into_bytes()
+    }
+  }
+
+  Download { name: download.name_for(format, weak_spots > 0), bytes, weak_spots }
 }

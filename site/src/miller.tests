@@ -1,4 +1,5 @@
-// What the tests do with a saved model. This reads the file alone, and shares nothing with its writer.
+// What the tests do with a saved model. This reads the file alone, and shares nothing with its
+// writer.
 pub data Place { x: F64, y: F64, z: F64 }
 Place is vector
 

@@ -31,7 +31,8 @@ data Knot { column: Line, row: Line }
 
 type Corner = top(Knot) | foot(Knot) | middle_of_base
 
-// Each square of the net has two triangles. Each step round its edge has two of wall, and one of base.
+// Each square of the net has two triangles. Each step round its edge has two of wall, and one of
+// base.
 const top_count = 2 * last_line * last_line
 const steps_round = 4 * last_line
 pub const triangle_count = top_count + 3 * steps_round

@@ -7,3 +7,8 @@ small { display: block; color: var(--muted-foreground) }
 dl { display: grid; grid-template-columns: repeat(3, minmax(0, 1fr)); gap: 0.5rem; margin: 0 }
 dt { color: var(--muted-foreground); font-size: 0.875em; font-weight: normal }
 dd { margin: 0; font-size: 1.15rem; font-variant-numeric: tabular-nums; white-space: nowrap }
+
+.saving { display: flex; flex-wrap: wrap; gap: 0.25rem 0.5rem }
+.saving button { flex: 1 0 auto }
+.saving div, .saving small { flex-basis: 100% }
+.saving p { margin: 0.25rem 0 }

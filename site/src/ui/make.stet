@@ -1,13 +1,18 @@
 // What a baker takes to the workshop.
+import icons { Icon }
+import ../download { Format }
+import ../grid { in_mm }
 import ../measures { width_mm }
 import ../mold { greatest_depth, least_depth }
 import ./preview
 import ./studio
+import ./workshop
 
 pub view Make() {
   <div class="tray make">
     <DepthSlider/>
     <Figures/>
+    <Saving/>
   </div>
 }
 
@@ -61,5 +66,24 @@ view Figure(name: Str, amount: Int?, unit: Str) {
     <dd>
       if amount is some(known) { "{known} {unit}" } else { "…" }
     </dd>
+  </div>
+}
+
+view Saving() {
+  <div class="saving">
+    for format in Format.all {
+      <button on.click={workshop.save(format)}>
+        <Icon name={icons.download}/>"Save the {format.name}"
+      </button>
+    }
+    <div role="status">
+      if workshop.making is some(format) { <p>"Making the {format.name}…"</p> }
+      if workshop.last_saved is some(file) and file.weak_spots > 0 {
+        <p class="warning">
+          "The mold in {file.name} has {file.weak_spots.with_noun("weak spot")} at {in_mm(file.limit)}."
+        </p>
+      }
+    </div>
+    <small>"The model is an STL to mill or print, and the template is an SVG to carve by."</small>
   </div>
 }

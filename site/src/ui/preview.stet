@@ -1,5 +1,6 @@
-// Keeps the pictures and the measures up to date. They're painted in a worker, so that a stroke misses none of the
-// pointer's moves. The search for flaws has another, so that the next stroke doesn't wait for it.
+// Keeps the pictures and the measures up to date. They're painted in a worker, so that a stroke
+// misses none of the pointer's moves. The search for flaws has another, so that the next stroke
+// doesn't wait for it.
 import browser
 import worker
 import widgets/toasts
@@ -55,7 +56,10 @@ task follow_orders {
     @measured = shown.measures
     if news is some(found) { @flaws_found = found.flaws }
 
-    // A stroke or a depth is painted at once. Any other change waits, to be shown with its own flaws.
-    await until hand.draft != sent.draft or studio.depth != sent.design.depth or @unshown is not none
+    // A stroke or a depth is painted at once. Any other change waits, to be shown with its own
+    // flaws.
+    await until hand.draft != sent.draft
+      or studio.depth != sent.design.depth
+      or @unshown is not none
   }
 }
