@@ -9,6 +9,7 @@ dt { color: var(--muted-foreground); font-size: 0.875em; font-weight: normal }
 dd { margin: 0; font-size: 1.15rem; font-variant-numeric: tabular-nums; white-space: nowrap }
 
 .saving { display: flex; flex-wrap: wrap; gap: 0.25rem 0.5rem }
-.saving button { flex: 1 0 auto }
+/* The margin brings what's said below a button into view with it. */
+.saving button { flex: 1 0 auto; scroll-margin-bottom: 7rem }
 .saving div, .saving small { flex-basis: 100% }
 .saving p { margin: 0.25rem 0 }

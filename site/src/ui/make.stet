@@ -73,7 +73,12 @@ view Saving() {
   <div class="saving">
     for format in Format.all {
       <button on.click={workshop.save(format)}>
-        <Icon name={icons.download}/>"Save the {format.name}"
+        if workshop.making == format {
+          <span class="spinner"></span>
+        } else {
+          <Icon name={icons.download}/>
+        }
+        "Save the {format.name}"
       </button>
     }
     <div role="status">
@@ -84,6 +89,6 @@ view Saving() {
         </p>
       }
     </div>
-    <small>"The model is an STL to mill or print, and the template is an SVG to carve by."</small>
+    <small>"An STL to mill or print, and an SVG on paper to carve by."</small>
   </div>
 }

@@ -1,4 +1,4 @@
-import test_tabs { BrowserTab, css, open_tab }
+import test_tabs { BrowserTab, css, open_blank_tab, open_tab }
 import ../baker { draw, is_inked, mold_color, open_empty, settle }
 
 with test_tabs
@@ -116,4 +116,25 @@ test "the measures follow every change" {
   tab.click("Undo")
   for _ in 0..4 { tab.click("More repeats") }
   expect figures(tab) == "Width 118 mm Depth 26 mm Room 265 ml Cake 318 g Dough 95 g Filling 223 g"
+}
+
+test "on a phone, a finger's drag is one step, and a flawed file's warning fits" {
+  set_time_limit(2m)
+  tab = open_blank_tab()
+  tab.add_touch_screen()
+  tab.resize(360, 740)
+  tab.visit("/")
+  settle()
+  tab.press_in("Save the template", "enter")
+  settle()
+  warning = tab.bounding_box(css(".saving .warning"))
+  expect warning.y + warning.height <= 740.0 and not tab.overflows_horizontally(css("html"))
+
+  slider = tab.bounding_box("Depth")
+  tab.finger_down("Depth", slider.width / 2.0, slider.height / 2.0)
+  tab.finger_move("Depth", slider.width, slider.height / 2.0)
+  tab.finger_up()
+  expect depth_in(tab) == "36 mm"
+  tab.tap("Undo")
+  expect depth_in(tab) == "26 mm" and tab.is_disabled("Undo")
 }
