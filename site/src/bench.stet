@@ -8,7 +8,7 @@ import ./flaws { Kind }
 import ./grid { Coordinate, Grid }
 import ./mark { Mark }
 import ./measures { Measures }
-import ./mold { Mold }
+import ./mold { Depth, Mold }
 import ./narrow { Limit, is_broad }
 import ./paint/highlight
 import ./paint/paper
@@ -127,6 +127,32 @@ export fn repair_for(kinds: [Kind], design: Design, limit: Limit) -> Repair {
   Repair { design: repaired, is_complete }
 }
 
+// Flaws and repairs are worked out from the plan and the blank alone, and neither has a depth.
+pub proof fn depth_changes_no_groove_or_flaw(
+  design: Design,
+  depth: Depth,
+  kinds: [Kind],
+  limit: Limit,
+) {
+  changed = Design { ..design, depth }
+  claim if plan_of(design) returns before and plan_of(changed) returns after {
+    identical(after, before)
+  }
+
+  claim if flaws_in(design, limit) returns before and flaws_in(changed, limit) returns after {
+    after == before
+  }
+
+  claim if planned_for(kinds, design, limit) returns before
+      and planned_for(kinds, changed, limit) returns after {
+    after == before
+  }
+
+  if plan_of(design) returns before and plan_of(changed) returns after {
+    grid.cells_make_the_grid(after, before)
+  }
+}
+
 // These are for the claims.
 fn planned_for(kinds: [Kind], design: Design, limit: Limit) -> List<Run> {
   repair.plan_for(kinds, plan_of(design), Blank(design.repeats), limit)
@@ -164,7 +190,13 @@ export fn bake(design: Design, limit: Limit) -> Baking {
 // This starts again from the design, so a file's name is right even if the check hasn't caught up.
 export fn file_for(format: Format, design: Design, limit: Limit) -> Download {
   claim if flaws_in(design, limit) returns found {
-    result.weak_spots == found.size and result.name.contains("unrepaired") == not found.is_empty()
+    result.weak_spots == found.size
+      and if found.is_empty() {
+        result.name == "mooncake-mold.stl" or result.name == "mooncake-template.svg"
+      } else {
+        result.name == "mooncake-mold-unrepaired.stl"
+          or result.name == "mooncake-template-unrepaired.svg"
+      }
   }
 
   // The model is of the very mold that the cake is baked in.

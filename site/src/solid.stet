@@ -1,7 +1,9 @@
 // The mold as a block that's bounded by triangles. Lengths are in microns. Seen from above, x runs
 // to the right and y to the top of the drawing.
-import ./grid { side }
+import ./grid { Coordinate, side }
 import ./mold { Mold, microns_per_cell, microns_per_mm }
+
+part lemmas/solid
 
 const half_width = 67 * microns_per_mm
 
@@ -91,4 +93,67 @@ fn Knot.height(self, mold: Mold) -> Int {
   thickness = mold.depth * microns_per_mm + base_thickness
   is_over_a_cell = 0 < @column < last_line and 0 < @row < last_line
   if is_over_a_cell { thickness - mold.depths.at(@column - 1, side - @row) } else { thickness }
+}
+
+spec fn Triangle.has_edge(self, from: Point, to: Point) -> Bool {
+  (@a == from and @b == to) or (@b == from and @c == to) or (@c == from and @a == to)
+}
+
+// Just one triangle runs along an edge, and just one runs back along it. So the surface has no
+// hole, and neighbors agree on which side is out.
+pub proof fn is_closed(mold: Mold, number: Number, from: Point, to: Point) {
+  require triangle(mold, number).has_edge(from, to)
+  claim every other: Number {
+    if triangle(mold, other).has_edge(from, to) { other == number }
+  }
+
+  claim any other: Number { other != number and triangle(mold, other).has_edge(to, from) }
+
+  neighbors_run_back(number)
+  (face, across) = (triangle(mold, number), neighbors(number))
+  back = if face.a == from and face.b == to {
+    across.0
+  } else if face.b == from and face.c == to {
+    across.1
+  } else {
+    across.2
+  }
+
+  prove back != number and triangle(mold, back).has_edge(to, from)
+}
+
+// Each triangle has an area. It faces up from the top, down from the base, or out from a side.
+pub proof fn faces_outward(mold: Mold, number: Number) {
+  face = triangle(mold, number)
+  claim if face.a.z > 0 and face.b.z > 0 and face.c.z > 0 {
+    face.normal().z > 0
+  } else if face.a.z == 0 and face.b.z == 0 and face.c.z == 0 {
+    face.normal().z < 0
+  } else {
+    face.normal().z == 0 and face.normal().x * face.a.x + face.normal().y * face.a.y > 0
+  }
+}
+
+// No corner is outside the block, and a groove leaves at least 6 mm of wood under it.
+pub proof fn stays_in_the_block(mold: Mold, number: Number) {
+  face = triangle(mold, number)
+  claim every corner in [face.a, face.b, face.c] {
+    corner.x.abs() <= 67_000
+      and corner.y.abs() <= 67_000
+      and (corner.z == 0 or 6000 <= corner.z <= (mold.depth + 10) * 1000)
+  }
+}
+
+// The cake's cell is pressed against a corner, which is on the other side of the block's middle,
+// and as far below the block's top as the cake is tall there.
+pub proof fn presses_the_cake(mold: Mold, x: Coordinate, y: Coordinate) {
+  spec pressed = Point {
+    x: 59_900 - 200 * x,
+    y: 59_900 - 200 * y,
+    z: (mold.depth + 10) * 1000 - mold.turn_out().heights.at(x, y),
+  }
+
+  claim any number: Number { triangle(mold, number).a == pressed }
+
+  prove triangle(mold, 2 * ((side - y) * last_line + side - x)).a == pressed
 }
