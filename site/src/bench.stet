@@ -147,10 +147,6 @@ pub proof fn depth_changes_no_groove_or_flaw(
       and planned_for(kinds, changed, limit) returns after {
     after == before
   }
-
-  if plan_of(design) returns before and plan_of(changed) returns after {
-    grid.cells_make_the_grid(after, before)
-  }
 }
 
 // These are for the claims.
