@@ -40,6 +40,19 @@ test "an L reads as an L on the cake, raised and browned" {
   expect is_browned(top_color(tab, (-48.0, 0.0))) and is_golden(top_color(tab, (20.0, 72.0)))
 }
 
+test "the cake on the plate is as tall as the hollow is deep" {
+  set_time_limit(2m)
+
+  // Ten millimeters lift the top by as much as 40 cells along it would.
+  (key, shift) = each(("end", -40.0), ("home", 40.0))
+  tab = open_empty()
+  tab.type("Width", "21")
+  draw(tab, [(-50.0, 0.0), (50.0, 0.0)])
+  tab.press_in("Depth", key)
+  knock_out(tab)
+  expect is_browned(top_color(tab, (20.0, shift + 2.0))) and is_golden(top_color(tab, (20.0, 2.0)))
+}
+
 test "a cake from a flawed mold comes with a warning" {
   tab = open_empty()
   tab.type("Width", "3")
