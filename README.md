@@ -34,7 +34,7 @@ It's written in Stet, whose pages are experimental. It has only been tried in Ch
   depth and save the files.
 - The check holds only at true size. A model or a template that's been scaled hasn't been checked,
   so print at 100%, and measure the template's 50 mm bar.
-- The weights are estimates. Real dough and filling may be lighter or heavier than 1.2 g for each ml.
+- The weights are estimates. Real dough and filling may weigh more or less than 1.2 g for each ml.
 - An emoji is cut as its silhouette.
 
 ## The rules that it keeps
@@ -162,24 +162,56 @@ so, and leaves the design, Undo and the text as they were. Lettering that's alre
 it is when the limit changes. A space ends a line, and so does a hyphen, which stays at the end of
 that line. All of this is only tested.
 
-**A change of depth changes no groove, flaw or repair.** The hollow is from 16 to 36 mm deep, in whole
-millimeters. Its wall keeps its outline, and its depths scale in proportion. Depth is part of the
-design, and Blank mold keeps it. An older saved design has 26 mm, and one outside the range is
-unreadable. A drag or a key press is one step of Undo, however long the key is held. It joins the
-design when it ends, as a stroke does.
+**A change of depth changes no groove, flaw or repair.** The hollow is from 16 to 36 mm deep, in
+whole millimeters. Depth is part of the design, and Blank mold keeps it. An older saved design has
+26 mm, and one outside the range is unreadable. A drag or a key press is one step of Undo, however
+long the key is held. It joins the design when it ends, as a stroke does.
+
+- Proved (bench.stet): at any depth, a design has the same grooves, the same list of flaws, and the
+  same repair.
+- Proved (mold.stet): the wall keeps its outline, and its depths are in proportion to the nearest
+  micron. Each groove is as deep below the floor at one depth as at any other.
+- Proved (design.stet): a repair or a change of repeats keeps the depth.
+- Checked at run time: the depth of a saved design, as it's read.
+- Only tested: the slider, Blank mold, and that the cake is taller and stays whole in its picture.
 
 **The measures follow the mold as Carve shows it.** The room includes the grooves. The cake weighs
-1.2 g for each ml of the unrounded room, and dough is 30% of the weight that's shown. Halves round up.
+1.2 g for each ml of the unrounded room, and dough is 30% of the weight that's shown. Halves round
+up.
+
+- Proved (measures.stet): each figure is rounded in that way, and dough and filling add up to the
+  cake.
+- Only tested: adding up the cells' depths, and that the page shows the latest figures.
 
 **The model is a closed solid, and a cake pressed in it is the cake that the page shows.** It's a
-block 134 mm square and 10 mm thicker than the hollow is deep, in a binary STL of under 40 MB.
+block 134 mm square, and 10 mm thicker than the hollow is deep. Its top has a corner over the middle
+of every cell, so the file is always 36.5 MB.
 
-**The template is black just where the mold has a groove,** in mirror image and at true size.
+- Proved (solid.stet): along each edge, just one triangle runs each way. Every triangle has an area,
+  and faces up from the top, down from the base or out from a side. No corner is outside the block.
+- Proved (solid.stet): over the middle of each cell, a corner is as far below the block's top as the
+  cake is tall at the mirrored cell.
+- Proved (bench.stet, stl.stet): the model is made from the same mold as the cake's picture, and the
+  file is under 40 MB.
+- Only tested: writing those triangles as bytes, in millimeters. The tests read the file back, and
+  check its edges, its volume and its depth at every cell.
+
+**The template is black just where the mold has a groove,** in mirror image and at true size. The
+gray outline is the hollow's outermost cells.
+
+- Proved (template.stet): the cells that are chosen to be black are just the mirrored grooves.
+- Only tested: writing them as SVG, the outline, the bar, the caption and the size of the sheet.
+  Printing was only tried by hand, from Chromium to PDFs of A4 and Letter.
 
 **A file is named "unrepaired" just when the design in it has a flaw at the chosen limit.** It holds
 the design as it was when its button was pressed. A press while a file is being made waits its turn,
 unless it asks for the very same file as the press before. The warning is about the latest file, and
 stays until the next one is saved.
+
+- Proved (bench.stet): the name and the count of weak spots come from a search of the design and the
+  limit that the file was asked for.
+- Only tested: that a button passes on the design and the limit of that moment, that the template is
+  of that design, and that the warning and the caption give the count.
 
 The controls, Undo, saving and the layout of lettering are only tested. Nothing checks how the
 knock sounds, or how typed Chinese looks, which depends on your fonts.
@@ -189,9 +221,10 @@ knock sounds, or how typed Chinese looks, which depends on your fonts.
 The rules are at the top of site/src, paint/ turns grids into pixels, and ui/ has the state and the
 views. harm.stet and lemmas/ are only for proofs. bench.stet is the way in to the heavy work, which
 runs as Wasm. One worker paints and another searches for flaws, so a stroke never waits for a
-search. A repair holds the page up until it's done, which is about a second at 2.2 mm, and several
-if some spot can't be mended.
+search. Files are made in a worker too. A repair holds the page up until it's done, which is about a
+second at 2.2 mm, and several if some spot can't be mended.
 
 The page uses Stet's look, icons, dialog, toasts, tooltips, shortcuts and undo. It leaves out
 extra/zoomable, since that takes a drag to mean panning, and here a drag draws. It leaves out tabs,
-since the drawing and the mold are meant to be seen together.
+since the drawing and the mold are meant to be seen together. A saved file's warning isn't a toast,
+since it has to go as soon as a sound file is saved.
