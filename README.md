@@ -3,7 +3,8 @@
 Draw a pattern, watch it carved into a wooden mold, and knock out a golden mooncake.
 
 1. **Draw** an emblem in the ring, and one section of border outside it. A stroke stays in the first
-   zone that it's in. You can also begin with a ready-made pattern, or type a name.
+   zone that it's in. You can also begin with a ready-made pattern, or type a name. **Bolder** and
+   **Finer** change the weight of all that's drawn in a zone.
 2. The page **carves** as you draw, in mirror image. Wider marks go deeper.
 3. **Check** the mold. Red slivers of wood would chip, and blue grooves are too fine for dough.
    Choose the narrowest part that you'll allow, and repair one kind of flaw or all of them.
@@ -30,8 +31,8 @@ It's written in Stet, whose pages are experimental. It has only been tried in Ch
 - After a repair, sections may differ where a part is within a cell or so of the limit, and a short
   waist may be very fine. On Lotus at 15 repeats and 1.0 mm, a repair joins the petals by threads
   0.2 mm wide. No broad part is ever changed to even them out.
-- The keyboard doesn't draw or erase. It can pick patterns, type lettering, repair, knock, set the
-  depth and save the files.
+- The keyboard doesn't draw or erase. It can pick patterns, type lettering, make a zone bolder or
+  finer, repair, knock, set the depth and save the files.
 - The check holds only at true size. A model or a template that's been scaled hasn't been checked,
   so print at 100%, and measure the template's 50 mm bar.
 - The weights are estimates. Real dough and filling may weigh more or less than 1.2 g for each ml.
@@ -67,6 +68,16 @@ to the zone that it started nearer to.
 - Proved (mark.stet, design.stet): a mark changes only the floor of its own zone, and only to its
   tool's material. Each zone's cells depend on that zone's steps alone.
 - Only tested: choosing a stroke's zone, and which cells in it the stroke cuts.
+
+**Bolder and Finer change nothing outside their own zone, and one Undo takes a press back.** A press
+makes each line and brush mark 0.4 mm wider or narrower, but never under 0.6 mm or over 7.8 mm. So
+Finer doesn't always reverse Bolder. Erasers, lettering and the Width slider stay as they are. A
+button is disabled when it would change no mark.
+
+A press drops those of its zone's repairs that were made after a mark that it changes, and the page
+says so. They would land on parts that are now broad: a groove that had been filled in would keep a
+strip of wood down its middle. Earlier repairs stay, such as one made to lettering before anything
+was drawn beside it.
 
 **A mold that's called sound at one limit is sound at every lower limit.** Whatever is a flaw at a
 lower limit is a flaw at the chosen one too, and each spot is counted once.
