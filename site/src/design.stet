@@ -3,7 +3,7 @@ import json { Json }
 import ./blank { Blank, Zone }
 import ./border { Repeats }
 import ./grid { Coordinate, Grid, center_of }
-import ./mark { Mark }
+import ./mark { Mark, Nudge }
 import ./mold { Depth, usual_depth }
 import ./plan { Material, Plan }
 import ./runs { Run }
@@ -91,6 +91,31 @@ pub fn Design.set_repeats(edit self, repeats: Repeats) {
   if repeats == @repeats { return }
   @repeats = repeats
   @border.retain(step => step is not :repair(_))
+}
+
+pub fn Design.can_nudge(self, zone: Zone, nudge: Nudge) -> Bool {
+  @steps_in(zone).any(step => step.is_changed_by(nudge))
+}
+
+// A repair that came after a changed mark is dropped, since it could now land on broad parts. An
+// earlier one still fits what it was made for.
+pub fn Design.nudge(edit self, zone: Zone, nudge: Nudge) {
+  edit steps = @steps_in(zone)
+  first = steps.find_where(step => step.is_changed_by(nudge)) else return
+  later = steps[first..].filter(step => step is not :repair(_)).map(step => step.nudged(nudge))
+  steps.truncate(first)
+  steps.append(later)
+}
+
+fn Step.is_changed_by(self, nudge: Nudge) -> Bool {
+  self is :mark(drawn) and drawn.tool.nudged(nudge) != drawn.tool
+}
+
+fn Step.nudged(self, nudge: Nudge) -> Step {
+  match self {
+    :mark(drawn) => :mark(Mark { ..drawn, tool: drawn.tool.nudged(nudge) })
+    :lettering(_) | :repair(_) => self
+  }
 }
 
 // Each zone is cut by itself, so that its steps can't undo the other's, whichever came first.

@@ -26,6 +26,17 @@ pub type Width = Int where thinnest <= it <= widest
 pub data Tool { nib: Nib, width: Width, is_mirrored: Bool = false }
 pub Tool is Json
 
+// A press that changes the weight of a zone's marks, and the cells that it adds to their width.
+pub table Nudge | label: Str | cells: Int {
+  bolder        | "Bolder"   | 2
+  finer         | "Finer"    | -2
+}
+
+pub fn Tool.nudged(self, nudge: Nudge) -> Tool {
+  if @nib == :eraser { return self }
+  Tool { ..self, width: (@width + nudge.cells).clamp(thinnest, widest) }
+}
+
 // An emblem's path is kept as it lies on the mold, and a border's as it lies on the strip.
 pub data Mark { tool: Tool, zone: Zone, path: List<Vector> }
 pub Mark is Json
