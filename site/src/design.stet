@@ -76,6 +76,10 @@ fn enters(run: Run, zone: Zone) -> Bool {
 
 pub fn Design.is_border_repaired(self) -> Bool { @border.any(step => step is :repair(_)) }
 
+pub fn Design.repair_count(self, zone: Zone) -> Int {
+  @steps_in(zone).count(step => step is :repair(_))
+}
+
 // The border's marks move, so its repairs are dropped. They would now land on parts that are sound.
 pub fn Design.set_repeats(edit self, repeats: Repeats) {
   claim @repeats == repeats and identical(@emblem, old @emblem) and @depth == old @depth

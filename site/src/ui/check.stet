@@ -58,7 +58,9 @@ view Findings(found: [Kind]) {
   <button on.click={studio.repair(flaws.kinds)}><Icon name={icons.wrench}/>"Repair all"</button>
   <small>"Repairs touch only parts narrower than {in_mm(studio.limit)}."</small>
   if found.any(kind => kind.material == :groove) {
-    <small>"To keep a fine groove, draw over it with a wider line, or lower the limit."</small>
+    <small>
+      "To keep a fine groove, press Bolder, draw over it with a wider line, or lower the limit."
+    </small>
   }
 }
 

@@ -7,7 +7,7 @@ import ../blank { Zone }
 import ../border { Repeats }
 import ../design { Design }
 import ../flaws { Kind }
-import ../mark { Mark }
+import ../mark { Mark, Nudge }
 import ../mold { Depth }
 import ../narrow { Limit }
 import ../patterns
@@ -82,6 +82,14 @@ pub fn set_repeats(count: Repeats) {
   }
 
   change(it => it.set_repeats(count))
+}
+
+pub fn nudge(zone: Zone, chosen: Nudge) {
+  repairs = @current.repair_count(zone)
+  change(it => it.nudge(zone, chosen))
+  if @current.repair_count(zone) < repairs {
+    toasts.show("The {zone.name}’s marks were carved afresh, without their repairs.")
+  }
 }
 
 pub fn try_depth(chosen: Depth) { @tried_depth = chosen }

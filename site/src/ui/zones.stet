@@ -2,6 +2,7 @@
 import icons { Icon }
 import ../blank { Zone }
 import ../border { fewest_repeats, most_repeats }
+import ../mark { Nudge }
 import ../patterns { Pattern }
 import ./studio
 import ./typeset { LetteringForm }
@@ -68,6 +69,21 @@ view Gallery(zone: Zone) {
     >
       "Clear"
     </button>
+    <Weight zone={zone}/>
+  </div>
+}
+
+view Weight(zone: Zone) {
+  <div class="weight">
+    for nudge in Nudge.all {
+      <button
+        aria-label="Make the {zone.name} {nudge.name}"
+        disabled={not studio.current.can_nudge(zone, nudge)}
+        on.click={studio.nudge(zone, nudge)}
+      >
+        {nudge.label}
+      </button>
+    }
   </div>
 }
 
