@@ -1,8 +1,9 @@
 // Bolder and Finer. A millimeter is 5 cells.
-import test_tabs { BrowserTab, becomes_true, css, open_blank_tab }
-import ../baker { Point, draw, is_inked, open_empty, settle }
+import test_tabs { BrowserTab, becomes_true, css, open_blank_tab, open_tab }
+import ../baker { Point, draw, is_inked, mold_color, open_empty, settle, start_stroke }
 import ../carver { cells_of }
-import ../grid { Grid, side }
+import ../grid { Grid, center_of, side }
+import ../miller { height_at, read_stl }
 
 with test_tabs
 
@@ -47,6 +48,18 @@ fn grooves(tab: BrowserTab) -> Grid<Bool> {
 // How many cells are cut in this column, within 12 mm of the center's row.
 fn thickness(cut: Grid<Bool>, x: Int) -> Int {
   List.filled_by(120, step => cut.at(300 + x, 240 + step)).count(it => it)
+}
+
+// How many cells differ, of those that are this near to the center.
+fn changed_within(radius: F64, before: Grid<Bool>, after: Grid<Bool>) -> Int {
+  var count = 0
+  for y in 0..side {
+    for x in 0..side {
+      if center_of(x, y).length() < radius and before.at(x, y) != after.at(x, y) { count += 1 }
+    }
+  }
+
+  count
 }
 
 const level: List<Point> = [(-40.0, 0.0), (40.0, 0.0)]
@@ -104,6 +117,127 @@ test "a dot that has reached an end stays there, while another goes on changing"
   tab.click("Blank mold")
   draw_at(tab, 39, [(0.0, 0.0)])
   expect enabled(tab) == [finer]
+}
+
+test "the border's Finer thins every copy, spares the rabbit, and is saved and shared" {
+  set_time_limit(3m)
+  upright: List<Point> = [(20.0, -175.0), (20.0, -215.0)]
+  tab = open_empty()
+  second = open_tab("/")
+  tab.click("Jade rabbit")
+  tab.click("Symmetry")
+  draw(tab, upright)
+  before = grooves(tab)
+  for _ in 0..3 { tab.click(border_finer) }
+  expect verdict(tab) == "24 fine grooves" and changed_within(147.0, before, grooves(tab)) == 0
+  thinned = template(tab)
+  tab.reload()
+  for other in [tab, second] {
+    is_same = template(other) == thinned
+    expect is_same and verdict(other) == "24 fine grooves"
+  }
+
+  second.click("Clear the border")
+  second.click("Symmetry")
+  draw_at(second, 5, upright)
+  is_as_if_drawn = template(second) == thinned
+  expect is_as_if_drawn
+}
+
+test "an eraser's gap is as wide after Bolder" {
+  set_time_limit(2m)
+  tab = open_empty()
+  draw_at(tab, 25, [(-60.0, 0.0), (60.0, 0.0)])
+  tab.click("Eraser")
+  draw_at(tab, 15, [(0.0, -40.0), (0.0, 40.0)])
+  tab.click(bolder)
+  cut = grooves(tab)
+  columns = List.filled_by(100, step => thickness(cut, step - 50))
+  expect (columns.count(it => it == 0), columns.count(it => it == 27)) == (15, 85)
+}
+
+test "lettering keeps its weight and its repair, while a dot beside it grows" {
+  set_time_limit(3m)
+  is_repaired = each(false, true)
+  tab = open_empty()
+  tab.type("Lettering", "Mei")
+  tab.click("Carve it")
+  if is_repaired {
+    tab.type("Narrowest part allowed", "11")
+    settle()
+    tab.click("Repair all")
+  }
+
+  expect enabled(tab) == []
+  letters = grooves(tab)
+  draw(tab, [(0.5, 110.5)])
+  tab.click(bolder)
+  cut = grooves(tab)
+
+  // A round dot that's 13 cells across covers 137 of them.
+  expect List.filled_by(21, step => cut.at(290 + step, 410)).count(it => it) == 13
+  expect changed_within(300.0, letters, cut) == 137
+}
+
+// Saves the model, and returns its lowest point across x = -10, from y = 7 to y = 13.
+fn lowest_point(tab: BrowserTab) -> F64 {
+  facets = read_stl(save(tab, "Save the model")).filter(it => it.a.x.is_near(-10.0, 0.5))
+  across = List.filled_by(61, step => height_at(facets, -10.0, 7.0 + F64(step) / 10.0))
+  across.min() else panic("there are 61")
+}
+
+test "a model that's saved straight after Bolder has the deeper groove" {
+  set_time_limit(3m)
+  tab = open_empty()
+  draw_at(tab, 19, [(20.0, -50.0), (80.0, -50.0)])
+  expect lowest_point(tab).is_near(8.0, 0.01)
+  tab.click(bolder)
+  expect lowest_point(tab).is_near(7.8, 0.01)
+}
+
+test "Bolder reverses Finer on Clouds, and Clouds has its usual weight when it's chosen again" {
+  set_time_limit(3m)
+  tab = open_empty()
+  tab.click("Clouds")
+  tab.type("Narrowest part allowed", "11")
+  expect verdict(tab) == sound
+  first = template(tab)
+  for way_back in [border_bolder, "Clouds"] {
+    tab.click(border_finer)
+    expect verdict(tab) == "12 fine grooves"
+    tab.click(way_back)
+    is_back = template(tab) == first
+    expect is_back and verdict(tab) == sound
+  }
+}
+
+test "the pictures and the measures follow a press" {
+  set_time_limit(3m)
+  tab = open_empty()
+  draw_at(tab, 31, [(0.0, -170.0), (0.0, -230.0)])
+  beside = (-17.5, -200.0)
+  flat = mold_color(tab, beside)
+  expect not is_inked(tab, beside) and tab.texts(css(".make dd"))[2] == "264 ml"
+  for _ in 0..4 { tab.click(border_bolder) }
+  expect is_inked(tab, beside) and mold_color(tab, beside).r < flat.r - 30
+  expect tab.texts(css(".make dd"))[2] == "265 ml"
+}
+
+test "a press in one tab is a step in the other, and spares a stroke that's being drawn there" {
+  set_time_limit(3m)
+  first = open_empty()
+  draw(first, level)
+  second = open_tab("/")
+  start_stroke(first, [(60.0, 0.0), (100.0, 0.0)])
+  second.click(bolder)
+  settle()
+  first.pointer_up()
+  settle()
+  cut = grooves(second)
+  expect (thickness(cut, 0), thickness(cut, 80)) == (13, 11)
+  for _ in 0..2 { first.click("Undo") }
+  settle()
+  expect thickness(grooves(second), 0) == 11
 }
 
 test "a press drops its own zone's repairs and says so, and Undo brings them back" {
