@@ -88,7 +88,7 @@ pub fn nudge(zone: Zone, chosen: Nudge) {
   repairs = @current.repair_count(zone)
   change(it => it.nudge(zone, chosen))
   if @current.repair_count(zone) < repairs {
-    toasts.show("The {zone.name}’s marks were carved afresh, without their repairs.")
+    toasts.show("The {zone.name} was carved afresh, without its latest repairs.")
   }
 }
 

@@ -242,7 +242,7 @@ test "a press in one tab is a step in the other, and spares a stroke that's bein
 
 test "a press drops its own zone's repairs and says so, and Undo brings them back" {
   set_time_limit(3m)
-  notice = "The emblem’s marks were carved afresh, without their repairs."
+  notice = "The emblem was carved afresh, without its latest repairs."
   tab = open_empty()
   draw_at(tab, 3, [(0.0, -180.0), (0.0, -220.0)])
   draw(tab, level)
