@@ -33,6 +33,15 @@ pub table Nudge | label: Str | cells: Int {
 }
 
 pub fn Tool.nudged(self, nudge: Nudge) -> Tool {
+  claim result.nib == @nib and result.is_mirrored == @is_mirrored
+
+  // That's 0.4 mm at a time, from 0.6 mm to 7.8 mm.
+  claim result.width == match nudge {
+    _ if @nib == :eraser => @width
+    :bolder => min(@width + 2, 39)
+    :finer => max(@width - 2, 3)
+  }
+
   if @nib == :eraser { return self }
   Tool { ..self, width: (@width + nudge.cells).clamp(thinnest, widest) }
 }

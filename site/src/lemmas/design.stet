@@ -23,3 +23,18 @@ proof fn a_share_is_enough(changes: [Run], before: Material, x: Coordinate, y: C
 
   if changes.size > 0 { a_share_is_enough(changes[..changes.size - 1], before, x, y) }
 }
+
+proof fn only_repairs_are_dropped(steps: [Step], first: Size, nudge: Nudge) {
+  require first <= steps.size and not steps[..first].any(step => step.is_changed_by(nudge))
+  claim identical(
+    without_repairs(
+      steps[..first]
+        + steps[first..].filter(step => step is not :repair(_)).map(step => step.nudged(nudge))
+    ),
+    without_repairs(steps).map(step => step.nudged(nudge)),
+  )
+
+  if steps.size > 0 {
+    only_repairs_are_dropped(steps[..steps.size - 1], min(first, steps.size - 1), nudge)
+  }
+}
