@@ -77,7 +77,18 @@ button is disabled when it would change no mark.
 A press drops those of its zone's repairs that were made after a mark that it changes, and the page
 says so. They would land on parts that are now broad: a groove that had been filled in would keep a
 strip of wood down its middle. Earlier repairs stay, such as one made to lettering before anything
-was drawn beside it.
+was drawn beside it. A later repair goes whole, even where it mended the lettering.
+
+- Proved (mark.stet, design.stet): each line and brush mark in the zone gets just that width, and
+  keeps its tool, path, symmetry and place in the order. Erasers and lettering stay as they were. A
+  press is offered just when the zone has a line or a brush mark that isn't at that end.
+- Proved (design.stet): the repeats, the depth and the other zone's steps don't change, and nor does
+  any cell on the other side of the ring's middle.
+- Proved (design.stet): every repair that's kept has just the same steps before it as it had, and
+  every repair from before the first changed mark is kept.
+- Only tested: that the rest of the ring and the rim don't change when repairs are dropped, that a
+  button passes on its own zone, the notice, Undo, saving, and that the pictures, the check, the
+  measures and the files follow.
 
 **A mold that's called sound at one limit is sound at every lower limit.** Whatever is a flaw at a
 lower limit is a flaw at the chosen one too, and each spot is counted once.
