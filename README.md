@@ -40,15 +40,19 @@ It's written in Stet, whose pages are experimental. It has only been tried in Ch
 
 ## The rules that it keeps
 
-The mold is a grid of 0.2 mm cells, and the proofs are about that grid. They cover the calls that
-return, so they don't rule out a panic: indexes and sums that aren't proved are checked at run time.
-No proof reaches into ui/ or paint/. The files named here are in site/src.
+The mold is a grid of 0.2 mm cells, and the proofs are about that grid. The *limit* is the narrowest
+part that you allow. The *ring* is the groove round the emblem, and the *rim* is the groove round the
+border. The files named here are in site/src.
+
+Two gaps are shared by every rule. A proof says that an answer is right if one comes, so it doesn't
+rule out a crash. And no proof covers the controls or the pictures. So *marked* below means that the
+check finds a spot. Listing it, and coloring it red or blue, are only tested.
 
 **The border repeats a whole number of times,** from 4 to 16.
 
-- Proved (border.stet, mark.stet): a border's mark gets exactly that many copies. Each has its own
-  turn, and the turns are evenly spaced and close the circle. Symmetry adds as many again. The
-  number of scallops is a multiple of the repeats.
+- Proved (border.stet, mark.stet): a border's mark gets exactly that many copies, at evenly spaced
+  angles that close the circle. Symmetry doubles the number of copies. The number of scallops is a
+  multiple of the repeats.
 - Checked at run time: the repeats of a saved design, as it's read.
 - Only tested: the sines and cosines that place each copy, mirroring, smoothing and cutting it, and
   shaping the scallops.
@@ -65,8 +69,8 @@ No proof reaches into ui/ or paint/. The files named here are in site/src.
 belongs to the first zone that the pointer enters. If the pointer never leaves the ring, it belongs
 to the zone that it started nearer to.
 
-- Proved (mark.stet, design.stet): a mark changes only the floor of its own zone, and only to its
-  tool's material. Each zone's cells depend on that zone's steps alone.
+- Proved (mark.stet, design.stet): a stroke changes nothing outside its own zone. A line or a brush
+  only cuts, and an eraser only puts wood back. Nothing that's done in one zone changes the other.
 - Only tested: choosing a stroke's zone, and which cells in it the stroke cuts.
 
 **Bolder and Finer change nothing outside their own zone, and one Undo takes a press back.** A press
@@ -79,16 +83,18 @@ says so. They would land on parts that are now broad: a groove that had been fil
 strip of wood down its middle. Earlier repairs stay, such as one made to lettering before anything
 was drawn beside it. A later repair goes whole, even where it mended the lettering.
 
-- Proved (mark.stet, design.stet): each line and brush mark in the zone gets just that width, and
+- Proved (mark.stet, design.stet): each line and brush mark in the zone gets its new width, and
   keeps its tool, path, symmetry and place in the order. Erasers and lettering stay as they were. A
-  press is offered just when the zone has a line or a brush mark that isn't at that end.
-- Proved (design.stet): the repeats, the depth and the other zone's steps don't change, and nor does
-  any cell on the other side of the ring's middle.
-- Proved (design.stet): every repair that's kept has just the same steps before it as it had, and
-  every repair from before the first changed mark is kept.
-- Only tested: that the rest of the ring and the rim don't change when repairs are dropped, that a
-  button passes on its own zone, the notice, Undo, saving, and that the pictures, the check, the
-  measures and the files follow.
+  press is allowed just when some line or brush mark in the zone can still get wider, or narrower.
+- Proved (design.stet): the repeats and the depth don't change. Nor does the other zone, or the half
+  of the ring that's next to it.
+- Proved (design.stet): a repair is kept if it was made before every mark that the press changes,
+  and no repair is kept on a drawing that has changed under it.
+- Only tested: the buttons, the notice, Undo, saving, and that the pictures, the check, the measures
+  and the files follow.
+- **Where that falls short:** it isn't proved that the rim and the nearer half of the ring stay as
+  they are. A repair can blunt the rim's points by a cell or two, and a press that drops that repair
+  brings them back (see REVIEWS.md).
 
 **A mold that's called sound at one limit is sound at every lower limit.** Whatever is a flaw at a
 lower limit is a flaw at the chosen one too, and each spot is counted once.
@@ -102,27 +108,26 @@ A repair fills a fine groove in, and never widens it into broad wood. A change o
 border's repairs, and the page says so.
 
 - Proved (narrow.stet, repair.stet, design.stet, bench.stet): the narrow cells are found exactly,
-  and a repair changes no broad cell. That's proved of the design with the repair added, as it's cut
-  from then on. The design keeps all of its earlier steps.
-- Proved (repair.stet): filling in fills every narrow cell of the fine grooves that were chosen, and
-  cuts no wood. If cutting away the narrow cells of the chosen slivers is enough to make the mold
-  sound, the repair does just that. So it leaves a sound mold alone. Neither covers a wall
-  that a coin reaches into.
-- Proved (bench.stet): a repair is called complete just when the search finds no flaw of the chosen
-  kinds in the new design.
+  and the repaired design differs from the old one in no broad cell. It keeps all of its earlier
+  strokes, lettering and repairs.
+- Proved (repair.stet): Fill in fills every narrow cell of that zone's fine grooves, and cuts no
+  wood. Cut away and Repair all cut just the slivers' narrow cells, if that's enough to make the mold
+  sound. A sound mold is left alone. None of this covers a wall that a coin reaches into.
+- Proved (bench.stet): a repair reports that it failed just when the check still finds a flaw of a
+  kind that it was asked to mend.
 - Proved (design.stet): a change of repeats drops the border's repairs, which would otherwise land
   in the wrong places. It keeps the emblem, and the border's marks in their order.
 - Only tested: that a line, a dash or a dot that's drawn as wide as the limit has room for the coin,
   so that a repair leaves it alone.
-- Only tested: that any other repair mends its flaws and keeps to its zone, that a button passes on
-  its own kind and the chosen limit, and that the design is saved and read back. The tests also
-  look over a repaired mold in a way that shares nothing with the search.
+- Only tested: that any other repair mends its flaws, that a repair of one zone spares the other,
+  that each button asks for the right repair, and that the design is saved and read back. The tests
+  also look over a repaired mold in a way that shares nothing with the check.
 - Now and then a spot can't be repaired. The page then says so, and goes on marking it. It's most
   often a wall that's a little under the limit. That's a sliver if it stays, and the broad wood on
   each side leaves room to cut only a groove that a lower limit marks. The repair keeps its best
   try. This happened to 26 of 400 walls that were over half the limit thick, to 14 of 240 dense
-  scribbles, and to no ready-made pattern. The repair doesn't try every shape, so it can miss one
-  that would do.
+  scribbles, and to no ready-made pattern at its usual weight. The repair doesn't try every shape,
+  so it can miss one that would do.
 
 **A mold is never called sound while it has a long sliver or fine groove, a pin or a pinhole.** A
 narrow patch is a flaw if it's longer than the limit, stands alone or has a wall in it. So the tip
@@ -130,30 +135,31 @@ of a corner isn't one, and nor is the short waist where two broad grooves just t
 narrow rind that the coin leaves at the round end of a line that's as wide as the limit. Any of
 these is still a flaw if a lower limit marks it.
 
-- Proved (flaws.stet, harm.stet): a chain of narrow cells of one material is marked if it's longer
-  than the limit from end to end. The exception is a rind, which is at most two cells longer, and
-  lies within four cells of one coin. An island of narrow cells is marked whatever its size.
-- In the border, that covers the cells that are narrow in every section: at the same place, each
-  section is narrow too, or has no broad part of that material within a cell. An island that's two
-  cells under the limit is marked whatever the other sections have.
+- Proved (flaws.stet, harm.stet): a narrow strip of wood or groove in either zone is marked if its
+  narrow part is longer than the limit. A rind may be up to 0.4 mm longer than that, if it's all
+  within 0.8 mm of one coin. A narrow pin or pinhole is marked whatever its size.
+- In the border, that's proved only where the sections agree: at the same place, each one is narrow
+  too, or has no broad part of that material within a cell. A pin or a pinhole that's 0.4 mm under
+  the limit is marked whatever the other sections have.
 - Proved: nothing is marked but cells that are narrow at this limit or a lower one, the wood of a
   thin wall (see below), and the wood at that wall's place in the other sections.
-- Proved (bench.stet): the flaws that the bench lists are those of the design and the limit that it
-  was asked about. That the page ends up showing the latest ones is only tested. It shows them a
-  moment after each change.
+- Proved (bench.stet): a check lists the flaws of the design and the limit that it was given. That
+  the page ends up showing the latest check is only tested. Until then it shows the one before,
+  which on a very large drawing can be for a few seconds.
 - Only tested: finding the same place in each section, naming a flaw's zone, and that tips, waists
   and rinds aren't marked. So a line, a dash or a dot that's as wide as the limit is sound at any
   angle, and a line that's two cells less is a flaw.
 - **What can still pass:** a part within a cell of the limit. So can a spur or a link of groove,
-  however fine, if it's no longer than 1.0 mm, which is the lowest limit.
+  however fine, if it's up to about 1.3 mm long. The coin covers its ends, and what's left is no
+  longer than the lowest limit.
 
 **A mold is never called sound while it has a wall that's half the limit thick or less.** A *wall*
 is wood with a groove on each side, and no short way round through the groove. The sides may be one
 groove, or the ring or the rim. It's a sliver however short it is, even if a repair left it.
 
-- Proved (flaws.stet, walls.stet): if no flaw is found, then any two cells of groove whose centers
-  are within half the limit plus a cell, at any angle, are joined by a short way. That's one whose
-  detour is at most their distance apart plus two cells, out and back.
+- Proved (flaws.stet, walls.stet): a mold with no flaw has no such wall, at any angle. Where two
+  places in a groove are that close, a way round counts as short if it strays no further than they
+  are apart, plus 0.4 mm.
 - Only tested: that the page shows what was found, that a wall is one sliver in every section and is
   cut away in each, and that tips and waists aren't taken for walls.
 - A thicker wall is a sliver if it's narrow right across, in every section.
@@ -199,20 +205,20 @@ long the key is held. It joins the design when it ends, as a stroke does.
 
 **The measures follow the mold as Carve shows it.** The room includes the grooves. The cake weighs
 1.2 g for each ml of the unrounded room, and dough is 30% of the weight that's shown. Halves round
-up.
+up. The width is always given as 118 mm, though at 9 repeats it's nearer 117 mm.
 
-- Proved (measures.stet): each figure is rounded in that way, and dough and filling add up to the
-  cake.
+- Proved (measures.stet): the room and the weights are rounded in that way, and dough and filling
+  add up to the cake.
 - Only tested: adding up the cells' depths, and that the page shows the latest figures.
 
 **The model is a closed solid, and a cake pressed in it is the cake that the page shows.** It's a
 block 134 mm square, and 10 mm thicker than the hollow is deep. Its top has a corner over the middle
 of every cell, so the file is always 36.5 MB.
 
-- Proved (solid.stet): along each edge, just one triangle runs each way. Every triangle has an area,
-  and faces up from the top, down from the base or out from a side. No corner is outside the block.
-- Proved (solid.stet): over the middle of each cell, a corner is as far below the block's top as the
-  cake is tall at the mirrored cell.
+- Proved (solid.stet): the surface has no holes, since each edge joins exactly two triangles. Every
+  triangle has an area and faces outward, and none reaches outside the block.
+- Proved (solid.stet): at the middle of each cell, the model is as deep as the cake is tall at the
+  mirrored cell.
 - Proved (bench.stet, stl.stet): the model is made from the same mold as the cake's picture, and the
   file is under 40 MB.
 - Only tested: writing those triangles as bytes, in millimeters. The tests read the file back, and
@@ -230,8 +236,8 @@ the design as it was when its button was pressed. A press while a file is being 
 unless it asks for the very same file as the press before. The warning is about the latest file, and
 stays until the next one is saved.
 
-- Proved (bench.stet): the name and the count of weak spots come from a search of the design and the
-  limit that the file was asked for.
+- Proved (bench.stet): the name and the count of weak spots come from a fresh check of the file's
+  own design, at the limit that it was given.
 - Only tested: that a button passes on the design and the limit of that moment, that the template is
   of that design, and that the warning and the caption give the count.
 
