@@ -8,7 +8,7 @@ took about 3 s at most. I read the template back, and checked the model's edges 
 reader of my own. Through the rules alone I tried 400 arcs as wide as the limit, 700 random drawings
 with their repairs, and every pattern at seven other weights and all four limits.
 
-I found no lost design, panic or broken proof. There are three small bugs. Each input below starts
+I found no panic or broken proof. There are three small bugs. Each input below starts
 from a blank mold with 12 repeats and the limit at 1.4 mm, unless it says otherwise.
 
 ### Bugs, worst first
@@ -43,10 +43,12 @@ from a blank mold with 12 repeats and the limit at 1.4 mm, unless it says otherw
 - **Should Bolder bring back what was erased?** Draw a 5.0 mm line, and rub it out along the same
   path with the 5.0 mm eraser. The emblem is empty. After Bolder the line's outline is back, as 1
   fine groove. That follows from the ticket's rule for erasers, and Check does mark it.
+- **Is it all right that a pattern can't always be repaired after Bolder or Finer?** That was so in
+  7 of my 224 tries, such as Jade rabbit after two presses of Bolder. The spot stays marked.
 - **Should Width follow the repeats?** It always says 118 mm, as its ticket asked. At 9 repeats the
   model's hollow is about 116.6 mm at its widest.
 - **Should Undo outlast a reload?** Blank mold, a pattern and lettering each replace a drawing
-  without asking. After a reload Undo is disabled, and that drawing is gone. README.md doesn't say so.
+  without asking. After a reload Undo is disabled, and that drawing is gone.
 - **Should Check say that it's still looking?** It shows the last verdict until the next is ready.
   With 200 long, mirrored border strokes at 16 repeats, that took over 3 s. A file's name and a
   cake's warning come from a search of their own.
