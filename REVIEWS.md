@@ -56,3 +56,66 @@ from a blank mold with 12 repeats and the limit at 1.4 mm, unless it says otherw
   two dots is sound. Repairing Lotus at 15 repeats and 1.0 mm leaves threads 0.2 mm wide, and the
   mold is sound. Bolder drops a repair of lettering that was made after a dot was added. An emoji is
   a silhouette, which for 👨‍👩‍👧 is a plain square in this font.
+
+## 2027-01-08, a second look, at 192a9d1
+
+I drove the built page in Chromium, where the review above hadn't looked. I tried changing the
+repeats after erasing, about 25 names and wishes with their repairs, Repair all pressed again and
+again, and a stroke in one tab during a repair in another. I also tried touches that are cancelled,
+a palm, a pinch, a phone on its side, keys after typing and under the cake's dialog, the saved
+picture, blocked storage, and losing the server. For size, I tried the finest hatching, a mirrored
+stroke of 2,000 moves, and 15 models in a row. Touches were emulated, and not on a real phone.
+
+I found no panic, broken proof or long wait. There are four more bugs, and the three above are still
+open, since the code hasn't changed. Each input starts from a blank mold with 12 repeats, 26 mm deep
+and with the limit at 1.4 mm, unless it says otherwise.
+
+### Bugs, worst first
+
+1. **What was erased from the border comes back at fewer repeats.**
+   - Input: draw a level 2.2 mm line 40 mm above the center, from 6 mm left to 6 mm right. Rub it out
+     with four upright strokes of the 5.0 mm eraser, each 8 mm long, at 6 and 2 mm left and at 2 and
+     6 mm right. The template is now the blank's, cell for cell. Press Fewer repeats five times.
+   - Right: the border stays empty. The baker took that line away, and only asked for fewer copies
+     of what was left.
+   - Seen: three pieces of the line are back in every section, with no notice. At 9 repeats they're
+     27 fine grooves, and at 8 they're 24. At 7 the mold is sound, so nothing points them out, and
+     the template is saved with all 21. Unlike the question about Bolder above, no rule asks for this.
+
+2. **After an interrupted drag of Depth, the files have a depth that the page doesn't show.**
+   - Input: on a touch screen, drag Depth to 34 mm, and have the system cancel the touch, as a call
+     or an edge gesture can. I sent `touchCancel` by DevTools' `Input.dispatchTouchEvent`. Then tap
+     Save the model, or Save the template.
+   - Right: the page and the files agree, whether at 34 mm or back at 26 mm. README.md says that a
+     drag "joins the design when it ends", and that the measures follow the mold.
+   - Seen: the page goes on saying 34 mm and 411 g, even after a wait, a save or a new pattern. The
+     model's block is 36 mm thick, which is for 26 mm, and the template says 26 mm and 314 g. There's
+     no warning. Undo stays disabled after the drag, and a reload shows 26 mm.
+
+3. **A repair in one tab wipes out a stroke that's drawn meanwhile in another.**
+   - Input: set the limit to 2.2 mm, carve "Good Luck", and open a second window. Press Repair all
+     in the first, which takes about 2 s. In that time, draw a line in the second one's border.
+   - Right: the design has both the repair and the line. README.md says that all tabs share it, and
+     that a repair keeps all of the earlier strokes.
+   - Seen: the line is saved, and then goes from both windows and from storage, with no notice of
+     that. Undo in the second window brings it back, but takes the repair away.
+
+4. **In a Hebrew greeting, the closing "!" is at the start.**
+   - Input: knock, write the greeting "חג שמח!", and save the picture.
+   - Right: the "!" is at the left, where the greeting ends.
+   - Seen: it's at the right, before the first letter. This is like bug 2 of the review above, but
+     in the gift's greeting and not the lettering.
+
+### For the owner to decide
+
+- **Should the page accept a name that its repair will destroy?** At a limit of 2.2 mm, "Emma" passes
+  the rule on size, and has 17 fine grooves. Repair all fills in half of its ink, only the "a" can
+  still be read, and the mold is sound. "Good Luck" and "Zoë & Li" can't be read either, and "Moon",
+  "David" and "Chen" get broken letters. Each step keeps its rule, and Undo takes the repair back.
+  Check's first advice is to press Bolder, which is disabled for lettering. At 1.4 mm, every name
+  that I tried could still be read.
+- **Should a pen win over a palm that lands first?** Rest a finger on the sheet's corner, and then
+  draw with a pen. The pen's whole stroke is lost, even if the tablet cancels the touch partway.
+- **Should a phone be able to scroll or zoom from the sheet?** A pinch there draws a line. On a phone
+  that's on its side, 667 by 375 px, the sheet is 635 px square. It can't be seen whole, and while it
+  fills the screen, only a margin of 16 px is left to scroll by.
