@@ -181,3 +181,39 @@ test "a greeting can still be written when storage is full" {
   tab.click("Knock out a cake")
   expect tab.value("Greeting") == "For Grandma"
 }
+
+const too_long = "A greeting holds 48 characters, so the rest is left out of the picture."
+
+fn open_served() -> BrowserTab {
+  tab = open_empty()
+  tab.set_reduced_motion(true)
+  tab.click("Knock out a cake")
+  settle()
+  tab
+}
+
+fn paste_greeting(tab: BrowserTab, words: Str) {
+  tab.type("Greeting", "")
+  tab.paste("Greeting", words)
+}
+
+fn saved_picture(tab: BrowserTab) -> List<u8> {
+  count = tab.downloads().size
+  tab.click("Save the picture")
+  wait_for_downloads(tab, count + 1)
+  tab.downloads()[count].body
+}
+
+test "the page says when a greeting has more than 48 characters, and all 48 are in the picture" {
+  set_time_limit(3m)
+  tab = open_served()
+  paste_greeting(tab, "Happy Mid-Autumn Festival to Grandma and Grandpa Chen")
+  expect tab.is_visible(too_long)
+  cut_short = saved_picture(tab)
+  paste_greeting(tab, "Happy Mid-Autumn Festival to Grandma and Grandpa")
+  expect not tab.is_visible(too_long)
+  whole = saved_picture(tab)
+  paste_greeting(tab, "Happy Mid-Autumn Festival to Grandma and Grandp")
+  has_all_48 = whole == cut_short and whole != saved_picture(tab)
+  expect has_all_48
+}

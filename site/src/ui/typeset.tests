@@ -1,6 +1,6 @@
 import json
 import random
-import test_tabs { BrowserTab }
+import test_tabs { BrowserTab, wait }
 import ../baker { is_inked, open_empty }
 import ../design { Design }
 import ../grid { center_of, side }
@@ -130,4 +130,33 @@ test "a word is carved just when its H is five times the limit tall, to within a
     submit(tab, word)
     expect if saved(tab).emblem.is_empty() { height <= 5 * limit } else { height >= 5 * limit - 1 }
   }
+}
+
+const wish = "Happy Mid-Autumn Festival"
+
+test "a long wish stays in its box, and is refused or carved to its last letter" {
+  set_time_limit(3m)
+  tab = open_empty()
+  submit(tab, wish)
+  expect tab.is_visible(too_small) and tab.value("Lettering") == wish
+  expect saved(tab).emblem.is_empty() and tab.is_disabled("Undo")
+
+  tab.type("Narrowest part allowed", "5")
+  tab.click("Carve it")
+  carved = saved(tab)
+  [:lettering(ink)] = carved.emblem else panic("the emblem is just the lettering")
+
+  // The last of four lines ends in an l, which is as tall as its F, and an a isn't.
+  last = parted(ink, 4)[3]
+  right = last.map(it => it.last).max() else panic("there's ink")
+  expect last.count(it => it.last >= right - 1) >= height_of_h(last)
+
+  wait(1m)
+  expect not tab.is_visible(too_small)
+  pasted = List.filled(200, wish).join(" ")
+  tab.type("Lettering", "")
+  tab.paste("Lettering", pasted)
+  tab.click("Carve it")
+  is_all_kept = tab.value("Lettering") == pasted and saved(tab) == carved
+  expect tab.is_visible(too_small) and is_all_kept
 }
