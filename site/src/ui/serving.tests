@@ -1,3 +1,4 @@
+import random
 import test_tabs { BrowserTab, TestColor, css, open_tab, wait }
 import ../baker { Point, draw, open_empty, settle }
 
@@ -216,4 +217,24 @@ test "the page says when a greeting has more than 48 characters, and all 48 are 
   paste_greeting(tab, "Happy Mid-Autumn Festival to Grandma and Grandp")
   has_all_48 = whole == cut_short and whole != saved_picture(tab)
   expect has_all_48
+}
+
+// Each is one character to a reader, though the last three take more than one UTF-16 unit.
+const characters = ["a", "W", "é", "7", "e\u{301}", "\u{1d538}", "\u{1f600}"]
+
+test "a greeting's last character is in the picture, or else the page says why not" {
+  set_time_limit(3m)
+  length = each(2, 30, 48, 49, 500)
+  var rng = random.new(length)
+  start = List.filled_by(length - 1, _ => characters[rng.below(characters.size)]).join("")
+  tab = open_served()
+  pictures = ["o", "x"].map(last => {
+    paste_greeting(tab, start)
+    tab.press(last)
+    saved_picture(tab)
+  })
+
+  is_written = pictures[0] != pictures[1]
+  expect tab.is_visible(too_long) == not is_written
+  expect is_written == (length <= 48)
 }

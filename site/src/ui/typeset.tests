@@ -160,3 +160,24 @@ test "a long wish stays in its box, and is refused or carved to its last letter"
   is_all_kept = tab.value("Lettering") == pasted and saved(tab) == carved
   expect tab.is_visible(too_small) and is_all_kept
 }
+
+test "words of any length stay in their box, and are refused unless their last letter is carved" {
+  set_time_limit(3m)
+  count = each(1, 6, 9, 12, 40, 300)
+  var rng = random.new(count)
+  start =
+    List.filled_by(count, _ => words[rng.below(words.size)] + ["", " "][rng.below(2)]).join("")
+  tab = open_empty()
+  tab.type("Narrowest part allowed", "5")
+  emblems = ["o", "x"].map(last => {
+    tab.type("Lettering", "")
+    tab.paste("Lettering", start)
+    tab.press(last)
+    tab.click("Carve it")
+    expect tab.value("Lettering") == start + last
+    saved(tab).emblem
+  })
+
+  is_last_letter_carved = emblems[0] != emblems[1]
+  expect is_last_letter_carved or (tab.is_visible(too_small) and tab.is_disabled("Undo"))
+}
