@@ -190,6 +190,11 @@ so, and leaves the design, Undo and the text as they were. Lettering that's alre
 it is when the limit changes. A space ends a line, and so does a hyphen, which stays at the end of
 that line. All of this is only tested.
 
+**Typed words are carved and written whole, or the page says why not.** The lettering's box keeps all
+that's typed or pasted, and only the rule on size refuses it. A greeting holds 48 characters, as a
+reader would count them. While its box has more, the page says so, and just the first 48 are written
+in the picture and saved. All of this is only tested.
+
 **A change of depth changes no groove, flaw or repair.** The hollow is from 16 to 36 mm deep, in
 whole millimeters. Depth is part of the design, and Blank mold keeps it. An older saved design has
 26 mm, and one outside the range is unreadable. A drag or a key press is one step of Undo, however

@@ -2,6 +2,7 @@
 import browser
 import icons { Icon }
 import storage
+import unicode
 import worker
 import widgets/dialog
 import widgets/toasts
@@ -21,13 +22,17 @@ var weak_spots = 0
 live saved_greeting =
   storage.slot<Text>("greeting", "Happy Mid-Autumn", on.outside_change: adopt_saved_greeting())
 
-var greeting: Text = @saved_greeting.value
+const longest_greeting = 48
 
-fn adopt_saved_greeting() { @greeting = @saved_greeting.value }
+// The box keeps all that's typed, so that the baker can choose what to leave out.
+var typed: Text = @saved_greeting.value
+live greeting: Text = unicode.first_graphemes(@typed, longest_greeting)
+
+fn adopt_saved_greeting() { @typed = @saved_greeting.value }
 
 fn set_greeting(words: Str) {
-  @greeting = words
-  @saved_greeting.set(words)
+  @typed = words
+  @saved_greeting.set(@greeting)
 }
 
 pub fn knock() {
@@ -96,13 +101,18 @@ pub view Serving() {
       on.mount={await serve(element)}
     ></canvas>
     <div class="controls">
-      <label>
-        "Greeting" <input maxlength="48" value={@greeting} on.input={set_greeting(value)}/>
-      </label>
+      <label>"Greeting" <input value={@typed} on.input={set_greeting(value)}/></label>
       <button autofocus on.click={@is_open = false}>"Back to the bench"</button>
       <button class="primary" disabled={not @is_served} on.click={await save_picture()}>
         <Icon name={icons.download}/>"Save the picture"
       </button>
+    </div>
+    <div role="status">
+      if @greeting != @typed {
+        <p class="warning">
+          "A greeting holds {longest_greeting} characters, so the rest is left out of the picture."
+        </p>
+      }
     </div>
     if @weak_spots > 0 {
       <p class="warning">

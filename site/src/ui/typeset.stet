@@ -12,12 +12,7 @@ pub view LetteringForm() {
   var text = ""
 
   <form on.submit={carve_or_refuse(@text)}>
-    <input
-      aria-label="Lettering"
-      placeholder="Type a name or a wish"
-      maxlength="24"
-      value={edit @text}
-    />
+    <input aria-label="Lettering" placeholder="Type a name or a wish" value={edit @text}/>
     <button disabled={@text.is_blank()}>"Carve it"</button>
   </form>
 }
