@@ -1,4 +1,4 @@
-import test_tabs { BrowserTab, TestFile, becomes_true, css, open_tab }
+import test_tabs { BrowserTab, TestFile, becomes_true, css, open_blank_tab, open_tab }
 import ../baker { draw, open_empty, settle }
 import ../carver { cells_of, words_of }
 import ../miller { bounds, height_at, is_closed, read_stl, volume_in_ml }
@@ -100,4 +100,64 @@ test "a double click saves one file, and a later press saves it again" {
   [first, again] = saved_files(tab, 2) else panic("there are two")
   is_same = first == again
   expect is_same
+}
+
+fn open_touch_screen() -> BrowserTab {
+  tab = open_blank_tab()
+  tab.add_touch_screen()
+  tab.store(:local, "design", `{}`)
+  tab.visit("/")
+  settle()
+  tab.focus("Save the template")
+  tab
+}
+
+// Leaves the finger on the slider.
+fn drag_depth_to(tab: BrowserTab, depth: Int) {
+  box = tab.bounding_box("Depth")
+  [from, to] = [tab.value("Depth").to_int() else panic("it's a number"), depth].map(
+    it => 8.0 + (box.width - 16.0) * F64(it - 16) / 20.0
+  ) else panic("there are two")
+  tab.finger_down("Depth", from, box.height / 2.0)
+  tab.finger_move("Depth", to, box.height / 2.0)
+}
+
+// The depth and the cake's weight.
+fn shown(tab: BrowserTab) -> (Text, Text) {
+  settle()
+  figures = tab.texts(css(".make dd"))
+  (figures[1], figures[3])
+}
+
+fn save_by_key(tab: BrowserTab, button: Str) -> TestFile {
+  count = tab.downloads().size
+  tab.press_in(button, "enter")
+  saved_files(tab, count + 1)[count]
+}
+
+fn template_gives(tab: BrowserTab, figures: (Text, Text)) -> Bool {
+  caption = words_of(save_by_key(tab, "Save the template").text()).join(" ")
+  caption.contains("hollow is {figures.0} deep") and caption.contains("about {figures.1}:")
+}
+
+fn block_thickness(tab: BrowserTab) -> F64 {
+  bounds(read_stl(save_by_key(tab, "Save the model").body)).1.z
+}
+
+test "a cancelled drag of Depth is dropped, and the next one is one step" {
+  set_time_limit(3m)
+  tab = open_touch_screen()
+  drag_depth_to(tab, 34)
+  expect shown(tab) == ("34 mm", "411 g")
+  tab.cancel_touch()
+  expect shown(tab) == ("26 mm", "314 g") and tab.value("Depth") == "26"
+  expect template_gives(tab, ("26 mm", "314 g")) and block_thickness(tab) == 36.0
+  expect tab.is_disabled("Undo")
+
+  drag_depth_to(tab, 34)
+  tab.finger_up()
+  expect shown(tab) == ("34 mm", "411 g")
+  expect template_gives(tab, ("34 mm", "411 g")) and block_thickness(tab) == 44.0
+  tab.tap("Undo")
+  expect shown(tab) == ("26 mm", "314 g") and tab.is_disabled("Undo")
 }
