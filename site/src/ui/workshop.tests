@@ -1,3 +1,4 @@
+import random
 import test_tabs { BrowserTab, TestFile, becomes_true, css, open_blank_tab, open_tab }
 import ../baker { draw, open_empty, settle }
 import ../carver { cells_of, words_of }
@@ -160,4 +161,26 @@ test "a cancelled drag of Depth is dropped, and the next one is one step" {
   expect template_gives(tab, ("34 mm", "411 g")) and block_thickness(tab) == 44.0
   tab.tap("Undo")
   expect shown(tab) == ("26 mm", "314 g") and tab.is_disabled("Undo")
+}
+
+type Ending = lifted | cancelled | undone | still_held
+
+test "a file has the depth that the page shows, whatever has become of a drag" {
+  set_time_limit(3m)
+  var rng = random.new(each(0, 1))
+  var endings = copy Ending.all
+  rng.shuffle(edit endings)
+  tab = open_touch_screen()
+  for ending in endings {
+    drag_depth_to(tab, 16 + rng.below(21))
+    match ending {
+      :lifted => tab.finger_up()
+      :cancelled => tab.cancel_touch()
+      :undone => tab.press("ctrl+z")
+      :still_held => {}
+    }
+
+    expect template_gives(tab, shown(tab))
+    if ending is :undone | :still_held { tab.finger_up() }
+  }
 }
