@@ -198,7 +198,8 @@ in the picture and saved. All of this is only tested.
 **A change of depth changes no groove, flaw or repair.** The hollow is from 16 to 36 mm deep, in
 whole millimeters. Depth is part of the design, and Blank mold keeps it. An older saved design has
 26 mm, and one outside the range is unreadable. A drag or a key press is one step of Undo, however
-long the key is held. It joins the design when it ends, as a stroke does.
+long the key is held. It joins the design when it ends, and is dropped if its touch is cancelled, as a
+stroke is.
 
 - Proved (bench.stet): at any depth, a design has the same grooves, the same list of flaws, and the
   same repair.
@@ -237,14 +238,15 @@ gray outline is the hollow's outermost cells.
   Printing was only tried by hand, from Chromium to PDFs of A4 and Letter.
 
 **A file is named "unrepaired" just when the design in it has a flaw at the chosen limit.** It holds
-the design as it was when its button was pressed. A press while a file is being made waits its turn,
-unless it asks for the very same file as the press before. The warning is about the latest file, and
-stays until the next one is saved.
+the design as it was when its button was pressed, at the depth that the page showed then, even in
+the middle of a drag. A press while a file is being made waits its turn, unless it asks for the very
+same file as the press before. The warning is about the latest file, and stays until the next one is
+saved.
 
 - Proved (bench.stet): the name and the count of weak spots come from a fresh check of the file's
   own design, at the limit that it was given.
-- Only tested: that a button passes on the design and the limit of that moment, that the template is
-  of that design, and that the warning and the caption give the count.
+- Only tested: that a button passes on the design, the depth and the limit of that moment, that the
+  template is of that design, and that the warning and the caption give the count.
 
 The controls, Undo, saving and the layout of lettering are only tested. Nothing checks how the
 knock sounds, or how typed Chinese looks, which depends on your fonts.

@@ -41,6 +41,7 @@ view DepthSlider() {
       on.keydown={@is_key_down = true}
       on.keyup={let_go()}
       on.pointerup={let_go()}
+      on.pointercancel={studio.drop_depth()}
       on.blur={let_go()}
     />
     <small>"A deeper hollow makes a taller cake, with the same pattern."</small>

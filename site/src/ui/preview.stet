@@ -17,7 +17,7 @@ pub var mold: ImageData? = none
 pub var measured: Measures? = none
 pub var flaws_found: List<Kind>? = none
 
-live order = Order { design: Design { ..studio.current, depth: studio.depth }, draft: hand.draft }
+live order = Order { design: studio.current, draft: hand.draft }
 
 // What the latest search found, until it's painted.
 var unshown: Inspection? = none

@@ -16,17 +16,20 @@ import ../runs { Run }
 live saved = storage.slot("design", patterns.sample(), on.outside_change: adopt_saved())
 
 // This is kept apart from what's saved, so that the page still works if storage is full.
-pub var current: Design = @saved.value
+var kept: Design = @saved.value
 pub var history = History<Design>.new(max_steps: 200)
 
 live saved_limit = storage.slot<Limit>("limit", 7, on.outside_change: adopt_saved_limit())
 pub var limit: Limit = @saved_limit.value
 
-pub live repeats = @current.repeats
+pub live repeats = @kept.repeats
 
 // A depth is only tried until the slider is let go, so that a drag is one step in every tab.
 var tried_depth: Depth? = none
-pub live depth: Depth = @tried_depth else @current.depth
+pub live depth: Depth = @tried_depth else @kept.depth
+
+// Other files get only this, so a picture or a file can't have a depth that the page doesn't show.
+pub live current = Design { ..@kept, depth: @depth }
 
 // The slot keeps such a design's text, and moves it to "design.unread" at the next save.
 task report_unreadable {
@@ -43,7 +46,7 @@ task report_unreadable {
 // then hears of the Undo as a step, and can get its own work back in the same way.
 fn adopt_saved() {
   theirs = @saved.value
-  @history.change(edit @current, it => it = theirs)
+  @history.change(edit @kept, it => it = theirs)
 }
 
 fn adopt_saved_limit() { @limit = @saved_limit.value }
@@ -54,18 +57,18 @@ pub fn set_limit(chosen: Limit) {
 }
 
 fn change(make_change: fn(edit Design)) {
-  @history.change(edit @current, make_change)
-  @saved.set(@current)
+  @history.change(edit @kept, make_change)
+  @saved.set(@kept)
 }
 
 // In the middle of a drag, this takes back that drag and not the step before.
 pub fn step_back() {
   keep_depth()
-  if @history.undo(edit @current) { @saved.set(@current) }
+  if @history.undo(edit @kept) { @saved.set(@kept) }
 }
 
 pub fn step_forward() {
-  if @history.redo(edit @current) { @saved.set(@current) }
+  if @history.redo(edit @kept) { @saved.set(@kept) }
 }
 
 pub fn add_mark(mark: Mark) { change(it => it.add_mark(mark)) }
@@ -77,7 +80,7 @@ pub fn letter_emblem(letters: [Run]) {
 }
 
 pub fn set_repeats(count: Repeats) {
-  if @current.is_border_repaired() {
+  if @kept.is_border_repaired() {
     toasts.show("The border was carved afresh, without its repairs.")
   }
 
@@ -85,23 +88,25 @@ pub fn set_repeats(count: Repeats) {
 }
 
 pub fn nudge(zone: Zone, chosen: Nudge) {
-  repairs = @current.repair_count(zone)
+  repairs = @kept.repair_count(zone)
   change(it => it.nudge(zone, chosen))
-  if @current.repair_count(zone) < repairs {
+  if @kept.repair_count(zone) < repairs {
     toasts.show("The {zone.name} was carved afresh, without its latest repairs.")
   }
 }
 
 pub fn try_depth(chosen: Depth) { @tried_depth = chosen }
 
+pub fn drop_depth() { @tried_depth = none }
+
 pub fn keep_depth() {
-  if @tried_depth.take() is some(chosen) and chosen != @current.depth {
+  if @tried_depth.take() is some(chosen) and chosen != @kept.depth {
     change(it => it.depth = chosen)
   }
 }
 
 pub fn repair(kinds: [Kind]) {
-  done = bench.repair_for(kinds, @current, @limit)
+  done = bench.repair_for(kinds, @kept, @limit)
   change(it => it = done.design)
   if not done.is_complete {
     toasts.show("A few spots couldn’t be repaired. Draw over them, or erase them.", kind: :warning)
