@@ -1,5 +1,7 @@
 // What the page tests do at the bench. Points are in cells from the center, as on the mold.
-import test_tabs { BrowserTab, TestColor, css, open_blank_tab, wait }
+import test_tabs { BrowserTab, TestColor, becomes_true, css, open_blank_tab, wait }
+import ./carver { cells_of }
+import ./grid { Grid, side }
 
 pub type Point = (F64, F64)
 
@@ -51,4 +53,19 @@ pub fn mold_color(tab: BrowserTab, point: Point) -> TestColor {
   settle()
   scale = tab.bounding_box(css("#mold")).width / 668.0
   tab.color_at(css("#mold"), (point.0 + 334.0) * scale, (point.1 + 334.0) * scale)
+}
+
+pub fn save(tab: BrowserTab, button: Str) -> List<u8> {
+  count = tab.downloads().size
+  tab.click(button)
+  if not becomes_true(10s, () => tab.downloads().size > count) { panic("no file was saved") }
+  tab.downloads()[count].body
+}
+
+pub fn template(tab: BrowserTab) -> Text { save(tab, "Save the template").utf8_lossy() }
+
+// The template's grooves, turned back to the way that they were drawn.
+pub fn grooves(tab: BrowserTab) -> Grid<Bool> {
+  black = cells_of(template(tab), "grooves")
+  Grid.filled_by((x, y) => black.at(side - 1 - x, y))
 }

@@ -1,7 +1,6 @@
 // Bolder and Finer. A millimeter is 5 cells.
-import test_tabs { BrowserTab, becomes_true, css, open_blank_tab, open_tab }
-import ../baker { Point, draw, is_inked, mold_color, open_empty, settle, start_stroke }
-import ../carver { cells_of }
+import test_tabs { BrowserTab, css, open_blank_tab, open_tab }
+import ../baker { Point, draw, grooves, is_inked, mold_color, open_empty, save, settle, start_stroke, template }
 import ../grid { Grid, center_of, side }
 import ../miller { height_at, read_stl }
 
@@ -29,21 +28,6 @@ fn verdict(tab: BrowserTab) -> Text {
 }
 
 const sound = "The mold is sound"
-
-fn save(tab: BrowserTab, button: Str) -> List<u8> {
-  count = tab.downloads().size
-  tab.click(button)
-  if not becomes_true(10s, () => tab.downloads().size > count) { panic("no file was saved") }
-  tab.downloads()[count].body
-}
-
-fn template(tab: BrowserTab) -> Text { save(tab, "Save the template").utf8_lossy() }
-
-// The template's grooves, turned back to the way that they were drawn.
-fn grooves(tab: BrowserTab) -> Grid<Bool> {
-  black = cells_of(template(tab), "grooves")
-  Grid.filled_by((x, y) => black.at(side - 1 - x, y))
-}
 
 // How many cells are cut in this column, within 12 mm of the center's row.
 fn thickness(cut: Grid<Bool>, x: Int) -> Int {

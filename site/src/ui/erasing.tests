@@ -1,0 +1,58 @@
+// Erasing in the border, and then changing its repeats. A millimeter is 5 cells.
+import test_tabs { BrowserTab }
+import ../baker { draw, grooves, open_empty, template }
+import ../blank { Blank }
+import ../grid { Grid }
+import ../patches { Patch }
+import ../plan { Material }
+
+with test_tabs
+
+// Draws a level line, and rubs it with an upright stroke at each of these places.
+fn open_rubbed(places: [F64]) -> BrowserTab {
+  tab = open_empty()
+  draw(tab, [(-30.0, -200.0), (30.0, -200.0)])
+  tab.click("Eraser")
+  for x in places { draw(tab, [(x, -180.0), (x, -220.0)]) }
+  tab
+}
+
+// Each piece in which the template differs from the blank mold's.
+fn pieces(tab: BrowserTab, repeats: Int) -> List<Patch> {
+  (cut, frame) = (grooves(tab), Blank(repeats).frame)
+  differs = Grid.filled_by((x, y) => cut.at(x, y) != (frame.at(x, y) == :groove))
+  patches.among(differs, Grid.filled(Material.groove))
+}
+
+test "a line that's rubbed out stays out at every number of repeats, and after a reload" {
+  set_time_limit(5m)
+  tab = open_rubbed([-30.0, -10.0, 10.0, 30.0])
+  for _ in 0..4 { tab.click("More repeats") }
+  for repeats in reverse 4..=16 {
+    if repeats == 7 { tab.reload() }
+    expect pieces(tab, repeats).size == 0
+    if repeats > 4 { tab.click("Fewer repeats") }
+  }
+}
+
+test "a line that's half rubbed out is its left part at every number of repeats" {
+  set_time_limit(5m)
+  tab = open_rubbed([10.0, 30.0])
+  first = template(tab)
+  for _ in 0..4 { tab.click("More repeats") }
+  for repeats in reverse 4..=16 {
+    found = pieces(tab, repeats)
+    expect found.size == repeats
+
+    // The line's left end is 0.149 radians from the top at 12 repeats, and has a round cap.
+    end = -0.149 * 12.0 / F64(repeats)
+    angles = found.map(piece => piece.cells.map(it => it.center().angle()))
+    top = angles.first_where(piece => piece.all(it => end - 0.04 < it < 0.0))
+    expect top is some(piece) and piece.any(it => it < end) and piece.any(it => it > -0.04)
+    if repeats > 4 { tab.click("Fewer repeats") }
+  }
+
+  for _ in 0..8 { tab.click("More repeats") }
+  is_back = template(tab) == first
+  expect is_back
+}
