@@ -36,6 +36,8 @@ It's written in Stet, whose pages are experimental. It has only been tried in Ch
 - The check holds only at true size. A model or a template that's been scaled hasn't been checked,
   so print at 100%, and measure the template's 50 mm bar.
 - The weights are estimates. Real dough and filling may weigh more or less than 1.2 g for each ml.
+- A border that's been erased in takes longer to carve at other numbers of repeats. With 200 long,
+  mirrored strokes, that's about 3 s, or 12 s if the erasing was spread over 40 changes of repeats.
 - An emoji is cut as its silhouette.
 
 ## The rules that it keeps
@@ -64,6 +66,20 @@ check finds a spot. Listing it, and coloring it red or blue, are only tested.
   treat the sections differently. In a trial of 240 dense scribbles, the worst cell was out by four,
   and 6 had marks that were joined in only some sections. Of the ready-made borders, Lotus at 15
   repeats and 1.0 mm is joined unevenly, and Waves at 5 repeats and 1.4 mm has cells out of place.
+
+**A change of repeats never brings back what was rubbed out.** What an eraser took from a border's
+mark stretches with that mark, whether it's a gap or a nick in its side. So does the rest of the
+mark. A part that was hidden under the rim or the ring goes with the part that it was joined to.
+Going back to a number gives the mold that was left there, apart from the border's repairs. An older
+saved design opens as it was, and counts as having been erased at the number that it was saved with.
+
+- Proved (design.stet): a change of repeats notes the old number on each of the border's erasers
+  that has none yet. Its marks change in no other way, and Bolder and Finer keep the note.
+- Only tested: all that's cut from those notes (remnant.stet), and so the rule itself. A border that
+  was rubbed bare stays bare, cell for cell. The edge of a gap is placed to within a cell, at the
+  number where it was rubbed.
+- An eraser keeps its width, so at another number it may also cover something that it never rubbed.
+  That shows again once the eraser moves off it, unless that mark was erased in meanwhile.
 
 **A stroke cuts in one zone alone,** which is the one where it starts. If it starts on the ring, it
 belongs to the first zone that the pointer enters. If the pointer never leaves the ring, it belongs

@@ -39,6 +39,10 @@ pub fn repeated(path: [Vector], repeats: Repeats) -> List<List<Vector>> {
   turns(repeats).map(turn => path.map(point => bent(point, turn, repeats)))
 }
 
+pub fn first_copy(path: [Vector], repeats: Repeats) -> List<Vector> {
+  path.map(point => bent(point, 0, repeats))
+}
+
 // Where a point of the strip lies in this section. The sections are counted clockwise from the top.
 spec fn in_section(point: Vector, section: Int, repeats: Repeats) -> Vector {
   require 0 <= section < repeats

@@ -13,13 +13,29 @@ pub fn through(points: [Vector]) -> List<Vector> {
     length = (to - from).length()
     leaving = from + heading(points, index - 1).with_length(length / 3.0)
     arriving = to - heading(points, index).with_length(length / 3.0)
-    pieces = (length / piece_length).to_int_clamped(1, 200)
+    pieces = piece_count(from, to)
     for piece in 1..=pieces {
       curve.push(bezier(from, leaving, arriving, to, F64(piece) / F64(pieces)))
     }
   }
 
   curve
+}
+
+// Returns where each point of that curve is among the given ones. So 2.5 is halfway from the third
+// to the fourth, however far apart they are.
+pub fn places(points: [Vector]) -> List<F64> {
+  var found: List<F64> = [0.0]
+  for index in 1..points.size {
+    pieces = piece_count(points[index - 1], points[index])
+    for piece in 1..=pieces { found.push(F64(index - 1) + F64(piece) / F64(pieces)) }
+  }
+
+  found
+}
+
+fn piece_count(from: Vector, to: Vector) -> Int {
+  ((to - from).length() / piece_length).to_int_clamped(1, 200)
 }
 
 fn heading(points: [Vector], index: Int) -> Vector {

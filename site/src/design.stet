@@ -6,6 +6,7 @@ import ./grid { Coordinate, Grid, center_of }
 import ./mark { Mark, Nudge }
 import ./mold { Depth, usual_depth }
 import ./plan { Material, Plan }
+import ./remnant
 import ./runs { Run }
 
 part lemmas/design
@@ -81,6 +82,7 @@ pub fn Design.repair_count(self, zone: Zone) -> Int {
 }
 
 // The border's marks move, so its repairs are dropped. They would now land on parts that are sound.
+// Its erasers note the number that they were used at, so that what they rubbed out can stay out.
 pub fn Design.set_repeats(edit self, repeats: Repeats) {
   claim @repeats == repeats and identical(@emblem, old @emblem) and @depth == old @depth
   claim repeats == old @repeats or not @is_border_repaired()
@@ -89,12 +91,30 @@ pub fn Design.set_repeats(edit self, repeats: Repeats) {
   claim if repeats == old @repeats {
     identical(@border, old @border)
   } else {
-    identical(@border, (old @border).filter(step => step is :mark(_) | :lettering(_)))
+    identical(@border, without_repairs(old @border).map(step => step.noting(old @repeats)))
   }
 
   if repeats == @repeats { return }
+  @border = @border.filter(step => step is not :repair(_)).map(step => step.noting(@repeats))
   @repeats = repeats
-  @border.retain(step => step is not :repair(_))
+}
+
+fn Step.noting(self, repeats: Repeats) -> Step {
+  claim if self is :mark(before) and before.tool.nib == :eraser {
+    result is :mark(after)
+      and after.rubbed_at == (before.rubbed_at else repeats)
+      and after.tool == before.tool
+      and after.zone == before.zone
+      and identical(after.path, before.path)
+  } else {
+    identical(result, self)
+  }
+
+  match self {
+    :mark(drawn) if drawn.tool.nib == :eraser and drawn.rubbed_at is none =>
+      :mark(Mark { ..drawn, rubbed_at: repeats })
+    else => self
+  }
 }
 
 pub fn Design.can_nudge(self, zone: Zone, nudge: Nudge) -> Bool {
@@ -175,6 +195,7 @@ fn Step.nudged(self, nudge: Nudge) -> Step {
     result is :mark(after)
       and after.tool == before.tool.nudged(nudge)
       and after.zone == before.zone
+      and after.rubbed_at == before.rubbed_at
       and identical(after.path, before.path)
   } else {
     identical(result, self)
@@ -219,14 +240,21 @@ pub proof fn replays_as_made(before: Design, after: Design, changes: [Run], blan
 fn zone_of(x: Coordinate, y: Coordinate) -> Zone { blank.zone_near(center_of(x, y)) }
 
 fn replay(steps: [Step], blank: Blank) -> Plan {
-  var made = blank.frame
-  for step in steps { step.cut_into(edit made, blank) }
+  remnants = remnant.of_each(marks_among(steps), blank.repeats)
+  var made = blank.frame, marks_cut = 0
+  for step in steps {
+    match step {
+      :mark(drawn) => {
+        drawn.cut_into(edit made, blank, remnants: remnants[marks_cut])
+        marks_cut += 1
+      }
+      :lettering(changes) | :repair(changes) => runs.apply(changes, edit made)
+    }
+  }
+
   made
 }
 
-fn Step.cut_into(self, edit plan: Plan, blank: Blank) {
-  match self {
-    :mark(drawn) => drawn.cut_into(edit plan, blank)
-    :lettering(changes) | :repair(changes) => runs.apply(changes, edit plan)
-  }
+fn marks_among(steps: [Step]) -> List<Mark> {
+  steps.filter_map(step => if step is :mark(drawn) { some(drawn) } else { none })
 }

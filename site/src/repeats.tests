@@ -47,6 +47,8 @@ fn rub_somewhere(edit design: Design, edit rng: Rng, ready: Blank) -> Bool {
   true
 }
 
+// In these cases no part is merely covered by an eraser that has moved, which a later test is
+// about.
 test "a border that's been rubbed bare stays bare, at whatever repeats the rubbing was done" {
   set_time_limit(3m)
   seed = each(0..16)
@@ -127,4 +129,34 @@ test "going back to a number gives the mold that was left there, and an eraser c
     expect runs.between(cut(made), cut(at(away, made.repeats))).size == 0
     made = away
   }
+}
+
+test "a dot that an eraser only covers at more repeats wasn't rubbed out, and is there at fewer" {
+  var made = Design { repeats: 4 }
+  for (nib, width, x) in [(Nib.line, 7, 0.0), (Nib.eraser, 39, 30.0)] {
+    made.add_mark(Mark.drawn(Tool { nib, width }, [Vector { x, y: -200.0 }], 4))
+  }
+
+  most = at(made, 16)
+  expect carved(most).is_empty() and cut(at(most, 4)).at(300, 100) == :groove
+}
+
+test "a design that was saved before erasers noted their repeats opens as it was, and stays rubbed" {
+  border = `"border":[`
+    + `{"mark":{"tool":{"nib":"line","width":11},"zone":"border","path":[{"x":0,"y":-200}]}},`
+    + `{"mark":{"tool":{"nib":"eraser","width":25},"zone":"border","path":[{"x":5,"y":-200}]}}]}`
+  expect cut(json.decode<Design>(`{"repeats":4,` + border)).at(300, 100) == :groove
+  older = json.decode<Design>(`{"repeats":12,` + border)
+  expect carved(older).is_empty() and carved(at(older, 4)).is_empty()
+}
+
+test "a ray that's rubbed out as far as the rim leaves no stub where the rim moves out" {
+  // At 12 repeats this meets the rim between two scallops, and at 8 it's at the tip of one.
+  var made = Design {}
+  for (nib, width, end) in [(Nib.line, 11, 280.0), (Nib.eraser, 15, 232.0)] {
+    stroke = [160.0, end].map(it => Vector.polar(tau / 24.0, it))
+    made.add_mark(Mark.drawn(Tool { nib, width }, stroke, 12))
+  }
+
+  expect carved(made).is_empty() and carved(at(made, 8)).is_empty()
 }

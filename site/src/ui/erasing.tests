@@ -44,11 +44,12 @@ test "a line that's half rubbed out is its left part at every number of repeats"
     found = pieces(tab, repeats)
     expect found.size == repeats
 
-    // The line's left end is 0.149 radians from the top at 12 repeats, and has a round cap.
-    end = -0.149 * 12.0 / F64(repeats)
+    // At 12 repeats the part runs from 0.149 to 0.014 radians left of the top, and has a round cap.
+    // At more, the erasers close in on it by a few cells.
+    (end, cut) = (-0.149 * 12.0 / F64(repeats), -0.014 * 12.0 / F64(repeats))
     angles = found.map(piece => piece.cells.map(it => it.center().angle()))
-    top = angles.first_where(piece => piece.all(it => end - 0.04 < it < 0.0))
-    expect top is some(piece) and piece.any(it => it < end) and piece.any(it => it > -0.04)
+    top = angles.first_where(piece => piece.all(it => end - 0.04 < it < cut))
+    expect top is some(piece) and piece.any(it => it < end) and piece.any(it => it > cut - 0.02)
     if repeats > 4 { tab.click("Fewer repeats") }
   }
 

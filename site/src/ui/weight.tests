@@ -1,6 +1,8 @@
 // Bolder and Finer. A millimeter is 5 cells.
 import test_tabs { BrowserTab, css, open_blank_tab, open_tab }
-import ../baker { Point, draw, grooves, is_inked, mold_color, open_empty, save, settle, start_stroke, template }
+import ../baker {
+  Point, draw, grooves, is_inked, mold_color, open_empty, save, settle, start_stroke, template,
+}
 import ../grid { Grid, center_of, side }
 import ../miller { height_at, read_stl }
 
