@@ -249,3 +249,34 @@ test "the flaws that are shown end up as the latest design's, however quickly it
   expect paper_color(tab, (0.0, 0.0)) == paper_color(tab, (0.0, 100.0))
   expect paper_color(tab, (40.0, 0.0)).r < 100 and paper_color(tab, (40.0, 0.0)) != blue
 }
+
+fn advice(tab: BrowserTab) -> Text {
+  settle()
+  tab.texts(css(".check > small, .check > p")).join(" ")
+}
+
+const about_letters =
+  "A repair may take pieces out of the letters. Use fewer letters, or lower the limit."
+
+fn carve(tab: BrowserTab, name: Str) {
+  tab.type("Lettering", name)
+  tab.click("Carve it")
+}
+
+test "Check warns about a name's fine grooves, and names Bolder only for a line's" {
+  set_time_limit(3m)
+  tab = open_empty()
+  tab.type("Narrowest part allowed", "11")
+  carve(tab, "Emma")
+  in_emma = "1 sliver in the emblem would chip 17 fine grooves in the emblem would clog"
+  expect findings(tab) == in_emma
+  expect not advice(tab).contains("Bolder") and advice(tab).contains(about_letters)
+
+  tab.type("Width", "3")
+  draw(tab, [(-20.0, -200.0), (20.0, -200.0)])
+  expect findings(tab) == "{in_emma} 12 fine grooves in the border would clog"
+  expect advice(tab).contains("Bolder") and advice(tab).contains(about_letters)
+
+  tab.type("Narrowest part allowed", "7")
+  expect advice(tab).contains("Bolder") and not advice(tab).contains("letter")
+}
