@@ -2,6 +2,9 @@ import json
 import math { tau }
 import test_tabs { BrowserTab, TestColor, css, wait }
 import ../baker { Point, draw, is_inked, mold_color, open_empty, paper_color, settle, start_stroke }
+import ../design { Design }
+import ../mark { Mark, Nib, Tool, Width }
+import ../runs { Run }
 import ../shapes { scribble }
 import ../vector { Vector }
 
@@ -279,4 +282,48 @@ test "Check warns about a name's fine grooves, and names Bolder only for a line'
 
   tab.type("Narrowest part allowed", "7")
   expect advice(tab).contains("Bolder") and not advice(tab).contains("letter")
+}
+
+// A shaved line is a fine groove that can't be made any bolder.
+type Drawing = nothing | broad_line | hairline | shaved_line
+
+fn Drawing.add_to(self, edit design: Design, y: F64) {
+  strokes: List<(Nib, Width, F64)> = match self {
+    :nothing => []
+    :broad_line => [(:line, 15, y)]
+    :hairline => [(:line, 3, y)]
+    :shaved_line => [(:line, 39, y), (:eraser, 39, y + 3.0)]
+  }
+
+  for (nib, width, level) in strokes {
+    stroke = [Vector { x: -15.0, y: level }, Vector { x: 15.0, y: level }]
+    design.add_mark(Mark.drawn(Tool { nib, width }, stroke, design.repeats))
+  }
+}
+
+test "Check names Bolder just when it could help, and warns just when letters could be harmed" {
+  set_time_limit(3m)
+  letter_height = each(0, 3, 15)
+  tab = open_empty()
+  for in_emblem in Drawing.all {
+    for in_border in Drawing.all {
+      bar = List.filled_by(letter_height, row => Run {
+        y: 360 + row,
+        first: 260,
+        last: 340,
+        material: :groove,
+      })
+
+      var design = Design { emblem: if bar.is_empty() { [] } else { [:lettering(bar)] } }
+      in_emblem.add_to(edit design, 0.0)
+      in_border.add_to(edit design, -200.0)
+      tab.store(:local, "design", json.encode(design))
+
+      clogged = ["emblem", "border"].filter(it => findings(tab).contains("{it} would clog"))
+      expect clogged.has("border") == (in_border is :hairline | :shaved_line)
+      said = advice(tab)
+      expect said.contains("Bolder") == clogged.any(it => tab.is_enabled("Make the {it} bolder"))
+      expect said.contains(about_letters) == (letter_height > 0 and clogged.has("emblem"))
+    }
+  }
 }
