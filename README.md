@@ -31,6 +31,8 @@ It's written in Stet, whose pages are experimental. It has only been tried in Ch
 - After a repair, sections may differ where a part is within a cell or so of the limit, and a short
   waist may be very fine. On Lotus at 15 repeats and 1.0 mm, a repair joins the petals by threads
   0.2 mm wide. No broad part is ever changed to even them out.
+- Lettering can pass the rule on size and still have fine grooves, which a repair fills in. At
+  2.2 mm, Repair all leaves "Emma" unreadable. Check warns of that, and Undo takes the repair back.
 - The keyboard doesn't draw or erase. It can pick patterns, type lettering, make a zone bolder or
   finer, repair, knock, set the depth and save the files.
 - The check holds only at true size. A model or a template that's been scaled hasn't been checked,
@@ -205,6 +207,10 @@ which is 7 mm at 1.4 mm. That's the H as it would be carved, in your browser's f
 so, and leaves the design, Undo and the text as they were. Lettering that's already carved stays as
 it is when the limit changes. A space ends a line, and so does a hyphen, which stays at the end of
 that line. All of this is only tested.
+
+**Check names Bolder only when it's enabled in a zone that has fine grooves.** While an emblem with
+lettering has fine grooves, Check says that a repair may take pieces out of the letters, and
+suggests fewer letters or a lower limit. Both are only tested.
 
 **Typed words are carved and written whole, or the page says why not.** The lettering's box keeps all
 that's typed or pasted, and only the rule on size refuses it. A greeting holds 48 characters, as a

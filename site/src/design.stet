@@ -75,6 +75,8 @@ fn enters(run: Run, zone: Zone) -> Bool {
   false
 }
 
+pub fn Design.has_lettering(self) -> Bool { @emblem.any(step => step is :lettering(_)) }
+
 pub fn Design.is_border_repaired(self) -> Bool { @border.any(step => step is :repair(_)) }
 
 pub fn Design.repair_count(self, zone: Zone) -> Int {

@@ -1,5 +1,6 @@
 .check { display: flex; flex: 1; flex-direction: column; gap: 0.75rem; padding: 0.9rem; outline: none }
 small { display: block; color: var(--muted-foreground) }
+p { margin: 0 }
 
 .limit { display: grid; grid-template-columns: 1fr auto; gap: 0.25rem }
 .limit input { grid-column: 1 / -1; width: 100% }

@@ -1,5 +1,6 @@
 // Lists the flaws, and offers their repairs.
 import icons { Icon }
+import ../blank { Zone }
 import ../flaws { Kind }
 import ../grid { in_mm }
 import ../narrow { highest_limit, lowest_limit }
@@ -48,6 +49,8 @@ view Sound() {
 }
 
 view Findings(found: [Kind]) {
+  clogged = Zone.all.filter(zone => found.has(Kind { material: :groove, zone }))
+
   <ul>
     for kind in flaws.kinds key (kind.material, kind.zone) {
       if found.has(kind) {
@@ -55,12 +58,19 @@ view Findings(found: [Kind]) {
       }
     }
   </ul>
+  if clogged.has(:emblem) and studio.current.has_lettering() {
+    <p class="warning">
+      "A repair may take pieces out of the letters. Use fewer letters, or lower the limit."
+    </p>
+  }
   <button on.click={studio.repair(flaws.kinds)}><Icon name={icons.wrench}/>"Repair all"</button>
   <small>"Repairs touch only parts narrower than {in_mm(studio.limit)}."</small>
-  if found.any(kind => kind.material == :groove) {
+  if clogged.any(zone => studio.current.can_nudge(zone, :bolder)) {
     <small>
       "To keep a fine groove, press Bolder, draw over it with a wider line, or lower the limit."
     </small>
+  } else if not clogged.is_empty() {
+    <small>"To keep a fine groove, draw over it with a wider line, or lower the limit."</small>
   }
 }
 
