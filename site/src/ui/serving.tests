@@ -238,3 +238,21 @@ test "a greeting's last character is in the picture, or else the page says why n
   expect tab.is_visible(too_long) == not is_written
   expect is_written == (length <= 48)
 }
+
+// Unicode's isolates make the text between them run one way, whatever the page would choose.
+fn is_written_leftward(tab: BrowserTab, words: Str) -> Bool {
+  pictures = [words, "\u{2066}{words}\u{2069}", "\u{2067}{words}\u{2069}"].map(it => {
+    paste_greeting(tab, it)
+    saved_picture(tab)
+  })
+
+  if (pictures[0] == pictures[1]) == (pictures[0] == pictures[2]) { panic("it runs just one way") }
+  pictures[0] == pictures[2]
+}
+
+test "a Hebrew greeting's closing mark is at the far left, and an English one's at the far right" {
+  set_time_limit(3m)
+  tab = open_served()
+  expect is_written_leftward(tab, "חג שמח!")
+  expect not is_written_leftward(tab, "Happy Moon!")
+}

@@ -181,3 +181,35 @@ test "words of any length stay in their box, and are refused unless their last l
   is_last_letter_carved = emblems[0] != emblems[1]
   expect is_last_letter_carved or (tab.is_visible(too_small) and tab.is_disabled("Undo"))
 }
+
+// How many cells are cut in each group of columns that bare wood parts from the rest, from the
+// left.
+fn ink_by_glyph(line: [Run]) -> List<Int> {
+  var counts = List<Int>(), right = -2
+  for run in line.sorted_by(it => it.first) {
+    if run.first > right + 1 { counts.push(0) }
+    counts[counts.size - 1] += run.last - run.first + 1
+    right = max(right, run.last)
+  }
+
+  counts
+}
+
+type End = left | right
+
+// In these tests, a closing mark has less ink than the letter or digit that starts its line.
+fn end_with_mark(line: [Run]) -> End {
+  counts = ink_by_glyph(line)
+  if counts[0] < counts[counts.size - 1] { :left } else { :right }
+}
+
+test "in Hebrew and Arabic, a closing mark or hyphen is at the left of its line" {
+  set_time_limit(2m)
+  tab = open_empty()
+  for (text, line) in [("חג שמח!", 1), ("عيد سعيد!", 1), ("בת-שבע", 0)] {
+    expect end_with_mark(parted(carve(tab, text), 2)[line]) == :left
+  }
+
+  expect end_with_mark(carve(tab, "Mei!")) == :right
+  expect end_with_mark(parted(carve(tab, "Happy Mid-Autumn"), 3)[1]) == :right
+}
