@@ -256,3 +256,10 @@ test "a Hebrew greeting's closing mark is at the far left, and an English one's 
   expect is_written_leftward(tab, "חג שמח!")
   expect not is_written_leftward(tab, "Happy Moon!")
 }
+
+test "a greeting runs in the direction of its first letter, or else from left to right" {
+  set_time_limit(3m)
+  (words, is_leftward) =
+    each(("2027 عيد Mei", true), ("Mei חג שמח", false), ("(חג) Mei", true), ("٢٠٢٧ 15", false))
+  expect is_written_leftward(open_served(), "{words}!") == is_leftward
+}

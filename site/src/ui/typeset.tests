@@ -213,3 +213,21 @@ test "in Hebrew and Arabic, a closing mark or hyphen is at the left of its line"
   expect end_with_mark(carve(tab, "Mei!")) == :right
   expect end_with_mark(parted(carve(tab, "Happy Mid-Autumn"), 3)[1]) == :right
 }
+
+// Each is a word, and the end where a reader finishes it. Some mix scripts, and some have no
+// letter.
+const endings: List<(Str, End)> = [
+  ("שם", :left), ("سعيد", :left), ("پدر", :left), ("88שם", :left), ("שםW", :left),
+  ("Wשם", :right), ("Émile", :right), ("Жан", :right), ("88", :right), ("٨٨", :right),
+]
+
+test "each line runs in the direction of its own first letter, and is centered" {
+  set_time_limit(3m)
+  (tab, shift) = (open_empty(), each(3, 5))
+  for index, first in endings {
+    pair = [first, endings[(index + shift) % endings.size]]
+    lines = parted(carve(tab, pair.map(it => "{it.0}.").join(" ")), 2)
+    expect lines.map(line => end_with_mark(line)) == pair.map(it => it.1)
+    expect lines.all(line => off_center(line) <= 2)
+  }
+}
