@@ -212,10 +212,12 @@ that line. All of this is only tested.
 lettering has fine grooves, Check says that a repair may take pieces out of the letters, and
 suggests fewer letters or a lower limit. Both are only tested.
 
-**Typed words are carved and written whole, or the page says why not.** The lettering's box keeps all
-that's typed or pasted, and only the rule on size refuses it. A greeting holds 48 characters, as a
-reader would count them. While its box has more, the page says so, and just the first 48 are written
-in the picture and saved. All of this is only tested.
+**Typed words are carved and written whole and in reading order, or the page says why not.** The
+lettering's box keeps all that's typed or pasted, and only the rule on size refuses it. A greeting
+holds 48 characters, as a reader would count them. While its box has more, the page says so, and
+just the first 48 are written in the picture and saved. Each line of lettering, and the greeting,
+runs in the direction of its first letter, or from left to right if it has none. All of this is only
+tested.
 
 **A change of depth changes no groove, flaw or repair.** The hollow is from 16 to 36 mm deep, in
 whole millimeters. Depth is part of the design, and Blank mold keeps it. An older saved design has

@@ -101,7 +101,7 @@ pub view Serving() {
       on.mount={await serve(element)}
     ></canvas>
     <div class="controls">
-      <label>"Greeting" <input value={@typed} on.input={set_greeting(value)}/></label>
+      <label>"Greeting" <input dir="auto" value={@typed} on.input={set_greeting(value)}/></label>
       <button autofocus on.click={@is_open = false}>"Back to the bench"</button>
       <button class="primary" disabled={not @is_served} on.click={await save_picture()}>
         <Icon name={icons.download}/>"Save the picture"

@@ -3,6 +3,7 @@ import browser
 import math { pi }
 import ../ceremony { Pose }
 import ../paint/pastry { base_share }
+import ../writing
 import ./scenery { Pen, flattening, plate_x, plate_y }
 
 const cake_width = 620.0
@@ -67,6 +68,7 @@ fn draw_ripple(pen: Pen, jolt: F64) {
 // The greeting goes in the sky, between the lanterns and the moon. A long one is written smaller.
 pub fn write_greeting(pen: Pen, greeting: Str) {
   (largest_size, room) = (64.0, 700.0)
+  pen.direction = if writing.runs_leftward(greeting) { :rtl } else { :ltr }
   pen.font = greeting_font(largest_size)
   pen.font = greeting_font(largest_size * room / max(pen.measure_text(greeting).width, room))
   pen.text_align = :center

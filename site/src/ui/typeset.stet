@@ -6,13 +6,19 @@ import ../lettering
 import ../narrow { Limit }
 import ../runs { Run }
 import ../vector { Vector }
+import ../writing
 import ./studio
 
 pub view LetteringForm() {
   var text = ""
 
   <form on.submit={carve_or_refuse(@text)}>
-    <input aria-label="Lettering" placeholder="Type a name or a wish" value={edit @text}/>
+    <input
+      aria-label="Lettering"
+      dir="auto"
+      placeholder="Type a name or a wish"
+      value={edit @text}
+    />
     <button disabled={@text.is_blank()}>"Carve it"</button>
   </form>
 }
@@ -44,7 +50,13 @@ fn typeset(text: Str, limit: Limit) -> List<Run>? {
   // Letters that nearly touch would leave slivers between them.
   pen.letter_spacing = "7px"
 
-  sizes = lines.map(line => pen.measure_text(line))
+  // A line is placed by its left end, whichever way it runs.
+  pen.text_align = :left
+  sizes = lines.map(line => {
+    set_direction(pen, line)
+    pen.measure_text(line)
+  })
+
   origins = stacked(sizes)
   fit_to_emblem(pen, sizes, origins)
   scale = pen.get_transform().a
@@ -54,6 +66,7 @@ fn typeset(text: Str, limit: Limit) -> List<Run>? {
   pen.line_width = outline / scale
   pen.line_join = :round
   for index, line in lines {
+    set_direction(pen, line)
     pen.fill_text(line, origins[index].x, origins[index].y)
     pen.stroke_text(line, origins[index].x, origins[index].y)
   }
@@ -62,8 +75,12 @@ fn typeset(text: Str, limit: Limit) -> List<Run>? {
   lettering.traced((x, y) => bytes[(y * side + x) * 4 + 3] >= 128)
 }
 
-// Returns where each line starts, so that their ink is centered. A font's own spacing won't do,
-// since it leaves room after the last letter, and none for an accent on a capital.
+fn set_direction(pen: OffscreenCanvasRenderingContext2D, line: Str) {
+  pen.direction = if writing.runs_leftward(line) { :rtl } else { :ltr }
+}
+
+// Returns where each line's left end goes, so that their ink is centered. A font's own spacing
+// won't do, since it leaves room after the last letter, and none for an accent on a capital.
 fn stacked(sizes: [TextMetrics]) -> List<Vector> {
   var origins = List<Vector>(), top = 0.0
   for size in sizes {
