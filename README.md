@@ -28,15 +28,30 @@ It's written in Stet, whose pages are experimental. It has only been tried in Ch
 
 - A short wall that's over half the limit thick may pass if a coin reaches it, unless a lower limit
   marks it. So at 1.8 mm, a wall 1.4 mm thick between two round dots is called sound.
+- A spur or a link of groove that's up to about 1.3 mm long can pass, however fine it is.
 - After a repair, sections may differ where a part is within a cell or so of the limit, and a short
   waist may be very fine. On Lotus at 15 repeats and 1.0 mm, a repair joins the petals by threads
   0.2 mm wide. No broad part is ever changed to even them out.
+- A repair can blunt the rim's points by a cell or two. They come back if that repair is dropped.
 - Lettering can pass the rule on size and still have fine grooves, which a repair fills in. At
   2.2 mm, Repair all leaves "Emma" unreadable. Check warns of that, and Undo takes the repair back.
+- Bolder can bring back the outline of an erased line, since erasers keep their width.
+- After Bolder or Finer, a ready-made pattern may have a spot that can't be repaired. A press also
+  drops a repair of lettering that was made after a line or a brush mark was added.
+- Check shows its last verdict until the next is ready, and doesn't say that it's still looking. Its
+  advice mentions a lower limit even at the lowest.
+- Undo doesn't outlast a reload, though Blank mold, a pattern and lettering each replace a drawing
+  without asking.
+- A stroke that's drawn in one tab while another is repairing is lost from both. Undo in the tab
+  that drew it brings it back, without the repair.
+- A palm that lands on the sheet before a pen loses the pen's stroke.
+- A finger on the sheet draws, so it can't scroll or pinch there. On a small phone on its side, the
+  sheet is taller than the screen.
 - The keyboard doesn't draw or erase. It can pick patterns, type lettering, make a zone bolder or
   finer, repair, knock, set the depth and save the files.
 - The check holds only at true size. A model or a template that's been scaled hasn't been checked,
   so print at 100%, and measure the template's 50 mm bar.
+- The width is always given as 118 mm, though at 9 repeats it's about 116.6 mm.
 - The weights are estimates. Real dough and filling may weigh more or less than 1.2 g for each ml.
 - A border that's been erased in takes longer to carve at other numbers of repeats. With 200 long,
   mirrored strokes, that's about 3 s, or 12 s if the erasing was spread over 40 changes of repeats.
@@ -235,7 +250,7 @@ stroke is.
 
 **The measures follow the mold as Carve shows it.** The room includes the grooves. The cake weighs
 1.2 g for each ml of the unrounded room, and dough is 30% of the weight that's shown. Halves round
-up. The width is always given as 118 mm, though at 9 repeats it's nearer 117 mm.
+up.
 
 - Proved (measures.stet): the room and the weights are rounded in that way, and dough and filling
   add up to the cake.

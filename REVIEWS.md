@@ -1,5 +1,7 @@
 # Reviews
 
+Each review is of the commit that it names. What's still so today is under Limits in README.md.
+
 ## 2027-01-08, at 3bcf9c0
 
 I drove the built page in Chromium by mouse, keys and touch. I tried Undo, two tabs, a frozen tab,
