@@ -92,6 +92,7 @@ saved design opens as it was, and counts as having been erased at the number tha
 
 - Proved (design.stet): a change of repeats notes the old number on each of the border's erasers
   that has none yet. Its marks change in no other way, and Bolder and Finer keep the note.
+- Proved (mark.stet): what's left of a mark is still cut only in its own zone.
 - Only tested: all that's cut from those notes (remnant.stet), and so the rule itself. A border that
   was rubbed bare stays bare, cell for cell. The edge of a gap is placed to within a cell, at the
   number where it was rubbed.
@@ -237,8 +238,8 @@ tested.
 **A change of depth changes no groove, flaw or repair.** The hollow is from 16 to 36 mm deep, in
 whole millimeters. Depth is part of the design, and Blank mold keeps it. An older saved design has
 26 mm, and one outside the range is unreadable. A drag or a key press is one step of Undo, however
-long the key is held. It joins the design when it ends, and is dropped if its touch is cancelled, as a
-stroke is.
+long the key is held. It joins the design when it ends, and is dropped if its touch is cancelled, as
+a stroke is.
 
 - Proved (bench.stet): at any depth, a design has the same grooves, the same list of flaws, and the
   same repair.
