@@ -1,17 +1,41 @@
 // What the page tests do at the bench. Points are in cells from the center, as on the mold.
-import test_tabs { BrowserTab, TestColor, becomes_true, css, open_blank_tab, wait }
+import json
+import test_tabs { BrowserTab, TestColor, TestFile, css, open_blank_tab, wait }
 import ./carver { cells_of }
+import ./design { Design }
 import ./grid { Grid, side }
 
 pub type Point = (F64, F64)
 
-// Opens the page with nothing drawn.
-pub fn open_empty() -> BrowserTab {
+// This is how a design with nothing drawn is saved.
+pub const blank_design = `{}`
+
+pub fn open_empty() -> BrowserTab { open_with_saved(blank_design) }
+
+pub fn open_with_saved(design: Str) -> BrowserTab {
   tab = open_blank_tab()
-  tab.store(:local, "design", `{}`)
+  tab.store(:local, "design", design)
   tab.visit("/")
   tab
 }
+
+// With no saved design, the page shows its sample. With no size, the screen is a desktop's.
+pub fn open_touch_screen(design: Str? = none, size: (Int, Int)? = none) -> BrowserTab {
+  tab = open_blank_tab()
+  tab.add_touch_screen()
+  if size is some((width, height)) { tab.resize(width, height) }
+  if design is some(text) { tab.store(:local, "design", text) }
+  tab.visit("/")
+  settle()
+  tab
+}
+
+pub fn saved_text(tab: BrowserTab) -> Text {
+  settle()
+  tab.stored(:local, "design") else panic("a design is saved")
+}
+
+pub fn saved_design(tab: BrowserTab) -> Design { json.decode<Design>(saved_text(tab)) }
 
 // Gives the worker time to catch up.
 pub fn settle() { wait(50ms) }
@@ -55,14 +79,29 @@ pub fn mold_color(tab: BrowserTab, point: Point) -> TestColor {
   tab.color_at(css("#mold"), (point.0 + 334.0) * scale, (point.1 + 334.0) * scale)
 }
 
-pub fn save(tab: BrowserTab, button: Str) -> List<u8> {
-  count = tab.downloads().size
-  tab.click(button)
-  if not becomes_true(10s, () => tab.downloads().size > count) { panic("no file was saved") }
-  tab.downloads()[count].body
+// Gives the page 10 seconds to finish its files, and fails unless it has saved just this many.
+// Chromium encodes a picture in real time, which the page's clock doesn't wait for. Each look at
+// the screen lets a little of that pass.
+pub fn saved_files(tab: BrowserTab, count: Int) -> List<TestFile> {
+  looks = 3000
+  for _ in 0..looks {
+    if not tab.screen().contains("Making the") and tab.downloads().size >= count { break }
+    wait(10s / looks)
+  }
+
+  files = tab.downloads()
+  if files.size != count { panic("{files.size} files were saved, and not {count}") }
+  files
 }
 
-pub fn template(tab: BrowserTab) -> Text { save(tab, "Save the template").utf8_lossy() }
+// Presses a button, and returns its file. A key can press it while a finger is busy elsewhere.
+pub fn save_file(tab: BrowserTab, button: Str, by_key: Bool = false) -> TestFile {
+  count = tab.downloads().size
+  if by_key { tab.press_in(button, "enter") } else { tab.click(button) }
+  saved_files(tab, count + 1)[count]
+}
+
+pub fn template(tab: BrowserTab) -> Text { save_file(tab, "Save the template").text() }
 
 // The template's grooves, turned back to the way that they were drawn.
 pub fn grooves(tab: BrowserTab) -> Grid<Bool> {

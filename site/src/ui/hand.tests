@@ -2,15 +2,11 @@ import json
 import math { tau }
 import random
 import test_tabs { BrowserTab }
-import ../baker { draw, is_inked, open_empty }
+import ../baker { draw, is_inked, open_empty, saved_design }
 import ../blank { Zone }
 import ../design { Design }
 
 with test_tabs
-
-fn saved(tab: BrowserTab) -> Design {
-  json.decode<Design>(tab.stored(:local, "design") else panic("a design is saved"))
-}
 
 // Whether each of the 12 sections is inked in its middle, at this distance from the center.
 fn inked_around(tab: BrowserTab, radius: F64) -> List<Bool> {
@@ -24,7 +20,7 @@ test "a ray that's drawn outward from the ring's inner half is cut in the border
   set_time_limit(2m)
   tab = open_empty()
   draw(tab, [(0.0, -137.0), (0.0, -230.0)])
-  expect inked_around(tab, 200.0).all(it => it) and saved(tab).emblem.is_empty()
+  expect inked_around(tab, 200.0).all(it => it) and saved_design(tab).emblem.is_empty()
 }
 
 test "a line that's drawn inward from the ring's outer half is cut in the emblem" {
@@ -32,14 +28,14 @@ test "a line that's drawn inward from the ring's outer half is cut in the emblem
   tab = open_empty()
   draw(tab, [(0.0, -143.0), (0.0, -40.0)])
   expect inked_around(tab, 80.0) == [true] + List.filled(11, false)
-  expect saved(tab).border.is_empty()
+  expect saved_design(tab).border.is_empty()
 }
 
 // Draws a stroke on a blank mold, and returns the zones that it was added to.
 fn zones_of(tab: BrowserTab, points: [Vector]) -> List<Zone> {
   tab.click("Blank mold")
   draw(tab, points.map(it => (it.x, it.y)))
-  Zone.all.filter(zone => not saved(tab).steps_in(zone).is_empty())
+  Zone.all.filter(zone => not saved_design(tab).steps_in(zone).is_empty())
 }
 
 // The ring runs from 133 to 147 cells from the center.

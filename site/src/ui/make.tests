@@ -1,5 +1,5 @@
 import test_tabs { BrowserTab, css, open_blank_tab, open_tab }
-import ../baker { draw, is_inked, mold_color, open_empty, settle }
+import ../baker { draw, is_inked, mold_color, open_empty, open_touch_screen, settle }
 
 with test_tabs
 
@@ -120,11 +120,7 @@ test "the measures follow every change" {
 
 test "on a phone, a finger's drag is one step, and a flawed file's warning fits" {
   set_time_limit(2m)
-  tab = open_blank_tab()
-  tab.add_touch_screen()
-  tab.resize(360, 740)
-  tab.visit("/")
-  settle()
+  tab = open_touch_screen(size: (360, 740))
   tab.press_in("Save the template", "enter")
   settle()
   warning = tab.bounding_box(css(".saving .warning"))

@@ -1,6 +1,6 @@
 import random
 import test_tabs { BrowserTab, TestColor, css, open_tab, wait }
-import ../baker { Point, draw, open_empty, settle }
+import ../baker { Point, draw, open_empty, save_file, settle }
 
 with test_tabs
 
@@ -135,16 +135,6 @@ test "with reduced motion, the cake is there at once" {
   expect is_golden(top_color(tab, (0.0, 0.0)))
 }
 
-// Chromium encodes a picture in real time, which the page's clock doesn't wait for. Each look at
-// the screen lets a little of that pass.
-fn wait_for_downloads(tab: BrowserTab, count: Int) {
-  for _ in 0..3000 {
-    wait(1s)
-    if tab.downloads().size >= count { return }
-    _ = tab.screen()
-  }
-}
-
 test "the saved picture has the greeting, and can't be saved before the cake is out" {
   set_time_limit(2m)
   tab = open_empty()
@@ -152,13 +142,12 @@ test "the saved picture has the greeting, and can't be saved before the cake is 
   tab.double_click("Knock out a cake")
   expect tab.is_disabled("Save the picture")
   wait(4s)
-  for index, words in ["For Grandma", "", "For Grandma"] {
+  pictures = ["For Grandma", "", "For Grandma"].map(words => {
     tab.type("Greeting", words)
-    tab.click("Save the picture")
-    wait_for_downloads(tab, index + 1)
-  }
+    save_file(tab, "Save the picture")
+  })
 
-  [first, plain, again] = tab.downloads() else panic("three pictures were saved")
+  [first, plain, again] = pictures else panic("three pictures were saved")
   expect first.name == "mooncake.png" and first.body[1..].starts_with("PNG")
   expect first.body != plain.body and first.body == again.body
 }
@@ -198,12 +187,7 @@ fn paste_greeting(tab: BrowserTab, words: Str) {
   tab.paste("Greeting", words)
 }
 
-fn saved_picture(tab: BrowserTab) -> List<u8> {
-  count = tab.downloads().size
-  tab.click("Save the picture")
-  wait_for_downloads(tab, count + 1)
-  tab.downloads()[count].body
-}
+fn saved_picture(tab: BrowserTab) -> List<u8> { save_file(tab, "Save the picture").body }
 
 test "the page says when a greeting has more than 48 characters, and all 48 are in the picture" {
   set_time_limit(3m)

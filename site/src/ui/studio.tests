@@ -1,6 +1,8 @@
 import random
 import test_tabs { BrowserTab, css, open_blank_tab, open_tab, wait }
-import ../baker { draw, is_inked, open_empty, settle, start_stroke }
+import ../baker {
+  blank_design, draw, is_inked, open_empty, open_with_saved, saved_text, settle, start_stroke,
+}
 
 with test_tabs
 
@@ -92,27 +94,22 @@ const changes = [
   "More repeats",
 ]
 
-fn saved_design(tab: BrowserTab) -> Text {
-  settle()
-  tab.stored(:local, "design") else panic("a design is saved")
-}
-
 test "Undo goes back through every design that a tab has shown, whichever tab made it" {
   set_time_limit(3m)
   var rng = random.new(each(0..3))
   first = open_empty()
   first.click("Lotus")
   second = open_tab("/")
-  var shown: List<Text> = [saved_design(first)]
+  var shown: List<Text> = [saved_text(first)]
   for _ in 0..8 {
     change = changes[rng.below(changes.size)]
     if rng.below(2) == 0 { first.click(change) } else { second.click(change) }
-    if saved_design(first) != shown.last() { shown.push(saved_design(first)) }
+    if saved_text(first) != shown.last() { shown.push(saved_text(first)) }
   }
 
   second.close()
   for design in reverse shown {
-    is_back = saved_design(first) == design
+    is_back = saved_text(first) == design
     expect is_back
     first.press("ctrl+z")
   }
@@ -133,13 +130,6 @@ test "the border is laid out afresh for each number of repeats, from 4 to 16" {
 const unreadable = "Your saved design couldn’t be read, so this is the sample."
 const lotus_petal = (0.0, -205.0)
 
-fn open_with_saved(text: Str) -> BrowserTab {
-  tab = open_blank_tab()
-  tab.store(:local, "design", text)
-  tab.visit("/")
-  tab
-}
-
 test "the page says that a saved design couldn't be read, and says nothing on a first visit" {
   set_time_limit(2m)
   tab = open_with_saved(`{"repeats": 99}`)
@@ -152,7 +142,7 @@ test "whatever can't be read is reported and kept, even if another tab saved it"
   set_time_limit(3m)
   text = each("", "null", `{"repeats":12,"emb`, `{"repeats":7.5}`, `{"emblem":[{"stamp":[]}]}`)
   is_from_another_tab = each(false, true)
-  tab = open_with_saved(if is_from_another_tab { `{}` } else { text })
+  tab = open_with_saved(if is_from_another_tab { blank_design } else { text })
   if is_from_another_tab {
     expect not tab.is_visible(unreadable)
     tab.store(:local, "design", text)

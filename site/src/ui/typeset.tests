@@ -1,7 +1,7 @@
 import json
 import random
 import test_tabs { BrowserTab, wait }
-import ../baker { is_inked, open_empty }
+import ../baker { is_inked, open_empty, saved_design }
 import ../design { Design }
 import ../grid { center_of, side }
 import ../lettering
@@ -12,17 +12,13 @@ with test_tabs
 // Returns the cells that are cut, from the top down.
 fn carve(tab: BrowserTab, text: Str) -> List<Run> {
   submit(tab, text)
-  [:lettering(cut)] = saved(tab).emblem else panic("the emblem is just the lettering")
+  [:lettering(cut)] = saved_design(tab).emblem else panic("the emblem is just the lettering")
   cut
 }
 
 fn submit(tab: BrowserTab, text: Str) {
   tab.type("Lettering", text)
   tab.click("Carve it")
-}
-
-fn saved(tab: BrowserTab) -> Design {
-  json.decode<Design>(tab.stored(:local, "design") else panic("a design is saved"))
 }
 
 // How many cells the middle of this ink is from the middle of the mold, from side to side.
@@ -100,7 +96,7 @@ test "a word that's too long is refused, and leaves the design, Undo and its tex
   expect tab.is_visible(too_small) and tab.value("Lettering") == "Congratulations"
   expect is_inked(tab, (-88.0, 50.0))
   tab.click("Undo")
-  expect saved(tab) == Design {} and tab.is_disabled("Undo")
+  expect saved_design(tab) == Design {} and tab.is_disabled("Undo")
 }
 
 test "a name that's refused at 2.2 mm is carved at 1.4 mm, and stays when the limit goes up" {
@@ -112,7 +108,7 @@ test "a name that's refused at 2.2 mm is carved at 1.4 mm, and stays when the li
   tab.type("Narrowest part allowed", "7")
   ink = carve(tab, "Grandma")
   tab.type("Narrowest part allowed", "11")
-  is_kept = saved(tab).emblem == [:lettering(ink)]
+  is_kept = saved_design(tab).emblem == [:lettering(ink)]
   expect is_kept
 }
 
@@ -128,7 +124,11 @@ test "a word is carved just when its H is five times the limit tall, to within a
     tab.click("Clear the emblem")
     tab.type("Narrowest part allowed", "{limit}")
     submit(tab, word)
-    expect if saved(tab).emblem.is_empty() { height <= 5 * limit } else { height >= 5 * limit - 1 }
+    expect if saved_design(tab).emblem.is_empty() {
+      height <= 5 * limit
+    } else {
+      height >= 5 * limit - 1
+    }
   }
 }
 
@@ -139,11 +139,11 @@ test "a long wish stays in its box, and is refused or carved to its last letter"
   tab = open_empty()
   submit(tab, wish)
   expect tab.is_visible(too_small) and tab.value("Lettering") == wish
-  expect saved(tab).emblem.is_empty() and tab.is_disabled("Undo")
+  expect saved_design(tab).emblem.is_empty() and tab.is_disabled("Undo")
 
   tab.type("Narrowest part allowed", "5")
   tab.click("Carve it")
-  carved = saved(tab)
+  carved = saved_design(tab)
   [:lettering(ink)] = carved.emblem else panic("the emblem is just the lettering")
 
   // The last of four lines ends in an l, which is as tall as its F, and an a isn't.
@@ -157,7 +157,7 @@ test "a long wish stays in its box, and is refused or carved to its last letter"
   tab.type("Lettering", "")
   tab.paste("Lettering", pasted)
   tab.click("Carve it")
-  is_all_kept = tab.value("Lettering") == pasted and saved(tab) == carved
+  is_all_kept = tab.value("Lettering") == pasted and saved_design(tab) == carved
   expect tab.is_visible(too_small) and is_all_kept
 }
 
@@ -175,7 +175,7 @@ test "words of any length stay in their box, and are refused unless their last l
     tab.press(last)
     tab.click("Carve it")
     expect tab.value("Lettering") == start + last
-    saved(tab).emblem
+    saved_design(tab).emblem
   })
 
   is_last_letter_carved = emblems[0] != emblems[1]

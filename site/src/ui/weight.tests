@@ -1,7 +1,8 @@
 // Bolder and Finer. A millimeter is 5 cells.
 import test_tabs { BrowserTab, css, open_blank_tab, open_tab }
 import ../baker {
-  Point, draw, grooves, is_inked, mold_color, open_empty, save, settle, start_stroke, template,
+  Point, draw, grooves, is_inked, mold_color, open_empty, open_touch_screen, save_file, settle,
+  start_stroke, template,
 }
 import ../grid { Grid, center_of, side }
 import ../miller { height_at, read_stl }
@@ -167,7 +168,7 @@ test "lettering keeps its weight and its repair, while a dot beside it grows" {
 
 // Saves the model, and returns its lowest point across x = -10, from y = 7 to y = 13.
 fn lowest_point(tab: BrowserTab) -> F64 {
-  facets = read_stl(save(tab, "Save the model")).filter(it => it.a.x.is_near(-10.0, 0.5))
+  facets = read_stl(save_file(tab, "Save the model").body).filter(it => it.a.x.is_near(-10.0, 0.5))
   across = List.filled_by(61, step => height_at(facets, -10.0, 7.0 + F64(step) / 10.0))
   across.min() else panic("there are 61")
 }
@@ -262,10 +263,7 @@ test "the keys go on working when a press disables its own button" {
 
 test "on a phone, each button is big enough for a finger, and fits" {
   set_time_limit(2m)
-  tab = open_blank_tab()
-  tab.add_touch_screen()
-  tab.resize(320, 640)
-  tab.visit("/")
+  tab = open_touch_screen(size: (320, 640))
   for button in [bolder, finer, border_bolder, border_finer] {
     box = tab.bounding_box(button)
     expect min(box.width, box.height) >= 44.0 and box.x >= 0.0 and box.x + box.width <= 320.0

@@ -1,17 +1,12 @@
 import random
 import test_tabs { BrowserTab, TestFile, becomes_true, css, open_blank_tab, open_tab }
-import ../baker { draw, open_empty, settle }
+import ../baker {
+  blank_design, draw, open_empty, open_touch_screen, save_file, saved_files, settle,
+}
 import ../carver { cells_of, words_of }
 import ../miller { bounds, height_at, is_closed, read_stl, volume_in_ml }
 
 with test_tabs
-
-fn saved_files(tab: BrowserTab, count: Int) -> List<TestFile> {
-  _ = becomes_true(10s, () => tab.texts(css(".saving p")).all(it => not it.starts_with("Making")))
-  files = tab.downloads()
-  if files.size != count { panic("{files.size} files were saved, and not {count}") }
-  files
-}
 
 fn warnings(tab: BrowserTab) -> List<Text> { tab.texts(css(".saving .warning")) }
 
@@ -26,7 +21,7 @@ test "the page says that it's making the model, and saving changes neither the d
   facets = read_stl(file.body)
   expect is_closed(facets) and volume_in_ml(facets).is_near(384.5, 0.5)
   expect not tab.is_visible("Making the model…") and warnings(tab) == []
-  expect tab.is_disabled("Undo") and tab.stored(:local, "design") == `{}`
+  expect tab.is_disabled("Undo") and tab.stored(:local, "design") == blank_design
 }
 
 test "a flawed mold's files say so, until it's repaired" {
@@ -103,16 +98,6 @@ test "a double click saves one file, and a later press saves it again" {
   expect is_same
 }
 
-fn open_touch_screen() -> BrowserTab {
-  tab = open_blank_tab()
-  tab.add_touch_screen()
-  tab.store(:local, "design", `{}`)
-  tab.visit("/")
-  settle()
-  tab.focus("Save the template")
-  tab
-}
-
 // Leaves the finger on the slider.
 fn drag_depth_to(tab: BrowserTab, depth: Int) {
   box = tab.bounding_box("Depth")
@@ -130,24 +115,19 @@ fn shown(tab: BrowserTab) -> (Text, Text) {
   (figures[1], figures[3])
 }
 
-fn save_by_key(tab: BrowserTab, button: Str) -> TestFile {
-  count = tab.downloads().size
-  tab.press_in(button, "enter")
-  saved_files(tab, count + 1)[count]
-}
-
 fn template_gives(tab: BrowserTab, figures: (Text, Text)) -> Bool {
-  caption = words_of(save_by_key(tab, "Save the template").text()).join(" ")
+  caption = words_of(save_file(tab, "Save the template", by_key: true).text()).join(" ")
   caption.contains("hollow is {figures.0} deep") and caption.contains("about {figures.1}:")
 }
 
 fn block_thickness(tab: BrowserTab) -> F64 {
-  bounds(read_stl(save_by_key(tab, "Save the model").body)).1.z
+  bounds(read_stl(save_file(tab, "Save the model", by_key: true).body)).1.z
 }
 
 test "a cancelled drag of Depth is dropped, and the next one is one step" {
   set_time_limit(3m)
-  tab = open_touch_screen()
+  tab = open_touch_screen(design: blank_design)
+  tab.focus("Save the template")
   drag_depth_to(tab, 34)
   expect shown(tab) == ("34 mm", "411 g")
   tab.cancel_touch()
@@ -170,7 +150,8 @@ test "a file has the depth that the page shows, whatever has become of a drag" {
   var rng = random.new(each(0, 1))
   var endings = copy Ending.all
   rng.shuffle(edit endings)
-  tab = open_touch_screen()
+  tab = open_touch_screen(design: blank_design)
+  tab.focus("Save the template")
   for ending in endings {
     drag_depth_to(tab, 16 + rng.below(21))
     match ending {
