@@ -3,7 +3,7 @@ import json
 import test_tabs { BrowserTab, TestColor, TestFile, css, open_blank_tab, wait }
 import ./carver { cells_of }
 import ./design { Design }
-import ./grid { Grid, side }
+import ./grid { Grid, cells_per_mm, side }
 
 pub type Point = (F64, F64)
 
@@ -77,6 +77,23 @@ pub fn mold_color(tab: BrowserTab, point: Point) -> TestColor {
   settle()
   scale = tab.bounding_box(css("#mold")).width / 668.0
   tab.color_at(css("#mold"), (point.0 + 334.0) * scale, (point.1 + 334.0) * scale)
+}
+
+pub fn choose_limit(tab: BrowserTab, mm: F64) {
+  tab.type("Narrowest part allowed", "{(mm * F64(cells_per_mm)).round()}")
+}
+
+pub fn carve_lettering(tab: BrowserTab, text: Str) {
+  tab.type("Lettering", text)
+  tab.click("Carve it")
+}
+
+pub const sound = "The mold is sound"
+
+// What Check says: either `sound`, or a sentence for each kind of flaw that it lists.
+pub fn verdict(tab: BrowserTab) -> Text {
+  settle()
+  tab.texts(css(".check strong, .check li small")).join(" ")
 }
 
 // Gives the page 10 seconds to finish its files, and fails unless it has saved just this many.

@@ -1,7 +1,10 @@
 import json
 import math { tau }
 import test_tabs { BrowserTab, TestColor, css, wait }
-import ../baker { Point, draw, is_inked, mold_color, open_empty, paper_color, settle, start_stroke }
+import ../baker {
+  Point, carve_lettering, choose_limit, draw, is_inked, mold_color, open_empty, paper_color, settle,
+  sound, start_stroke, verdict,
+}
 import ../design { Design }
 import ../mark { Mark, Nib, Tool, Width }
 import ../runs { Run }
@@ -26,19 +29,13 @@ fn open_flawed() -> BrowserTab {
   tab
 }
 
-fn findings(tab: BrowserTab) -> Text {
-  settle()
-  tab.texts(css(".check li strong, .check li small")).join(" ")
-}
-
 test "flaws are counted, and marked on the paper and on the mold" {
   tab = open_flawed()
-  expect findings(tab)
+  expect verdict(tab)
     == "1 sliver in the emblem would chip 1 fine groove in the emblem would clog "
       + "12 fine grooves in the border would clog"
   expect paper_color(tab, (40.0, 0.0)) == red and mold_color(tab, (-40.0, 0.0)) == red
   expect paper_color(tab, (-80.0, 0.0)) == blue and mold_color(tab, (80.0, 0.0)) == blue
-  expect not tab.is_visible("The mold is sound")
 }
 
 test "each repair mends just what it names" {
@@ -46,19 +43,19 @@ test "each repair mends just what it names" {
   settle()
   tab.click("Fill in the border’s fine grooves")
   tab.click("Cut away the emblem’s slivers")
-  expect findings(tab) == "1 fine groove in the emblem would clog"
+  expect verdict(tab) == "1 fine groove in the emblem would clog"
   expect is_inked(tab, (40.0, 0.0))
   expect paper_color(tab, (0.0, -200.0)) == paper_color(tab, (0.0, 100.0))
 }
 
 test "Repair all is one step to undo, even if it's pressed twice" {
   tab = open_flawed()
-  before = findings(tab)
+  before = verdict(tab)
   tab.double_click("Repair all")
-  expect findings(tab) == "" and tab.is_visible("The mold is sound")
+  expect verdict(tab) == sound
   expect is_inked(tab, (28.0, 0.0))
   tab.click("Undo")
-  expect findings(tab) == before
+  expect verdict(tab) == before
 }
 
 test "a repair spares a line that's as wide as the chosen limit" {
@@ -66,12 +63,12 @@ test "a repair spares a line that's as wide as the chosen limit" {
   tab.type("Width", "5")
   draw(tab, [(-40.0, -40.0), (-40.0, 40.0)])
   expect paper_color(tab, (-40.0, 0.0)) == blue
-  tab.type("Narrowest part allowed", "5")
+  choose_limit(tab, 1.0)
   expect is_inked(tab, (-40.0, 0.0))
   expect tab.is_visible("Repairs touch only parts narrower than 1.0 mm.")
   tab.click("Repair all")
   tab.reload()
-  expect findings(tab) == "" and is_inked(tab, (-40.0, 0.0))
+  expect verdict(tab) == sound and is_inked(tab, (-40.0, 0.0))
   expect tab.texts(css("#limit-shown")) == ["1.0 mm"]
 }
 
@@ -80,11 +77,11 @@ test "a repair spares the lotus's dots, which are as wide as the chosen limit" {
   tab = open_empty()
   tab.click("Lotus")
   for _ in 0..5 { tab.click("Fewer repeats") }
-  tab.type("Narrowest part allowed", "11")
+  choose_limit(tab, 2.2)
   settle()
   tab.click("Repair all")
   dots = List.filled_by(7, section => Vector.polar(tau * (F64(section) + 0.5) / 7.0, 162.0))
-  expect is_sound(tab) and dots.all(it => is_inked(tab, (it.x, it.y)))
+  expect verdict(tab) == sound and dots.all(it => is_inked(tab, (it.x, it.y)))
 }
 
 test "a repaired border is checked again when its repeats change" {
@@ -92,7 +89,7 @@ test "a repaired border is checked again when its repeats change" {
   settle()
   tab.click("Repair all")
   tab.click("Fewer repeats")
-  expect findings(tab) == "11 fine grooves in the border would clog"
+  expect verdict(tab) == "11 fine grooves in the border would clog"
   expect tab.is_visible("The border was carved afresh, without its repairs.")
 }
 
@@ -100,10 +97,10 @@ test "a tangle that can't all be repaired isn't called sound" {
   set_time_limit(2m)
   tab = open_empty()
   tab.store(:local, "design", json.encode(scribble(114)))
-  tab.type("Narrowest part allowed", "9")
+  choose_limit(tab, 1.8)
   settle()
   tab.click("Repair all")
-  expect findings(tab) != ""
+  expect verdict(tab).contains(" would ")
   expect tab.is_visible("A few spots couldn’t be repaired. Draw over them, or erase them.")
 }
 
@@ -120,19 +117,17 @@ fn end_to_end(left: F64, right: F64) -> List<List<Point>> {
   [[(-60.0, 0.5), (left, 0.5)], [(right, 0.5), (60.0, 0.5)]]
 }
 
-const limits = ["5", "7", "9", "11"]
-
-fn is_sound(tab: BrowserTab) -> Bool { findings(tab) == "" and tab.is_visible("The mold is sound") }
+const limits = [1.0, 1.4, 1.8, 2.2]
 
 test "the wall between two lines that don't quite meet is a sliver, and is cut away" {
   set_time_limit(2m)
   tab = open_drawn(11, end_to_end(-5.5, 6.5))
   for limit in limits {
-    tab.type("Narrowest part allowed", limit)
-    expect findings(tab) == "1 sliver in the emblem would chip"
+    choose_limit(tab, limit)
+    expect verdict(tab) == "1 sliver in the emblem would chip"
     expect paper_color(tab, (0.5, 0.5)) == red
     tab.click("Repair all")
-    expect is_sound(tab)
+    expect verdict(tab) == sound
     expect [-63.5, -5.5, 0.5, 6.5, 63.5].all(x => is_inked(tab, (x, 0.5)))
     expect not is_inked(tab, (-67.5, 0.5)) and not is_inked(tab, (67.5, 0.5))
     tab.click("Undo")
@@ -142,21 +137,21 @@ test "the wall between two lines that don't quite meet is a sliver, and is cut a
 test "a stricter limit doesn't hide a wall" {
   tab = open_drawn(15, end_to_end(-7.5, 8.5))
   for limit in limits {
-    tab.type("Narrowest part allowed", limit)
-    expect findings(tab) == "1 sliver in the emblem would chip"
+    choose_limit(tab, limit)
+    expect verdict(tab) == "1 sliver in the emblem would chip"
   }
 }
 
 test "a row of beads has a sliver between each two" {
   beads = List.filled_by(9, index => (-47.5 + 12.0 * F64(index), 50.5))
   tab = open_drawn(11, beads.map(it => List.filled(1, it)))
-  expect findings(tab) == "8 slivers in the emblem would chip"
+  expect verdict(tab) == "8 slivers in the emblem would chip"
   tab.click("Knock on the mold")
   settle()
   expect tab.has_text(css("p.warning"), "still has 8 weak spots,")
   tab.press("escape")
   tab.click("Repair all")
-  expect is_sound(tab) and beads.all(it => is_inked(tab, it))
+  expect verdict(tab) == sound and beads.all(it => is_inked(tab, it))
 }
 
 test "a dashed border has a sliver in every section, and its dashes are joined in each" {
@@ -164,10 +159,10 @@ test "a dashed border has a sliver in every section, and its dashes are joined i
   tab = open_drawn(11, [[(0.5, -170.5), (0.5, -200.5)], [(0.5, -213.5), (0.5, -235.5)]])
   gaps = List.filled_by(12, section => Vector.polar(tau * F64(section) / 12.0, 207.0))
   for limit in limits {
-    tab.type("Narrowest part allowed", limit)
-    expect findings(tab) == "12 slivers in the border would chip"
+    choose_limit(tab, limit)
+    expect verdict(tab) == "12 slivers in the border would chip"
     tab.click("Repair all")
-    expect is_sound(tab) and gaps.all(it => is_inked(tab, (it.x, it.y)))
+    expect verdict(tab) == sound and gaps.all(it => is_inked(tab, (it.x, it.y)))
     tab.click("Undo")
   }
 }
@@ -176,7 +171,7 @@ test "a square that doesn't close has a sliver in its gap, and none at its corne
   stops = [(6.5, -49.5), (50.5, -49.5), (50.5, 50.5), (-49.5, 50.5), (-49.5, -49.5), (-6.5, -49.5)]
   tab = open_empty()
   for index in 0..5 { draw(tab, stops[index..index + 2]) }
-  expect findings(tab) == "1 sliver in the emblem would chip"
+  expect verdict(tab) == "1 sliver in the emblem would chip"
   expect paper_color(tab, (0.5, -49.5)) == red
 }
 
@@ -186,16 +181,16 @@ test "a thick wall, a short waist and a cross are sound" {
   (width, strokes) = each((11, end_to_end(-11.5, 11.5)), (11, end_to_end(-4.5, 5.5)), (15, cross))
   tab = open_drawn(width, strokes)
   for limit in limits {
-    tab.type("Narrowest part allowed", limit)
-    expect is_sound(tab)
+    choose_limit(tab, limit)
+    expect verdict(tab) == sound
   }
 }
 
-// What's listed at each limit, from the lowest up.
-fn findings_by_limit(tab: BrowserTab) -> List<Text> {
+// What Check says at each limit, from the lowest up.
+fn verdicts_by_limit(tab: BrowserTab) -> List<Text> {
   limits.map(limit => {
-    tab.type("Narrowest part allowed", limit)
-    findings(tab)
+    choose_limit(tab, limit)
+    verdict(tab)
   })
 }
 
@@ -206,12 +201,12 @@ test "a stricter limit doesn't hide a spur, and its repair keeps the wide line" 
   tab = open_drawn(19, [[(-40.0, 0.5), (40.0, 0.5)]])
   tab.type("Width", "3")
   draw(tab, [(0.5, 0.5), (0.5, -17.5)])
-  expect findings_by_limit(tab) == List<Text>.filled(4, one_fine_groove)
+  expect verdicts_by_limit(tab) == List<Text>.filled(4, one_fine_groove)
   expect paper_color(tab, (0.5, -14.5)) == blue
   tab.click("Repair all")
   expect paper_color(tab, (0.5, -14.5)) == paper_color(tab, (0.5, 100.0))
   expect [(-40.0, 0.5), (0.5, -7.5), (0.5, 8.5), (40.0, 0.5)].all(it => is_inked(tab, it))
-  expect findings_by_limit(tab) == ["", "", "", ""] and is_sound(tab)
+  expect verdicts_by_limit(tab) == List<Text>.filled(4, sound)
 }
 
 test "a fine link between two wide lines is a flaw at every limit" {
@@ -220,18 +215,18 @@ test "a fine link between two wide lines is a flaw at every limit" {
   tab.type("Width", "3")
   draw(tab, [(0.5, -13.5), (0.5, 13.5)])
   with_slivers = "2 slivers in the emblem would chip {one_fine_groove}"
-  expect findings_by_limit(tab) == [one_fine_groove, one_fine_groove, with_slivers, with_slivers]
+  expect verdicts_by_limit(tab) == [one_fine_groove, one_fine_groove, with_slivers, with_slivers]
 }
 
 test "an emblem that's repaired at the highest limit is sound at every limit" {
   set_time_limit(2m)
   tab = open_empty()
   tab.click("Mid-Autumn")
-  tab.type("Narrowest part allowed", "11")
+  choose_limit(tab, 2.2)
   settle()
   tab.click("Repair all")
-  expect is_sound(tab)
-  expect findings_by_limit(tab) == ["", "", "", ""]
+  expect verdict(tab) == sound
+  expect verdicts_by_limit(tab) == List<Text>.filled(4, sound)
 }
 
 test "the flaws that are shown end up as the latest design's, however quickly it changes" {
@@ -247,7 +242,7 @@ test "the flaws that are shown end up as the latest design's, however quickly it
   tab.press("ctrl+z")
   wait(pause)
   start_stroke(tab, [(40.0, -40.0), (40.0, 40.0)])
-  expect findings(tab) == "2 fine grooves in the emblem would clog"
+  expect verdict(tab) == "2 fine grooves in the emblem would clog"
   expect paper_color(tab, (-40.0, 0.0)) == blue
   expect paper_color(tab, (0.0, 0.0)) == paper_color(tab, (0.0, 100.0))
   expect paper_color(tab, (40.0, 0.0)).r < 100 and paper_color(tab, (40.0, 0.0)) != blue
@@ -261,26 +256,21 @@ fn advice(tab: BrowserTab) -> Text {
 const about_letters =
   "A repair may take pieces out of the letters. Use fewer letters, or lower the limit."
 
-fn carve(tab: BrowserTab, name: Str) {
-  tab.type("Lettering", name)
-  tab.click("Carve it")
-}
-
 test "Check warns about a name's fine grooves, and names Bolder only for a line's" {
   set_time_limit(3m)
   tab = open_empty()
-  tab.type("Narrowest part allowed", "11")
-  carve(tab, "Emma")
+  choose_limit(tab, 2.2)
+  carve_lettering(tab, "Emma")
   in_emma = "1 sliver in the emblem would chip 17 fine grooves in the emblem would clog"
-  expect findings(tab) == in_emma
+  expect verdict(tab) == in_emma
   expect not advice(tab).contains("Bolder") and advice(tab).contains(about_letters)
 
   tab.type("Width", "3")
   draw(tab, [(-20.0, -200.0), (20.0, -200.0)])
-  expect findings(tab) == "{in_emma} 12 fine grooves in the border would clog"
+  expect verdict(tab) == "{in_emma} 12 fine grooves in the border would clog"
   expect advice(tab).contains("Bolder") and advice(tab).contains(about_letters)
 
-  tab.type("Narrowest part allowed", "7")
+  choose_limit(tab, 1.4)
   expect advice(tab).contains("Bolder") and not advice(tab).contains("letter")
 }
 
@@ -319,7 +309,7 @@ test "Check names Bolder just when it could help, and warns just when letters co
       in_border.add_to(edit design, -200.0)
       tab.store(:local, "design", json.encode(design))
 
-      clogged = ["emblem", "border"].filter(it => findings(tab).contains("{it} would clog"))
+      clogged = ["emblem", "border"].filter(it => verdict(tab).contains("{it} would clog"))
       expect clogged.has("border") == (in_border is :hairline | :shaved_line)
       said = advice(tab)
       expect said.contains("Bolder") == clogged.any(it => tab.is_enabled("Make the {it} bolder"))

@@ -1,6 +1,6 @@
 import random
 import test_tabs { BrowserTab, TestColor, css, open_tab, wait }
-import ../baker { Point, draw, open_empty, save_file, settle }
+import ../baker { Point, choose_limit, draw, open_empty, save_file, settle }
 
 with test_tabs
 
@@ -87,8 +87,8 @@ test "the warning is about the cake on the plate, whatever happens at the bench"
   draw(tab, [(-40.0, 0.0), (40.0, 0.0)])
   knock_out(tab)
   other = open_tab("/")
-  for limit in ["5", "11"] {
-    other.type("Narrowest part allowed", limit)
+  for limit in [1.0, 2.2] {
+    choose_limit(other, limit)
     expect is_warned_of(tab, count)
   }
 

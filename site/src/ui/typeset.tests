@@ -1,24 +1,19 @@
 import json
 import random
 import test_tabs { BrowserTab, wait }
-import ../baker { is_inked, open_empty, saved_design }
+import ../baker { carve_lettering, choose_limit, is_inked, open_empty, saved_design }
 import ../design { Design }
-import ../grid { center_of, side }
+import ../grid { cells_per_mm, center_of, side }
 import ../lettering
 import ../runs { Run }
 
 with test_tabs
 
-// Returns the cells that are cut, from the top down.
-fn carve(tab: BrowserTab, text: Str) -> List<Run> {
-  submit(tab, text)
+// Carves this lettering, and returns the cells that are cut, from the top down.
+fn ink_of(tab: BrowserTab, text: Str) -> List<Run> {
+  carve_lettering(tab, text)
   [:lettering(cut)] = saved_design(tab).emblem else panic("the emblem is just the lettering")
   cut
-}
-
-fn submit(tab: BrowserTab, text: Str) {
-  tab.type("Lettering", text)
-  tab.click("Carve it")
 }
 
 // How many cells the middle of this ink is from the middle of the mold, from side to side.
@@ -32,11 +27,11 @@ fn off_center(ink: [Run]) -> Int {
 fn gap_above(ink: [Run], index: Int) -> Int { ink[index].y - ink[index - 1].y - 1 }
 
 test "an initial stands in the middle of the ring" {
-  expect off_center(carve(open_empty(), "H")) <= 2
+  expect off_center(ink_of(open_empty(), "H")) <= 2
 }
 
 test "the tails of one line don't run into the accents of the next" {
-  ink = carve(open_empty(), "Happy Émile")
+  ink = ink_of(open_empty(), "Happy Émile")
   expect List.filled_by(ink.size - 1, index => gap_above(ink, index + 1)).any(it => it >= 7)
 }
 
@@ -48,7 +43,7 @@ test "each line of any lettering is centered, clear of the others, and inside th
   (tab, line_count) = (open_empty(), each(1, 2, 3))
   var rng = random.new(line_count)
   for _ in 0..10 {
-    ink = carve(tab, List.filled_by(line_count, _ => words[rng.below(words.size)]).join(" "))
+    ink = ink_of(tab, List.filled_by(line_count, _ => words[rng.below(words.size)]).join(" "))
     lines = parted(ink, line_count)
     expect lines.all(line => off_center(line) <= 2)
     expect (ink[0].y + ink[ink.size - 1].y + 1 - side).abs() / 2 <= 2
@@ -82,9 +77,9 @@ fn height_of_h(line: [Run]) -> Int {
 test "a hyphen ends a line, so a wish gets capitals about 8 mm tall" {
   set_time_limit(2m)
   tab = open_empty()
-  ink = carve(tab, "Happy Mid-Autumn")
+  ink = ink_of(tab, "Happy Mid-Autumn")
   expect 37 <= height_of_h(parted(ink, 3)[0]) <= 43
-  is_in_three_lines = ink == carve(tab, "Happy Mid- Autumn")
+  is_in_three_lines = ink == ink_of(tab, "Happy Mid- Autumn")
   expect is_in_three_lines
 }
 
@@ -92,7 +87,7 @@ test "a word that's too long is refused, and leaves the design, Undo and its tex
   set_time_limit(2m)
   tab = open_empty()
   tab.click("Jade rabbit")
-  submit(tab, "Congratulations")
+  carve_lettering(tab, "Congratulations")
   expect tab.is_visible(too_small) and tab.value("Lettering") == "Congratulations"
   expect is_inked(tab, (-88.0, 50.0))
   tab.click("Undo")
@@ -102,12 +97,12 @@ test "a word that's too long is refused, and leaves the design, Undo and its tex
 test "a name that's refused at 2.2 mm is carved at 1.4 mm, and stays when the limit goes up" {
   set_time_limit(2m)
   tab = open_empty()
-  tab.type("Narrowest part allowed", "11")
-  submit(tab, "Grandma")
+  choose_limit(tab, 2.2)
+  carve_lettering(tab, "Grandma")
   expect tab.is_visible(too_small) and tab.is_disabled("Undo")
-  tab.type("Narrowest part allowed", "7")
-  ink = carve(tab, "Grandma")
-  tab.type("Narrowest part allowed", "11")
+  choose_limit(tab, 1.4)
+  ink = ink_of(tab, "Grandma")
+  choose_limit(tab, 2.2)
   is_kept = saved_design(tab).emblem == [:lettering(ink)]
   expect is_kept
 }
@@ -118,17 +113,14 @@ test "a word is carved just when its H is five times the limit tall, to within a
   var rng = random.new(length)
   word = "H" + List.filled_by(length, _ => ["a", "e", "n", "o", "r", "u"][rng.below(6)]).join("")
   tab = open_empty()
-  tab.type("Narrowest part allowed", "5")
-  height = height_of_h(carve(tab, word))
-  for limit in [5, 7, 9, 11] {
+  choose_limit(tab, 1.0)
+  height = F64(height_of_h(ink_of(tab, word)))
+  for limit in [1.0, 1.4, 1.8, 2.2] {
     tab.click("Clear the emblem")
-    tab.type("Narrowest part allowed", "{limit}")
-    submit(tab, word)
-    expect if saved_design(tab).emblem.is_empty() {
-      height <= 5 * limit
-    } else {
-      height >= 5 * limit - 1
-    }
+    choose_limit(tab, limit)
+    carve_lettering(tab, word)
+    least = (5.0 * limit * F64(cells_per_mm)).round()
+    expect if saved_design(tab).emblem.is_empty() { height <= least } else { height >= least - 1.0 }
   }
 }
 
@@ -137,11 +129,11 @@ const wish = "Happy Mid-Autumn Festival"
 test "a long wish stays in its box, and is refused or carved to its last letter" {
   set_time_limit(3m)
   tab = open_empty()
-  submit(tab, wish)
+  carve_lettering(tab, wish)
   expect tab.is_visible(too_small) and tab.value("Lettering") == wish
   expect saved_design(tab).emblem.is_empty() and tab.is_disabled("Undo")
 
-  tab.type("Narrowest part allowed", "5")
+  choose_limit(tab, 1.0)
   tab.click("Carve it")
   carved = saved_design(tab)
   [:lettering(ink)] = carved.emblem else panic("the emblem is just the lettering")
@@ -168,7 +160,7 @@ test "words of any length stay in their box, and are refused unless their last l
   start =
     List.filled_by(count, _ => words[rng.below(words.size)] + ["", " "][rng.below(2)]).join("")
   tab = open_empty()
-  tab.type("Narrowest part allowed", "5")
+  choose_limit(tab, 1.0)
   emblems = ["o", "x"].map(last => {
     tab.type("Lettering", "")
     tab.paste("Lettering", start)
@@ -207,11 +199,11 @@ test "in Hebrew and Arabic, a closing mark or hyphen is at the left of its line"
   set_time_limit(2m)
   tab = open_empty()
   for (text, line) in [("חג שמח!", 1), ("عيد سعيد!", 1), ("בת-שבע", 0)] {
-    expect end_with_mark(parted(carve(tab, text), 2)[line]) == :left
+    expect end_with_mark(parted(ink_of(tab, text), 2)[line]) == :left
   }
 
-  expect end_with_mark(carve(tab, "Mei!")) == :right
-  expect end_with_mark(parted(carve(tab, "Happy Mid-Autumn"), 3)[1]) == :right
+  expect end_with_mark(ink_of(tab, "Mei!")) == :right
+  expect end_with_mark(parted(ink_of(tab, "Happy Mid-Autumn"), 3)[1]) == :right
 }
 
 // Each is a word, and the end where a reader finishes it. Some mix scripts, and some have no
@@ -226,7 +218,7 @@ test "each line runs in the direction of its own first letter, and is centered" 
   (tab, shift) = (open_empty(), each(3, 5))
   for index, first in endings {
     pair = [first, endings[(index + shift) % endings.size]]
-    lines = parted(carve(tab, pair.map(it => "{it.0}.").join(" ")), 2)
+    lines = parted(ink_of(tab, pair.map(it => "{it.0}.").join(" ")), 2)
     expect lines.map(line => end_with_mark(line)) == pair.map(it => it.1)
     expect lines.all(line => off_center(line) <= 2)
   }

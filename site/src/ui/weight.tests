@@ -1,8 +1,8 @@
 // Bolder and Finer. A millimeter is 5 cells.
 import test_tabs { BrowserTab, css, open_blank_tab, open_tab }
 import ../baker {
-  Point, draw, grooves, is_inked, mold_color, open_empty, open_touch_screen, save_file, settle,
-  start_stroke, template,
+  Point, carve_lettering, choose_limit, draw, grooves, is_inked, mold_color, open_empty,
+  open_touch_screen, save_file, settle, sound, start_stroke, template, verdict,
 }
 import ../grid { Grid, center_of, side }
 import ../miller { height_at, read_stl }
@@ -24,13 +24,6 @@ fn draw_at(tab: BrowserTab, width: Int, points: [Point]) {
   tab.type("Width", "{width}")
   draw(tab, points)
 }
-
-fn verdict(tab: BrowserTab) -> Text {
-  settle()
-  tab.texts(css(".check strong")).join(", ")
-}
-
-const sound = "The mold is sound"
 
 // How many cells are cut in this column, within 12 mm of the center's row.
 fn thickness(cut: Grid<Bool>, x: Int) -> Int {
@@ -56,9 +49,10 @@ test "two presses of Bolder make a hairline just what it would be if it were dra
   tab = open_empty()
   expect enabled(tab) == []
   draw_at(tab, 3, level)
-  expect verdict(tab) == "1 fine groove" and enabled(tab) == [bolder]
+  expect verdict(tab) == "1 fine groove in the emblem would clog" and enabled(tab) == [bolder]
   tab.click(bolder)
-  expect verdict(tab) == "1 fine groove" and thickness(grooves(tab), 0) == 5
+  expect verdict(tab) == "1 fine groove in the emblem would clog"
+    and thickness(grooves(tab), 0) == 5
   tab.click(bolder)
   expect verdict(tab) == sound and enabled(tab) == [bolder, finer]
   expect tab.texts(css("#width")) == ["0.6 mm"] and tab.value("Width") == "3"
@@ -80,14 +74,15 @@ test "each press is one step of Undo and of Redo" {
   expect verdict(tab) == sound
   drawn = template(tab)
   tab.double_click(bolder)
-  expect verdict(tab) == "1 sliver" and thickness(grooves(tab), 0) == 2 * 15
+  expect verdict(tab) == "1 sliver in the emblem would chip"
+    and thickness(grooves(tab), 0) == 2 * 15
   tab.click("Undo")
   expect thickness(grooves(tab), 0) == 2 * 13
   tab.click("Undo")
   is_back = template(tab) == drawn
   expect is_back and verdict(tab) == sound
   for _ in 0..2 { tab.click("Redo") }
-  expect verdict(tab) == "1 sliver"
+  expect verdict(tab) == "1 sliver in the emblem would chip"
 }
 
 test "a dot that has reached an end stays there, while another goes on changing" {
@@ -116,12 +111,13 @@ test "the border's Finer thins every copy, spares the rabbit, and is saved and s
   draw(tab, upright)
   before = grooves(tab)
   for _ in 0..3 { tab.click(border_finer) }
-  expect verdict(tab) == "24 fine grooves" and changed_within(147.0, before, grooves(tab)) == 0
+  expect verdict(tab) == "24 fine grooves in the border would clog"
+    and changed_within(147.0, before, grooves(tab)) == 0
   thinned = template(tab)
   tab.reload()
   for other in [tab, second] {
     is_same = template(other) == thinned
-    expect is_same and verdict(other) == "24 fine grooves"
+    expect is_same and verdict(other) == "24 fine grooves in the border would clog"
   }
 
   second.click("Clear the border")
@@ -147,10 +143,9 @@ test "lettering keeps its weight and its repair, while a dot beside it grows" {
   set_time_limit(3m)
   is_repaired = each(false, true)
   tab = open_empty()
-  tab.type("Lettering", "Mei")
-  tab.click("Carve it")
+  carve_lettering(tab, "Mei")
   if is_repaired {
-    tab.type("Narrowest part allowed", "11")
+    choose_limit(tab, 2.2)
     settle()
     tab.click("Repair all")
   }
@@ -186,12 +181,12 @@ test "Bolder reverses Finer on Clouds, and Clouds has its usual weight when it's
   set_time_limit(3m)
   tab = open_empty()
   tab.click("Clouds")
-  tab.type("Narrowest part allowed", "11")
+  choose_limit(tab, 2.2)
   expect verdict(tab) == sound
   first = template(tab)
   for way_back in [border_bolder, "Clouds"] {
     tab.click(border_finer)
-    expect verdict(tab) == "12 fine grooves"
+    expect verdict(tab) == "12 fine grooves in the border would clog"
     tab.click(way_back)
     is_back = template(tab) == first
     expect is_back and verdict(tab) == sound
@@ -234,7 +229,8 @@ test "a press drops its own zone's repairs and says so, and Undo brings them bac
   draw_at(tab, 3, [(0.0, -180.0), (0.0, -220.0)])
   draw(tab, level)
   tab.click(bolder)
-  expect verdict(tab) == "1 fine groove, 12 fine grooves"
+  expect verdict(tab)
+    == "1 fine groove in the emblem would clog 12 fine grooves in the border would clog"
   tab.click("Repair all")
   repaired = template(tab)
   expect not is_inked(tab, (0.0, 0.0)) and not tab.is_visible(notice)

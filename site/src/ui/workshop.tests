@@ -1,7 +1,7 @@
 import random
 import test_tabs { BrowserTab, TestFile, becomes_true, css, open_blank_tab, open_tab }
 import ../baker {
-  blank_design, draw, open_empty, open_touch_screen, save_file, saved_files, settle,
+  blank_design, choose_limit, draw, open_empty, open_touch_screen, save_file, saved_files, settle,
 }
 import ../carver { cells_of, words_of }
 import ../miller { bounds, height_at, is_closed, read_stl, volume_in_ml }
@@ -75,12 +75,12 @@ test "a file's name goes by the limit that was chosen at the press" {
   tab = open_empty()
   tab.type("Width", "7")
   draw(tab, [(-40.0, 0.5), (40.0, 0.5)])
-  for limit in ["7", "11"] {
-    tab.type("Narrowest part allowed", limit)
+  for limit in [1.4, 2.2] {
+    choose_limit(tab, limit)
     tab.click("Save the template")
   }
 
-  tab.type("Narrowest part allowed", "5")
+  choose_limit(tab, 1.0)
   expect saved_files(tab, 2).map(it => it.name)
     == ["mooncake-template.svg", "mooncake-template-unrepaired.svg"]
   expect warnings(tab)

@@ -1,5 +1,5 @@
 import test_tabs { open_tab }
-import ../baker { is_inked }
+import ../baker { carve_lettering, is_inked }
 
 with test_tabs
 
@@ -29,8 +29,7 @@ test "a typed L replaces the emblem, and reads as an L" {
   tab.type("Lettering", "  ")
   tab.press_in("Lettering", "enter")
   expect tab.is_disabled("Carve it") and is_inked(tab, top_of_fortune)
-  tab.type("Lettering", "L")
-  tab.click("Carve it")
+  carve_lettering(tab, "L")
   tab.reload()
   expect is_inked(tab, (-45.0, -60.0)) and is_inked(tab, (45.0, 78.0))
   expect not is_inked(tab, top_of_fortune) and is_inked(tab, lotus_petal)
