@@ -1,10 +1,8 @@
-import json
 import math { tau }
 import random
 import test_tabs { BrowserTab }
 import ../baker { draw, is_inked, open_empty, saved_design }
 import ../blank { Zone }
-import ../design { Design }
 
 with test_tabs
 

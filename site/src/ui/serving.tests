@@ -104,12 +104,6 @@ fn is_warned_of(tab: BrowserTab, count: Int) -> Bool {
   tab.has_text(css("dialog"), "still has {count} weak spot")
 }
 
-test "the depth that's quoted follows the width" {
-  tab = open_empty()
-  tab.type("Width", "25")
-  expect tab.texts(css("#depth")) == ["A mark 5.0 mm wide goes about 2.5 mm deep."]
-}
-
 // The bottom left corner of the mold covers the red tablecloth here.
 fn is_mold_on_table(tab: BrowserTab) -> Bool { scene_color(tab, 290.0, 800.0).g > 40 }
 

@@ -1,5 +1,5 @@
 import random
-import test_tabs { BrowserTab, css, open_blank_tab, open_tab, wait }
+import test_tabs { css, open_tab, wait }
 import ../baker {
   blank_design, draw, is_inked, open_empty, open_with_saved, saved_text, settle, start_stroke,
 }

@@ -1,4 +1,3 @@
-import json
 import random
 import test_tabs { BrowserTab, wait }
 import ../baker { carve_lettering, choose_limit, is_inked, open_empty, saved_design }

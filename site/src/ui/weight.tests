@@ -1,5 +1,5 @@
 // Bolder and Finer. A millimeter is 5 cells.
-import test_tabs { BrowserTab, css, open_blank_tab, open_tab }
+import test_tabs { BrowserTab, css, open_tab }
 import ../baker {
   Point, carve_lettering, choose_limit, draw, grooves, is_inked, mold_color, open_empty,
   open_touch_screen, save_file, settle, sound, start_stroke, template, verdict,

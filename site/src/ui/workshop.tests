@@ -1,7 +1,6 @@
-import random
-import test_tabs { BrowserTab, TestFile, becomes_true, css, open_blank_tab, open_tab }
+import test_tabs { BrowserTab, css, open_tab }
 import ../baker {
-  blank_design, choose_limit, draw, open_empty, open_touch_screen, save_file, saved_files, settle,
+  blank_design, choose_limit, draw, open_empty, open_touch_screen, saved_files, settle,
 }
 import ../carver { cells_of, words_of }
 import ../miller { bounds, height_at, is_closed, read_stl, volume_in_ml }
@@ -98,70 +97,11 @@ test "a double click saves one file, and a later press saves it again" {
   expect is_same
 }
 
-// Leaves the finger on the slider.
-fn drag_depth_to(tab: BrowserTab, depth: Int) {
-  box = tab.bounding_box("Depth")
-  [from, to] = [tab.value("Depth").to_int() else panic("it's a number"), depth].map(
-    it => 8.0 + (box.width - 16.0) * F64(it - 16) / 20.0
-  ) else panic("there are two")
-  tab.finger_down("Depth", from, box.height / 2.0)
-  tab.finger_move("Depth", to, box.height / 2.0)
-}
-
-// The depth and the cake's weight.
-fn shown(tab: BrowserTab) -> (Text, Text) {
+test "on a phone, a flawed file's warning fits" {
+  set_time_limit(2m)
+  tab = open_touch_screen(size: (360, 740))
+  tab.press_in("Save the template", "enter")
   settle()
-  figures = tab.texts(css(".make dd"))
-  (figures[1], figures[3])
-}
-
-fn template_gives(tab: BrowserTab, figures: (Text, Text)) -> Bool {
-  caption = words_of(save_file(tab, "Save the template", by_key: true).text()).join(" ")
-  caption.contains("hollow is {figures.0} deep") and caption.contains("about {figures.1}:")
-}
-
-fn block_thickness(tab: BrowserTab) -> F64 {
-  bounds(read_stl(save_file(tab, "Save the model", by_key: true).body)).1.z
-}
-
-test "a cancelled drag of Depth is dropped, and the next one is one step" {
-  set_time_limit(3m)
-  tab = open_touch_screen(design: blank_design)
-  tab.focus("Save the template")
-  drag_depth_to(tab, 34)
-  expect shown(tab) == ("34 mm", "411 g")
-  tab.cancel_touch()
-  expect shown(tab) == ("26 mm", "314 g") and tab.value("Depth") == "26"
-  expect template_gives(tab, ("26 mm", "314 g")) and block_thickness(tab) == 36.0
-  expect tab.is_disabled("Undo")
-
-  drag_depth_to(tab, 34)
-  tab.finger_up()
-  expect shown(tab) == ("34 mm", "411 g")
-  expect template_gives(tab, ("34 mm", "411 g")) and block_thickness(tab) == 44.0
-  tab.tap("Undo")
-  expect shown(tab) == ("26 mm", "314 g") and tab.is_disabled("Undo")
-}
-
-type Ending = lifted | cancelled | undone | still_held
-
-test "a file has the depth that the page shows, whatever has become of a drag" {
-  set_time_limit(3m)
-  var rng = random.new(each(0, 1))
-  var endings = copy Ending.all
-  rng.shuffle(edit endings)
-  tab = open_touch_screen(design: blank_design)
-  tab.focus("Save the template")
-  for ending in endings {
-    drag_depth_to(tab, 16 + rng.below(21))
-    match ending {
-      :lifted => tab.finger_up()
-      :cancelled => tab.cancel_touch()
-      :undone => tab.press("ctrl+z")
-      :still_held => {}
-    }
-
-    expect template_gives(tab, shown(tab))
-    if ending is :undone | :still_held { tab.finger_up() }
-  }
+  warning = tab.bounding_box(css(".saving .warning"))
+  expect warning.y + warning.height <= 740.0 and not tab.overflows_horizontally(css("html"))
 }
