@@ -1,7 +1,29 @@
 import test_tabs { css, open_tab, wait }
-import ./baker { draw, is_inked, mold_color, on_paper, open_empty, point_at, start_stroke }
+import ./baker {
+  draw, figures, is_inked, mold_color, on_paper, open_empty, point_at, save_file, sound,
+  start_stroke, verdict,
+}
+import ./carver { words_of }
 
 with test_tabs
+
+test "the example in README.md goes from a first visit to a template" {
+  set_time_limit(2m)
+  tab = open_tab("/")
+  in_border = "12 fine grooves in the border would clog"
+  expect verdict(tab) == "1 sliver in the emblem would chip {in_border}"
+  tab.click("Jade rabbit")
+  expect verdict(tab) == in_border
+  tab.click("Repair all")
+  expect verdict(tab) == sound
+  tab.type("Depth", "30")
+  expect figures(tab) == "Width 118 mm Depth 30 mm Room 304 ml Cake 365 g Dough 110 g Filling 255 g"
+  file = save_file(tab, "Save the template")
+  caption = words_of(file.text())
+  expect file.name == "mooncake-template.svg"
+  expect caption.has("The mold is 118 mm wide, and its hollow is 30 mm deep.")
+  expect caption.has("A cake weighs about 365 g: 110 g of dough and 255 g of filling.")
+}
 
 test "a stroke shows as it's drawn, and ends when the pointer lifts" {
   tab = open_empty()

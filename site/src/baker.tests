@@ -79,6 +79,11 @@ pub fn mold_color(tab: BrowserTab, point: Point) -> TestColor {
   tab.color_at(css("#mold"), (point.0 + 334.0) * scale, (point.1 + 334.0) * scale)
 }
 
+pub fn figures(tab: BrowserTab) -> Text {
+  settle()
+  tab.texts(css(".make dt, .make dd")).join(" ")
+}
+
 pub fn choose_limit(tab: BrowserTab, mm: F64) {
   tab.type("Narrowest part allowed", "{(mm * F64(cells_per_mm)).round()}")
 }

@@ -1,9 +1,9 @@
 import json
 import math { tau }
-import test_tabs { BrowserTab, TestColor, css, wait }
+import test_tabs { BrowserTab, TestColor, css, open_tab, wait }
 import ../baker {
   Point, carve_lettering, choose_limit, draw, is_inked, mold_color, open_empty, paper_color, settle,
-  sound, start_stroke, verdict,
+  sound, start_stroke, template, verdict,
 }
 import ../design { Design }
 import ../mark { Mark, Nib, Tool, Width }
@@ -91,6 +91,22 @@ test "a repaired border is checked again when its repeats change" {
   tab.click("Fewer repeats")
   expect verdict(tab) == "11 fine grooves in the border would clog"
   expect tab.is_visible("The border was carved afresh, without its repairs.")
+}
+
+test "Undo brings back the repairs that a change of repeats dropped, and going back doesn't" {
+  set_time_limit(2m)
+  tab = open_tab("/")
+  settle()
+  tab.click("Repair all")
+  repaired = template(tab)
+  tab.click("Fewer repeats")
+  expect verdict(tab) == "11 fine grooves in the border would clog"
+  tab.click("Undo")
+  is_back = template(tab) == repaired
+  expect is_back and verdict(tab) == sound
+  tab.click("Fewer repeats")
+  tab.click("More repeats")
+  expect verdict(tab) == "12 fine grooves in the border would clog"
 }
 
 test "a tangle that can't all be repaired isn't called sound" {

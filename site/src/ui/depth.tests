@@ -2,7 +2,8 @@
 import random
 import test_tabs { BrowserTab, css, open_tab }
 import ../baker {
-  Point, blank_design, draw, is_inked, mold_color, open_empty, open_touch_screen, save_file, settle,
+  Point, blank_design, draw, figures, is_inked, mold_color, open_empty, open_touch_screen,
+  save_file, settle,
 }
 import ../carver { words_of }
 import ../miller { bounds, read_stl }
@@ -122,11 +123,6 @@ test "the mold is carved deeper as the slider moves, so its wall casts a longer 
   drag_by_mouse(tab, [36])
   expect mold_color(tab, (-152.0, -152.0)).r < by_the_wall.r - 30
   expect mold_color(tab, (0.0, 0.0)) == floor
-}
-
-fn figures(tab: BrowserTab) -> Text {
-  settle()
-  tab.texts(css(".make dt, .make dd")).join(" ")
 }
 
 test "the measures follow every change" {

@@ -1,6 +1,6 @@
 // Erasing in the border, and then changing its repeats. A millimeter is 5 cells.
 import test_tabs { BrowserTab }
-import ../baker { draw, grooves, open_empty, template }
+import ../baker { draw, grooves, open_empty, sound, template, verdict }
 import ../blank { Blank }
 import ../grid { Grid }
 import ../patches { Patch }
@@ -54,6 +54,25 @@ test "a line that's half rubbed out is its left part at every number of repeats"
   }
 
   for _ in 0..8 { tab.click("More repeats") }
+  is_back = template(tab) == first
+  expect is_back
+}
+
+// How many cells of the top section's piece are in the column that's 5 mm left of the center.
+fn thickness(found: [Patch]) -> Int {
+  found.sum(piece => piece.cells.count(it => it.x == 275 and it.y < 150))
+}
+
+test "Bolder widens just what's left of a rubbed line, and Finer takes that back" {
+  set_time_limit(3m)
+  tab = open_rubbed([10.0, 30.0])
+  for _ in 0..5 { tab.click("Fewer repeats") }
+  first = template(tab)
+  expect thickness(pieces(tab, 7)) == 11
+  tab.click("Make the border bolder")
+  bolder = pieces(tab, 7)
+  expect bolder.size == 7 and thickness(bolder) == 13 and verdict(tab) == sound
+  tab.click("Make the border finer")
   is_back = template(tab) == first
   expect is_back
 }

@@ -1,7 +1,9 @@
 import math { tau }
 import random
-import test_tabs { BrowserTab }
-import ../baker { draw, is_inked, open_empty, saved_design }
+import test_tabs { BrowserTab, css }
+import ../baker {
+  blank_design, draw, is_inked, on_paper, open_empty, open_touch_screen, saved_design,
+}
 import ../blank { Zone }
 
 with test_tabs
@@ -72,4 +74,29 @@ test "a stroke that never leaves the ring belongs to the zone that it starts nea
 test "a stroke that starts beside the ring stays in that zone, however soon it leaves" {
   (start, end, zone) = each((131.5, 230.0, Zone.emblem), (148.5, 40.0, Zone.border))
   expect zones_of(open_empty(), [Vector { y: -start }, Vector { y: -end }]) == [zone]
+}
+
+// Leaves the finger down.
+fn draw_across_by_finger(tab: BrowserTab) {
+  (start, end) = (on_paper(tab, (-50.0, 0.0)), on_paper(tab, (50.0, 0.0)))
+  tab.finger_down(css("#paper"), start.0, start.1)
+  tab.finger_move(css("#paper"), end.0, end.1)
+}
+
+test "a finger's stroke goes if its touch is cancelled, and stays if it's lifted" {
+  set_time_limit(2m)
+  tab = open_touch_screen(design: blank_design)
+  draw_across_by_finger(tab)
+  expect is_inked(tab, (0.0, 0.0))
+  tab.cancel_touch()
+  expect not is_inked(tab, (0.0, 0.0)) and tab.is_disabled("Undo")
+  draw_across_by_finger(tab)
+  tab.finger_up()
+  expect is_inked(tab, (0.0, 0.0)) and tab.is_enabled("Undo")
+}
+
+test "the right button draws nothing" {
+  tab = open_empty()
+  tab.right_click(css("#paper"))
+  expect not is_inked(tab, (0.0, 0.0)) and tab.is_disabled("Undo")
 }

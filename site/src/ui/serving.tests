@@ -197,6 +197,20 @@ test "the page says when a greeting has more than 48 characters, and all 48 are 
   expect has_all_48
 }
 
+test "only a greeting's first 48 characters reach another tab, or outlast a reload" {
+  set_time_limit(2m)
+  (first, second) = (open_served(), open_tab("/"))
+  second.click("Knock out a cake")
+  kept = "Happy Mid-Autumn Festival to Grandma and Grandpa"
+  paste_greeting(first, "{kept} Chen")
+  settle()
+  expect first.value("Greeting") == "{kept} Chen" and first.is_visible(too_long)
+  expect second.value("Greeting") == kept and not second.is_visible(too_long)
+  first.reload()
+  first.click("Knock out a cake")
+  expect first.value("Greeting") == kept and not first.is_visible(too_long)
+}
+
 // Each is one character to a reader, though the last three take more than one UTF-16 unit.
 const characters = ["a", "W", "é", "7", "e\u{301}", "\u{1d538}", "\u{1f600}"]
 

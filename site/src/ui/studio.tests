@@ -1,7 +1,8 @@
 import random
 import test_tabs { css, open_tab, wait }
 import ../baker {
-  blank_design, draw, is_inked, open_empty, open_with_saved, saved_text, settle, start_stroke,
+  blank_design, choose_limit, draw, figures, is_inked, open_empty, open_with_saved, saved_text,
+  settle, start_stroke,
 }
 
 with test_tabs
@@ -87,6 +88,21 @@ test "Undo brings back a drawing that another tab has cleared" {
   first.click("Undo")
   first.reload()
   expect is_inked(first, left)
+}
+
+test "tabs share the limit, which is no step of Undo, and Blank mold keeps it and the repeats" {
+  set_time_limit(2m)
+  first = open_empty()
+  second = open_tab("/")
+  choose_limit(first, 1.8)
+  settle()
+  expect second.texts(css("#limit-shown")) == ["1.8 mm"]
+  expect first.is_disabled("Undo") and second.is_disabled("Undo")
+  for _ in 0..5 { first.click("Fewer repeats") }
+  first.click("Lotus")
+  first.click("Blank mold")
+  expect first.texts(css("#repeats, #limit-shown")) == ["7 repeats", "1.8 mm"]
+  expect figures(first).contains("Room 264 ml Cake 316 g")
 }
 
 const changes = [
