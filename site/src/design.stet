@@ -3,11 +3,12 @@ import json { Json }
 import ./blank { Blank, Zone }
 import ./border { Repeats }
 import ./grid { Coordinate, Grid, center_of }
-import ./mark { Mark, Nudge }
+import ./mark { Mark }
 import ./mold { Depth, usual_depth }
 import ./plan { Material, Plan }
 import ./remnant
 import ./runs { Run }
+import ./tool { Nudge }
 
 part lemmas/design
 

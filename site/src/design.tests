@@ -1,7 +1,7 @@
 import ./flaws
-import ./mark { Nib, Tool, Width }
 import ./repair
 import ./shapes { scribble }
+import ./tool { Nib, Tool, Width }
 import ./vector { Vector }
 
 // There's a hairline in each zone.

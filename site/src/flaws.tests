@@ -1,7 +1,8 @@
 import math { tau }
 import random
-import ./mark { Mark, Tool }
+import ./mark { Mark }
 import ./shapes { boxes, cut_line, near_miss, scribble }
+import ./tool { Tool }
 import ./vector { Vector }
 
 const sliver = Kind { material: :wood, zone: :emblem }

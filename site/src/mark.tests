@@ -1,5 +1,6 @@
 import math { tau }
-import ./grid { side }
+import ./grid { coordinate_of, side }
+import ./tool { Nib }
 
 const line = Tool { nib: :line, width: 10 }
 

@@ -2,7 +2,8 @@
 import math { tau }
 import ./blank { Zone }
 import ./design { Design }
-import ./mark { Mark, Nib, Tool, Width }
+import ./mark { Mark }
+import ./tool { Nib, Tool, Width }
 import ./vector { Vector }
 
 pub table Pattern | label: Str    | zone: Zone {

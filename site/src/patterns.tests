@@ -47,7 +47,7 @@ test "a border's lines that run round the mold stay as far from the ring, at any
     .filter(it => it.path.all(point => point.y == it.path[0].y))
   expect not level.is_empty()
   for drawn in level {
-    radii = drawn.trails(repeats).flat_map(trail => trail.map(dab => dab.center.length()))
+    radii = drawn.trails(repeats).flat_map(trail => trail.dabs.map(dab => dab.center.length()))
     expect radii.all(it => it.is_near(-drawn.path[0].y, 0.25))
   }
 }

@@ -4,12 +4,13 @@
 import ./blank { Blank, Zone }
 import ./border { Repeats }
 import ./grid { Grid, coordinate_of }
-import ./mark { Dab, Mark, Sweep, Tool }
+import ./mark { Mark }
 import ./patches { Cell }
+import ./trail { Sweep, Trail }
 import ./vector { Vector }
 
 // The first copy of one side of a mark, at the number of repeats where it was rubbed.
-pub type Remnant { repeats: Repeats, dabs: List<Dab>, cells: Set<Cell> }
+pub type Remnant { repeats: Repeats, trail: Trail, cells: Set<Cell> }
 
 pub fn Remnant.is_empty(self) -> Bool { @cells.is_empty() }
 
@@ -23,11 +24,11 @@ pub fn of_each(marks: [Mark], repeats: Repeats) -> List<List<Remnant?>> {
     layout.catch_up(marks[..sitting.last + 1])
     for index, drawn in marks[..sitting.last] {
       if drawn.tool.nib == :eraser { continue }
-      for side, dabs in drawn.first_trails(sitting.repeats) {
-        if not layout.is_rubbed_since(max(index, sitting.first), drawn.tool, dabs) { continue }
+      for side, trail in drawn.first_trails(sitting.repeats) {
+        if not layout.is_rubbed_since(max(index, sitting.first), trail) { continue }
         edit history = histories[index][side]
         history.earlier = history.take_for(sitting.repeats)
-        history.latest = layout.remnant_of(index, drawn.tool, dabs, history.earlier)
+        history.latest = layout.remnant_of(index, trail, history.earlier)
       }
     }
   }
@@ -75,9 +76,8 @@ fn Layout.new(repeats: Repeats) -> Layout {
 
 fn Layout.catch_up(edit self, marks: [Mark]) {
   for index in @marks_seen..marks.size {
-    tool = marks[index].tool
-    if tool.nib != :eraser { continue }
-    for sweep in marks[index].trails(@repeats).flat_map(dabs => tool.sweeps(dabs)) {
+    if marks[index].tool.nib != :eraser { continue }
+    for sweep in marks[index].trails(@repeats).flat_map(it => it.sweeps()) {
       for cell in sweep.cells(it => @erasers.at(it.x, it.y) < index) {
         @erasers.set(cell.x, cell.y, index)
       }
@@ -87,15 +87,15 @@ fn Layout.catch_up(edit self, marks: [Mark]) {
   @marks_seen = marks.size
 }
 
-fn Layout.is_rubbed_since(self, index: Int, tool: Tool, dabs: [Dab]) -> Bool {
-  tool.sweeps(dabs).any(sweep => not sweep.cells(it => @erasers.at(it.x, it.y) >= index).is_empty())
+fn Layout.is_rubbed_since(self, index: Int, trail: Trail) -> Bool {
+  trail.sweeps().any(sweep => not sweep.cells(it => @erasers.at(it.x, it.y) >= index).is_empty())
 }
 
-fn Layout.remnant_of(self, index: Int, tool: Tool, dabs: [Dab], earlier: Remnant?) -> Remnant {
+fn Layout.remnant_of(self, index: Int, trail: Trail, earlier: Remnant?) -> Remnant {
   var unrubbed = Set<Cell>()
-  for sweep in tool.sweeps(dabs) {
+  for sweep in trail.sweeps() {
     for cell in sweep.cells(it => @erasers.at(it.x, it.y) < index and not unrubbed.has(it)) {
-      if is_cut(earlier, cell, dabs, sweep) { unrubbed.add(cell) }
+      if is_cut(earlier, cell, trail, sweep) { unrubbed.add(cell) }
     }
   }
 
@@ -110,21 +110,21 @@ fn Layout.remnant_of(self, index: Int, tool: Tool, dabs: [Dab], earlier: Remnant
     spread += 1
   }
 
-  Remnant { repeats: @repeats, dabs, cells }
+  Remnant { repeats: @repeats, trail, cells }
 }
 
 // A cell's center is less than this far from any point of it.
 const half_diagonal = 0.75
 
 // Whether a sweep of this trail cuts a cell that it covers.
-pub fn is_cut(left: Remnant?, cell: Cell, dabs: [Dab], sweep: Sweep) -> Bool {
+pub fn is_cut(left: Remnant?, cell: Cell, trail: Trail, sweep: Sweep) -> Bool {
   rubbed = left else return true
 
   // The sweeps overlap, and the first has decided.
-  if sweep.index > 0 and Sweep(dabs, sweep.index - 1).covers(cell) { return false }
+  if sweep.index > 0 and trail.sweep_to(sweep.index - 1).covers(cell) { return false }
 
-  now = stance_beside(cell.center(), dabs, sweep.index)
-  then = stance_at(now.place, rubbed.dabs)
+  now = stance_beside(cell.center(), trail, sweep.index)
+  then = stance_at(now.place, rubbed.trail)
   offset = (cell.center() - now.center) * (then.radius / now.radius)
   turned = then.ahead * offset.dot(now.ahead) + then.aside() * offset.dot(now.aside())
 
@@ -152,20 +152,22 @@ fn Stance.aside(self) -> Vector { Vector { x: -@ahead.y, y: @ahead.x } }
 
 // A sweep's round ends reach over its neighbors, so this follows the trail to the one that the
 // point is beside.
-fn stance_beside(point: Vector, dabs: [Dab], start: Int) -> Stance {
-  var sweep = Sweep(dabs, start)
-  while sweep.index + 1 < dabs.size and (point - sweep.to.center).dot(sweep.travel()) >= 0.0 {
-    sweep = Sweep(dabs, sweep.index + 1)
+fn stance_beside(point: Vector, trail: Trail, start: Int) -> Stance {
+  var sweep = trail.sweep_to(start)
+  while sweep.index + 1 < trail.dabs.size and (point - sweep.to.center).dot(sweep.travel()) >= 0.0 {
+    sweep = trail.sweep_to(sweep.index + 1)
   }
 
   while sweep.index > 1 and (point - sweep.from.center).dot(sweep.travel()) <= 0.0 {
-    sweep = Sweep(dabs, sweep.index - 1)
+    sweep = trail.sweep_to(sweep.index - 1)
   }
 
   Stance(sweep, sweep.done_beside(point))
 }
 
-fn stance_at(place: F64, dabs: [Dab]) -> Stance {
-  sweep = Sweep(dabs, min(max(dabs.partition_point(it => it.place < place), 1), dabs.size - 1))
+fn stance_at(place: F64, trail: Trail) -> Stance {
+  sweep = trail.sweep_to(
+    min(max(trail.dabs.partition_point(it => it.place < place), 1), trail.dabs.size - 1)
+  )
   Stance(sweep, (place - sweep.from.place) / max(sweep.to.place - sweep.from.place, 1e-9))
 }

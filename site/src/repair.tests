@@ -1,8 +1,9 @@
 import math { tau }
 import random
 import ./inspector { has_like_pieces, misplaced_cells, stranded_cells }
-import ./mark { Mark, Nib, Tool }
+import ./mark { Mark }
 import ./shapes { boxes, cut_line, near_miss, scribble }
+import ./tool { Nib, Tool }
 import ./vector { Vector }
 
 fn repaired(take plan: Plan, kinds: [Kind], limit: Limit) -> Plan {

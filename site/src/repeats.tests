@@ -6,9 +6,10 @@ import ./blank { Blank }
 import ./border { Repeats }
 import ./design { Design }
 import ./grid { center_of, coordinate_of }
-import ./mark { Mark, Nib, Tool }
+import ./mark { Mark }
 import ./plan { Plan }
 import ./runs { Run }
+import ./tool { Nib, Tool }
 import ./vector { Vector }
 
 fn cut(design: Design) -> Plan { design.cut_into(Blank(design.repeats)) }

@@ -4,9 +4,10 @@ import random
 import ./blank { Blank, Zone }
 import ./design { Design }
 import ./grid { Grid }
-import ./mark { Mark, Nib, Tool, Width }
+import ./mark { Mark }
 import ./narrow { Limit }
 import ./plan { Plan }
+import ./tool { Nib, Tool, Width }
 import ./vector { Vector }
 
 // Solid wood, with a groove for each box. A box is its left, top, width and height.

@@ -1,9 +1,10 @@
 import ./blank { Blank }
 import ./design { Design }
 import ./grid { Grid, coordinate_of, side }
-import ./mark { Mark, Tool }
+import ./mark { Mark }
 import ./miller { Place, bounds, height_at, is_closed, read_stl, volume_in_ml }
 import ./shapes { scribble }
+import ./tool { Tool }
 import ./vector { Vector }
 
 fn carved(design: Design) -> Mold {

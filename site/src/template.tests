@@ -1,8 +1,9 @@
 import ./blank { Blank }
 import ./carver { attribute, cells_of, words_of }
 import ./design { Design }
-import ./mark { Mark, Tool }
+import ./mark { Mark }
 import ./shapes { scribble }
+import ./tool { Tool }
 import ./vector { Vector }
 
 fn template_for(design: Design, weak_spots: Int = 0) -> Text {

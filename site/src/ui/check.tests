@@ -6,9 +6,10 @@ import ../baker {
   sound, start_stroke, template, verdict,
 }
 import ../design { Design }
-import ../mark { Mark, Nib, Tool, Width }
+import ../mark { Mark }
 import ../runs { Run }
 import ../shapes { scribble }
+import ../tool { Nib, Tool, Width }
 import ../vector { Vector }
 
 with test_tabs

@@ -1,6 +1,6 @@
 // What the keyboard and the header's buttons can do.
 import widgets/shortcuts { Command }
-import ../mark { Nib }
+import ../tool { Nib }
 import ./hand
 import ./studio
 

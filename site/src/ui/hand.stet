@@ -1,6 +1,7 @@
 // The tool in the baker's hand, and the stroke that it's making.
 import ../blank { Zone, first_zone }
-import ../mark { Mark, Nib, Tool, Width }
+import ../mark { Mark }
+import ../tool { Nib, Tool, Width }
 import ../vector { Vector }
 import ./studio
 

@@ -7,11 +7,12 @@ import ../blank { Zone }
 import ../border { Repeats }
 import ../design { Design }
 import ../flaws { Kind }
-import ../mark { Mark, Nudge }
+import ../mark { Mark }
 import ../mold { Depth }
 import ../narrow { Limit }
 import ../patterns
 import ../runs { Run }
+import ../tool { Nudge }
 
 live saved = storage.slot("design", patterns.sample(), on.outside_change: adopt_saved())
 

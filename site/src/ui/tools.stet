@@ -1,6 +1,6 @@
 import icons { Icon }
 import ../grid { in_mm }
-import ../mark { Nib, thinnest, widest }
+import ../tool { Nib, thinnest, widest }
 import ./hand
 
 pub view Tools() {

@@ -2,8 +2,8 @@
 import icons { Icon }
 import ../blank { Zone }
 import ../border { fewest_repeats, most_repeats }
-import ../mark { Nudge }
 import ../patterns { Pattern }
+import ../tool { Nudge }
 import ./studio
 import ./typeset { LetteringForm }
 
@@ -91,7 +91,7 @@ view Weight(zone: Zone) {
 fn thumbnail(pattern: Pattern) -> Text {
   var path = ""
   for trail in pattern.marks().flat_map(drawn => drawn.trails(12)) {
-    for dab in trail {
+    for dab in trail.dabs {
       (x, y, r) = (dab.center.x.round(), dab.center.y.round(), dab.radius.round())
       path.add("M{x - r} {y}a{r} {r} 0 0 0 {2.0 * r} 0a{r} {r} 0 0 0 {-2.0 * r} 0")
     }
