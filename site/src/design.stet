@@ -2,11 +2,11 @@
 import json { Json }
 import ./blank { Blank, Zone }
 import ./border { Repeats }
+import ./erasing { Numbered }
 import ./grid { Coordinate, Grid, center_of }
 import ./mark { Mark }
 import ./mold { Depth, usual_depth }
 import ./plan { Material, Plan }
-import ./remnant
 import ./runs { Run }
 import ./tool { Nudge }
 
@@ -94,15 +94,17 @@ pub fn Design.set_repeats(edit self, repeats: Repeats) {
   claim if repeats == old @repeats {
     identical(@border, old @border)
   } else {
-    identical(@border, without_repairs(old @border).map(step => step.noting(old @repeats)))
+    identical(@border, without_repairs(old @border).map(step => step.with_rubbed_at(old @repeats)))
   }
 
   if repeats == @repeats { return }
-  @border = @border.filter(step => step is not :repair(_)).map(step => step.noting(@repeats))
+  @border =
+    @border.filter(step => step is not :repair(_)).map(step => step.with_rubbed_at(@repeats))
   @repeats = repeats
 }
 
-fn Step.noting(self, repeats: Repeats) -> Step {
+// An eraser keeps the first number that it's given, which is the one that it was used at.
+fn Step.with_rubbed_at(self, repeats: Repeats) -> Step {
   claim if self is :mark(before) and before.tool.nib == :eraser {
     result is :mark(after)
       and after.rubbed_at == (before.rubbed_at else repeats)
@@ -243,14 +245,11 @@ pub proof fn replays_as_made(before: Design, after: Design, changes: [Run], blan
 fn zone_of(x: Coordinate, y: Coordinate) -> Zone { blank.zone_near(center_of(x, y)) }
 
 fn replay(steps: [Step], blank: Blank) -> Plan {
-  remnants = remnant.of_each(marks_among(steps), blank.repeats)
-  var made = blank.frame, marks_cut = 0
-  for step in steps {
+  remnants = erasing.remnants_of(marks_among(steps), blank.repeats)
+  var made = blank.frame
+  for number, step in steps {
     match step {
-      :mark(drawn) => {
-        drawn.cut_into(edit made, blank, remnants: remnants[marks_cut])
-        marks_cut += 1
-      }
+      :mark(drawn) => drawn.cut_into(edit made, blank, remnants: remnants.get(number) else [])
       :lettering(changes) | :repair(changes) => runs.apply(changes, edit made)
     }
   }
@@ -258,6 +257,11 @@ fn replay(steps: [Step], blank: Blank) -> Plan {
   made
 }
 
-fn marks_among(steps: [Step]) -> List<Mark> {
-  steps.filter_map(step => if step is :mark(drawn) { some(drawn) } else { none })
+fn marks_among(steps: [Step]) -> List<Numbered> {
+  var found = List<Numbered>()
+  for number, step in steps {
+    if step is :mark(mark) { found.push(Numbered { number, mark }) }
+  }
+
+  found
 }

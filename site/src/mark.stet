@@ -5,7 +5,7 @@ import ./border { Repeats }
 import ./grid { Coordinate }
 import ./plan { Plan }
 import ./remnant { Remnant }
-import ./tool { Tool }
+import ./tool { Half, Tool }
 import ./trail { Trail }
 import ./vector { Vector }
 
@@ -25,13 +25,12 @@ pub fn Mark.drawn(tool: Tool, stroke: [Vector], repeats: Repeats, entered: Zone?
   }
 }
 
-// A border's mark has one side, or two if it's mirrored. Where a side has a remnant, only that is
-// cut.
-pub fn Mark.cut_into(self, edit plan: Plan, blank: Blank, remnants: [Remnant?] = [none, none]) {
+// Where a half of the mark has a remnant, only that is cut.
+pub fn Mark.cut_into(self, edit plan: Plan, blank: Blank, remnants: [Remnant] = []) {
   claim @stays_in_zone(old plan, plan, blank)
 
-  for number, trail in @trails(blank.repeats) {
-    left = remnants[number / blank.repeats]
+  for trail in @trails(blank.repeats) {
+    left: read Remnant? = remnants.first_where(it => it.trail.half == trail.half)
     if left is some(rubbed) and rubbed.is_empty() { continue }
     for sweep in trail.sweeps() {
       changing = sweep.cells(it => {
@@ -39,7 +38,8 @@ pub fn Mark.cut_into(self, edit plan: Plan, blank: Blank, remnants: [Remnant?] =
       })
 
       for cell in changing {
-        if remnant.is_cut(left, cell, trail, sweep) { plan.set(cell.x, cell.y, @tool.nib.leaves) }
+        if left is some(rubbed) and not rubbed.keeps(cell, trail, sweep) { continue }
+        plan.set(cell.x, cell.y, @tool.nib.leaves)
       }
     }
   }
@@ -57,35 +57,33 @@ pub spec fn Mark.stays_in_zone(self, before: Plan, after: Plan, blank: Blank) ->
 pub fn Mark.trails(self, repeats: Repeats) -> List<Trail> {
   claim result.size == @copy_count(repeats)
 
-  @copies(repeats).map(path => Trail(@tool, path))
+  @tool.halves().flat_map(half => @copies(half, repeats).map(path => Trail(@tool, half, path)))
 }
 
-// The same for just the first copy of each side of a border's mark.
+// The same for just the first copy of each half of a border's mark.
 pub fn Mark.first_trails(self, repeats: Repeats) -> List<Trail> {
-  @sides().map(path => Trail(@tool, border.first_copy(path, repeats)))
+  @tool.halves().map(half => Trail(@tool, half, border.first_copy(@path_of(half), repeats)))
 }
 
 pub spec fn Mark.copy_count(self, repeats: Repeats) -> Int {
   (if @zone == :border { repeats } else { 1 }) * (if @tool.is_mirrored { 2 } else { 1 })
 }
 
-fn Mark.copies(self, repeats: Repeats) -> List<List<Vector>> {
-  claim result.size == @copy_count(repeats)
-  claim if @zone == :border {
-    identical(result[..repeats], border.repeated(@path, repeats)[..])
+fn Mark.copies(self, half: Half, repeats: Repeats) -> List<List<Vector>> {
+  claim result.size == if @zone == :border { repeats } else { 1 }
+  claim if @zone == :border and half == :drawn {
+    identical(result, border.repeated(@path, repeats))
   }
 
   match @zone {
-    :emblem => @sides()
-    :border => @sides().flat_map(path => border.repeated(path, repeats))
+    :emblem => [@path_of(half)]
+    :border => border.repeated(@path_of(half), repeats)
   }
 }
 
-fn Mark.sides(self) -> List<List<Vector>> {
-  var paths: List<List<Vector>> = [@path]
-  if @tool.is_mirrored {
-    paths.push(@path.map(point => Vector { x: -point.x, y: point.y }))
+fn Mark.path_of(self, half: Half) -> List<Vector> {
+  match half {
+    :drawn => @path
+    :reflected => @path.map(point => Vector { x: -point.x, y: point.y })
   }
-
-  paths
 }

@@ -19,6 +19,13 @@ pub type Width = Int where thinnest <= it <= widest
 pub data Tool { nib: Nib, width: Width, is_mirrored: Bool = false }
 pub Tool is Json
 
+// With Symmetry, a mark is the half that was drawn and that half's reflection.
+pub type Half = drawn | reflected
+
+pub fn Tool.halves(self) -> List<Half> {
+  if @is_mirrored { [:drawn, :reflected] } else { [:drawn] }
+}
+
 // A press that changes the weight of a zone's marks, and the cells that it adds to their width.
 pub table Nudge | label: Str | cells: Int {
   bolder        | "Bolder"   | 2

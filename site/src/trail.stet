@@ -4,26 +4,26 @@ import ./curve
 import ./grid { center_of, coordinate_of }
 import ./narrow { Limit }
 import ./patches { Cell }
-import ./tool { Tool }
+import ./tool { Half, Tool }
 import ./vector { Vector }
 
-// Where the tool goes, for one copy of a mark.
-pub data Trail { tool: Tool, dabs: List<Dab> }
+// Where the tool goes, for one copy of one half of a mark.
+pub data Trail { tool: Tool, half: Half, dabs: List<Dab> }
 
 // The round spot that a tool covers at one point of its path. Its place among the mark's own points
 // is the same at every number of repeats.
 pub data Dab { center: Vector, radius: F64, place: F64 }
 
-pub fn Trail.new(tool: Tool, points: [Vector]) -> Trail {
+pub fn Trail.new(tool: Tool, half: Half, points: [Vector]) -> Trail {
   path = curve.through(points)
-  length = path.last()?.distance else return Trail { tool, dabs: [] }
+  length = path.last()?.distance else return Trail { tool, half, dabs: [] }
   dabs = path.map(it => Dab {
     center: it.point,
     radius: radius_of(tool, it.distance, length),
     place: it.place,
   })
 
-  Trail { tool, dabs }
+  Trail { tool, half, dabs }
 }
 
 // A brush starts and ends with this radius, which is blunt enough for dough at the usual limit.

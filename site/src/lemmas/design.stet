@@ -14,8 +14,6 @@ proof fn a_repair_comes_last(steps: [Step], longer: [Step], changes: List<Run>, 
   prove every n in 0..=steps.size {
     if replay.given(steps, blank).reaches(n) and replay.given(longer, blank).reaches(n) {
       identical(replay.given(steps, blank).after(n).made, replay.given(longer, blank).after(n).made)
-        and replay.given(steps, blank).after(n).marks_cut
-          == replay.given(longer, blank).after(n).marks_cut
     }
   }
 }
