@@ -2,11 +2,12 @@
 import ./blank { Blank, Zone }
 import ./border { Repeats }
 import ./grid { Grid }
-import ./harm { is_ever_narrow, is_narrow_floor, is_pinched, is_weak_part }
-import ./narrow { Limit, lowest_limit }
+import ./harm { is_ever_narrow, is_pinched, is_weak_part }
+import ./narrow { Limit, limit_step, lowest_limit }
 import ./patches { Cell, Patch, is_in }
 import ./plan { Material, Plan }
-import ./suspects { copies }
+import ./sections { twins_of, twins_of_patch }
+import ./suspects
 import ./walls { Crossing, has_thin_wall, is_thin_wall, spans_thin_wall }
 
 part lemmas/flaws
@@ -103,7 +104,7 @@ pub fn survey(plan: Plan, blank: Blank, limit: Limit) -> Survey {
 
   found = survey_at(plan, blank, limit)
   if limit == lowest_limit { return found }
-  lower = survey(plan, blank, limit - 2)
+  lower = survey(plan, blank, limit - limit_step)
   Survey { narrow: found.narrow + lower.narrow, pinches: found.pinches + lower.pinches }
 }
 
@@ -182,15 +183,17 @@ fn in_any_section(
   }
 
   Grid.filled_by((x, y) => {
-    is_suspect.at(x, y)
-      and copies(Cell { x, y }, repeats).any(twin => twin.is_near(is_harmful, plan.at(x, y), plan))
+    is_suspect.at(x, y) and twins_of(Cell { x, y }, repeats)
+      .any(twin => { twin.is_near_marked(is_harmful, plan.at(x, y), plan) })
   })
 }
 
 // The coin stops short of the round end of a line that's as wide as the limit, and leaves a narrow
-// rind around it. That can be a little longer than the limit, and is no flaw.
+// rind around it. That can be this many cells longer than the limit, and is no flaw.
+const rind_slack = 2
+
 fn is_too_long(patch: Patch, plan: Plan, limit: Limit) -> Bool {
-  patch.is_longer_than(limit + 2)
+  patch.is_longer_than(limit + rind_slack)
     or (patch.is_longer_than(limit) and not narrow.is_rind(patch, plan, limit))
 }
 
@@ -209,10 +212,10 @@ fn walls_to_cut(
   is_known = patches.cells_in(known)
   found = narrow_across.filter(it => {
     not it.wood.overlaps(is_known)
-      and copies_of(it.wood, repeats).all(twin => {
+      and twins_of_patch(it.wood, repeats).all(twin => {
         plan.at(twin.x, twin.y) == :groove
-          or twin.is_near(is_crossed, :wood, plan)
-          or not is_near_wood(twin, plan, near => not is_narrow.at(near.x, near.y))
+          or twin.is_near_marked(is_crossed, :wood, plan)
+          or not twin.is_near_unmarked(is_narrow, :wood, plan)
       })
       and it.is_wall(plan, limit)
   })
@@ -227,7 +230,7 @@ fn grouped(is_flawed: Grid<Bool>, slivers: [Patch], plan: Plan, repeats: Repeats
   claim every patch in result { patch.is_among(is_flawed, plan) }
 
   var is_grouped = copy is_flawed, unbroken = copy plan
-  for twin in slivers.flat_map(it => copies_of(it, repeats)) {
+  for twin in slivers.flat_map(it => twins_of_patch(it, repeats)) {
     invariant every it: Cell {
       if is_flawed.at(it.x, it.y) {
         is_grouped.at(it.x, it.y) and unbroken.at(it.x, it.y) == plan.at(it.x, it.y)
@@ -245,10 +248,6 @@ fn grouped(is_flawed: Grid<Bool>, slivers: [Patch], plan: Plan, repeats: Repeats
   })
 }
 
-fn is_near_wood(cell: Cell, plan: Plan, is_wanted: fn(Cell) -> Bool) -> Bool {
-  cell.is_at_or_around(near => plan.at(near.x, near.y) == :wood and is_wanted(near))
-}
-
 fn in_every_copy(pinch: Crossing, plan: Plan, blank: Blank) -> Patch {
   claim every limit: Limit {
     if pinch.lies_on(plan) and is_thin_wall(plan, limit, pinch.from, pinch.to) {
@@ -256,10 +255,6 @@ fn in_every_copy(pinch: Crossing, plan: Plan, blank: Blank) -> Patch {
     }
   }
 
-  twins = copies_of(pinch.wood, blank.repeats).filter(it => plan.at(it.x, it.y) == :wood)
+  twins = twins_of_patch(pinch.wood, blank.repeats).filter(it => plan.at(it.x, it.y) == :wood)
   Patch { material: :wood, cells: pinch.wood.cells + twins }
-}
-
-fn copies_of(patch: Patch, repeats: Repeats) -> List<Cell> {
-  patch.cells.flat_map(cell => copies(cell, repeats))
 }

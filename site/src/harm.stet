@@ -6,7 +6,7 @@ import ./grid { Grid }
 import ./narrow { Limit, coin_fits, is_broad }
 import ./patches { Cell, Patch, spans_more_than }
 import ./plan { Plan }
-import ./suspects { copies }
+import ./sections { twins_of }
 import ./walls { is_thin_wall, is_wood_between }
 
 part lemmas/harm
@@ -44,7 +44,7 @@ pub spec fn is_pinched(cell: Cell, plan: Plan, blank: Blank, limit: Limit) -> Bo
   plan.at(cell.x, cell.y) == :wood and any a: Cell, b: Cell, within: Cell {
     is_thin_wall(plan, limit, a, b)
       and is_wood_between(a, b, within, plan)
-      and copies(within, blank.repeats).has(cell)
+      and twins_of(within, blank.repeats).has(cell)
   }
 }
 
@@ -92,7 +92,7 @@ pub spec fn is_ever_narrow(cell: Cell, plan: Plan, blank: Blank, limit: Limit) -
 pub spec fn is_narrow_throughout(cell: Cell, plan: Plan, blank: Blank, limit: Limit) -> Bool {
   material = plan.at(cell.x, cell.y)
   is_narrow_floor(cell, plan, blank, limit)
-    and (blank.zones.at(cell.x, cell.y) == :emblem or every twin in copies(cell, blank.repeats) {
+    and (blank.zones.at(cell.x, cell.y) == :emblem or every twin in twins_of(cell, blank.repeats) {
       (plan.at(twin.x, twin.y) == material and not is_broad(plan, limit, twin.x, twin.y))
         or every near: Cell {
           if twin.touches(near) and plan.at(near.x, near.y) == material {

@@ -7,6 +7,7 @@ import ./plan { Material, Plan }
 
 pub const lowest_limit = 5
 pub const highest_limit = 11
+pub const limit_step = 2
 
 // The coin's width in cells. It's odd, since the coin is centered on a cell.
 pub type Limit = Int where lowest_limit <= it <= highest_limit and it % 2 == 1

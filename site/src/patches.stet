@@ -38,12 +38,17 @@ pub fn Cell.is_at_or_around(self, is_wanted: fn(Cell) -> Bool) -> Bool {
 }
 
 // Whether this cell, or one that touches it, is marked and is of this material.
-pub fn Cell.is_near(self, marked: Grid<Bool>, material: Material, plan: Plan) -> Bool {
+pub fn Cell.is_near_marked(self, marked: Grid<Bool>, material: Material, plan: Plan) -> Bool {
   claim result == any near: Cell {
     @touches(near) and marked.at(near.x, near.y) and plan.at(near.x, near.y) == material
   }
 
   @is_at_or_around(near => marked.at(near.x, near.y) and plan.at(near.x, near.y) == material)
+}
+
+// The same, for a cell that isn't marked. If the narrow cells are marked, that's a broad one.
+pub fn Cell.is_near_unmarked(self, marked: Grid<Bool>, material: Material, plan: Plan) -> Bool {
+  @is_at_or_around(near => plan.at(near.x, near.y) == material and not marked.at(near.x, near.y))
 }
 
 pub data Patch { material: Material, cells: List<Cell> } where cells.size > 0

@@ -6,9 +6,9 @@ import ./flaws { Kind, Survey }
 import ./grid { Coordinate, Grid }
 import ./narrow { Limit, is_broad, marks_narrow_cells }
 import ./patches { Cell, Patch }
-import ./plan { Material, Plan }
+import ./plan { Plan }
 import ./runs { Run }
-import ./suspects { copies }
+import ./sections { twins_of }
 import ./vector { Vector }
 import ./walls { Crossing }
 
@@ -232,7 +232,7 @@ fn Work.undercut(self, waist: Patch, is_narrow: Grid<Bool>, repeats: Repeats) ->
     .flat_map(cell => patches.sides.filter_map(step => cell.moved(step)))
     .filter(cell => @plan.at(cell.x, cell.y) == :wood)
     .filter(cell => {
-      copies(cell, repeats).all(it => @plan.at(it.x, it.y) == :groove or is_narrow.at(it.x, it.y))
+      twins_of(cell, repeats).all(it => @plan.at(it.x, it.y) == :groove or is_narrow.at(it.x, it.y))
     })
 }
 

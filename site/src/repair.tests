@@ -2,6 +2,7 @@ import math { tau }
 import random
 import ./inspector { has_like_pieces, misplaced_cells, stranded_cells }
 import ./mark { Mark }
+import ./plan { Material }
 import ./shapes { boxes, cut_line, near_miss, scribble }
 import ./tool { Nib, Tool }
 import ./vector { Vector }

@@ -1,15 +1,13 @@
 // Which narrow cells may be flaws. Each section of the border falls on the grid a little
 // differently, and a repair has to leave them alike. So a cell is only a suspect if it's narrow in
 // every section, or is part of a speck.
-import math { tau }
 import ./blank { Blank }
-import ./border { Repeats }
-import ./grid { Grid, coordinate_of }
+import ./grid { Grid }
 import ./harm { is_narrow_floor, is_narrow_throughout, is_speck }
 import ./narrow { Limit, marks_narrow_cells }
 import ./patches { Cell }
 import ./plan { Material, Plan }
-import ./vector { Vector }
+import ./sections { twins_of }
 
 pub spec fn are_suspects(marked: Grid<Bool>, plan: Plan, blank: Blank, limit: Limit) -> Bool {
   (every cell: Cell {
@@ -36,11 +34,14 @@ pub fn among(is_narrow: Grid<Bool>, plan: Plan, blank: Blank, limit: Limit) -> G
     is_narrow.at(x, y)
       and blank.zones.at(x, y) is not none
       and (is_in_speck.at(x, y)
-        or copies(cell, blank.repeats).all(twin => is_narrow_too(twin, cell, is_narrow, plan)))
+        or twins_of(cell, blank.repeats).all(twin => is_narrow_too(twin, cell, is_narrow, plan)))
   })
 }
 
-// A speck stands alone, and is over a cell short of the limit, so the grid can't be to blame.
+// A speck is at least this many cells short of the limit, so the grid can't be to blame for it.
+const speck_margin = 2
+
+// Marks the narrow patches that are that short, and stand alone.
 fn specks(is_narrow: Grid<Bool>, plan: Plan, limit: Limit) -> Grid<Bool> {
   proved require marks_narrow_cells(is_narrow, plan, limit)
   claim every cells: List<Cell>, blank: Blank {
@@ -55,7 +56,7 @@ fn specks(is_narrow: Grid<Bool>, plan: Plan, limit: Limit) -> Grid<Bool> {
       every patch in parts {
         every cell in cells {
           if patch.cells.has(cell) {
-            patch.stands_alone(is_narrow, plan) and not patch.is_longer_than(limit - 2)
+            patch.stands_alone(is_narrow, plan) and not patch.is_longer_than(limit - speck_margin)
           }
         }
       }
@@ -64,8 +65,9 @@ fn specks(is_narrow: Grid<Bool>, plan: Plan, limit: Limit) -> Grid<Bool> {
     harm.an_island_stands_alone(cells, parts, is_narrow, plan)
   }
 
+  longest = limit - speck_margin
   patches.cells_in(
-    parts.filter(it => it.stands_alone(is_narrow, plan) and not it.is_longer_than(limit - 2))
+    parts.filter(it => it.stands_alone(is_narrow, plan) and not it.is_longer_than(longest))
   )
 }
 
@@ -82,31 +84,14 @@ fn is_narrow_too(twin: Cell, cell: Cell, is_narrow: Grid<Bool>, plan: Plan) -> B
   // Here the coin only just fits in the twin's section. Paring this cell would leave a pin or a
   // pinhole in the others, which that coin would then excuse.
   if is_broad_in(material, twin, is_narrow, plan)
-      and not cell.is_at_or_around(near => is_by_broad(material, near, is_narrow, plan)) {
+      and not cell.is_at_or_around(near => near.is_near_unmarked(is_narrow, material, plan)) {
     return false
   }
 
-  twin.is_near(is_narrow, material, plan) or not is_by_broad(material, twin, is_narrow, plan)
+  twin.is_near_marked(is_narrow, material, plan)
+    or not twin.is_near_unmarked(is_narrow, material, plan)
 }
 
 fn is_broad_in(material: Material, cell: Cell, is_narrow: Grid<Bool>, plan: Plan) -> Bool {
   plan.at(cell.x, cell.y) == material and not is_narrow.at(cell.x, cell.y)
-}
-
-fn is_by_broad(material: Material, cell: Cell, is_narrow: Grid<Bool>, plan: Plan) -> Bool {
-  cell.is_at_or_around(near => is_broad_in(material, near, is_narrow, plan))
-}
-
-// Returns the same place in each section, including this one. The emblem has just the one.
-pub fn copies(cell: Cell, repeats: Repeats) -> List<Cell> {
-  claim result.size == if blank.zone_near(cell.center()) == :emblem { 1 } else { repeats }
-  claim result[0] == cell
-
-  if blank.zone_near(cell.center()) == :emblem { return [cell] }
-  (angle, radius) = (cell.center().angle(), cell.center().length())
-  List.filled_by(repeats, section => {
-    if section == 0 { return cell }
-    twin = Vector.polar(angle + tau * F64(section) / F64(repeats), radius)
-    Cell { x: coordinate_of(twin.x), y: coordinate_of(twin.y) }
-  })
 }

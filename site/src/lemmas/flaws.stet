@@ -41,7 +41,9 @@ proof fn a_survey_has_the_lower_ones(plan: Plan, blank: Blank, lower: Limit, hig
 
   decreases higher
 
-  if lower < higher { a_survey_has_the_lower_ones(plan, blank, lower, higher - 2) }
+  if lower < higher {
+    a_survey_has_the_lower_ones(plan, blank, lower, higher - limit_step)
+  }
 }
 
 proof fn a_fuller_survey_marks_more(before: Survey, after: Survey, plan: Plan, blank: Blank) {

@@ -3,7 +3,7 @@ import icons { Icon }
 import ../blank { Zone }
 import ../flaws { Kind }
 import ../grid { in_mm }
-import ../narrow { highest_limit, lowest_limit }
+import ../narrow { highest_limit, limit_step, lowest_limit }
 import ../plan { Material }
 import ./preview
 import ./studio
@@ -27,7 +27,7 @@ pub view Check() {
         aria-valuetext={in_mm(studio.limit)}
         min={lowest_limit}
         max={highest_limit}
-        step="2"
+        step={limit_step}
         value={studio.limit}
         on.input={studio.set_limit(value)}
       />

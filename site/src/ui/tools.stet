@@ -1,5 +1,6 @@
 import icons { Icon }
 import ../grid { in_mm }
+import ../narrow { limit_step }
 import ../tool { Nib, thinnest, widest }
 import ./hand
 
@@ -20,7 +21,7 @@ pub view Tools() {
         aria-valuetext={in_mm(hand.tool.width)}
         min={thinnest}
         max={widest}
-        step="2"
+        step={limit_step}
         value={hand.tool.width}
         on.input={hand.set_width(value)}
       />
