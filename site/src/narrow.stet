@@ -37,7 +37,7 @@ pub spec fn coin_fits(
 
 // The coin is a whole limit across along a row or a column, and a little less on a slant. If it
 // were any fuller, it wouldn't fit in a slanting line that's as wide as the limit. Even so, it
-// misses some cells of such a line's jagged sides and round ends, and flaws.stet allows for those.
+// misses some cells of such a line's jagged sides and round ends, and the search allows for those.
 pub spec fn is_under_coin(limit: Limit, squared_from_center: Int) -> Bool {
   claim if result { 4 * squared_from_center < limit * limit }
 
