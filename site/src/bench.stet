@@ -82,21 +82,29 @@ export fn Bench.preview(edit self, order: Order) -> Preview {
 // From now on, the pictures show these flaws and no others.
 export fn Bench.highlight(edit self, marked: [Patch]) { @tints = highlight.of(marked) }
 
-// Each list has an item for each flaw.
-pub data Inspection { flaws: List<Kind>, marked: List<Patch> }
+// A design that's been cut into a blank of its own. A check, a repair, a cake and a file each start
+// from a new one, so they're right even if the pictures haven't caught up.
+data Trial { blank: Blank, plan: Plan, depth: Depth }
 
-export fn inspect(design: Design, limit: Limit) -> Inspection {
-  claim if flaws_in(design, limit) returns found { result.flaws == found }
-
+fn Trial.new(design: Design) -> Trial {
   ready = Blank(design.repeats)
-  marked = flaws.find(design.cut_into(ready), ready, limit)
-  Inspection { flaws: marked.map(flaws.kind_of), marked }
+  Trial { plan: design.cut_into(ready), blank: ready, depth: design.depth }
+}
+
+fn Trial.search(self, limit: Limit) -> List<Patch> { flaws.find(@plan, @blank, limit) }
+
+fn Trial.carve(self) -> Mold { mold.carve(@plan, @blank.basin, @depth) }
+
+// Returns a patch for each flaw.
+export fn inspect(design: Design, limit: Limit) -> List<Patch> {
+  claim if flaws_in(design, limit) returns found { result.map(flaws.kind_of) == found }
+
+  Trial(design).search(limit)
 }
 
 // The design with its repair added. It's complete if no flaw of the chosen kinds is left.
 pub data Repair { design: Design, is_complete: Bool }
 
-// This starts again from the design, so it's right even if the pictures haven't caught up.
 export fn repair_for(kinds: [Kind], design: Design, limit: Limit) -> Repair {
   claim if planned_for(kinds, design, limit) returns planned {
     result.design.is_repair_of(design, planned)
@@ -113,18 +121,63 @@ export fn repair_for(kinds: [Kind], design: Design, limit: Limit) -> Repair {
     result.is_complete == not left.any(kind => kinds.has(kind))
   }
 
-  ready = Blank(design.repeats)
-  var cut = design.cut_into(ready), repaired = copy design
-  changes = repair.plan_for(kinds, cut, ready, limit)
+  var trial = Trial(design), repaired = copy design
+  changes = repair.plan_for(kinds, trial.plan, trial.blank, limit)
   repaired.add_repair(changes)
-  proof replays_as_made(design, repaired, changes, ready)
-  runs.apply(changes, edit cut)
-  prove if repaired.cut_into(ready) returns after { identical(after, cut) } by {
-    if repaired.cut_into(ready) returns after { grid.cells_make_the_grid(after, cut) }
+  proof replays_as_made(design, repaired, changes, trial.blank)
+  runs.apply(changes, edit trial.plan)
+  prove if repaired.cut_into(trial.blank) returns after { identical(after, trial.plan) } by {
+    if repaired.cut_into(trial.blank) returns after { grid.cells_make_the_grid(after, trial.plan) }
   }
 
-  is_complete = not flaws.find(cut, ready, limit).any(flaw => kinds.has(flaws.kind_of(flaw)))
+  is_complete = not trial.search(limit).any(flaw => kinds.has(flaws.kind_of(flaw)))
   Repair { design: repaired, is_complete }
+}
+
+// The cake, both sides of the mold that it comes out of, and that mold's flaws.
+pub data Baking { cake: Picture, face: Picture, back: Picture, flaws: List<Kind> }
+
+export fn bake(design: Design, limit: Limit) -> Baking {
+  claim if flaws_in(design, limit) returns found { result.flaws == found }
+  claim if pastry.paint(mold_of(design).turn_out()) returns cake { identical(result.cake, cake) }
+
+  trial = Trial(design)
+  carved = trial.carve()
+  block = wood.block()
+  Baking {
+    cake: pastry.paint(carved.turn_out()),
+    back: block.turned_over(),
+    face: wood.paint(carved, Grid.filled(transparent), block),
+    flaws: trial.search(limit).map(flaws.kind_of),
+  }
+}
+
+export fn file_for(format: Format, design: Design, limit: Limit) -> Download {
+  claim if flaws_in(design, limit) returns found {
+    result.weak_spots == found.size
+      and if found.is_empty() {
+        result.name == "mooncake-mold.stl" or result.name == "mooncake-template.svg"
+      } else {
+        result.name == "mooncake-mold-unrepaired.stl"
+          or result.name == "mooncake-template-unrepaired.svg"
+      }
+  }
+
+  // The model is of the very mold that the cake is baked in.
+  claim if format == :model and stl.of(mold_of(design)) returns model { result.bytes == model }
+
+  trial = Trial(design)
+  carved = trial.carve()
+  weak_spots = trial.search(limit).size
+  bytes = match format {
+    :model => stl.of(carved)
+    :template => {
+      caption = template.caption(measures.of(carved), weak_spots, limit)
+      template.of(trial.plan, trial.blank.basin, caption).into_bytes()
+    }
+  }
+
+  Download { name: download.name_for(format, weak_spots > 0), bytes, weak_spots }
 }
 
 // Flaws and repairs are worked out from the plan and the blank alone, and neither has a depth.
@@ -149,7 +202,7 @@ pub proof fn depth_changes_no_groove_or_flaw(
   }
 }
 
-// These are for the claims.
+// These are for the claims. They're kept apart from Trial, so that one slip can't change both.
 fn planned_for(kinds: [Kind], design: Design, limit: Limit) -> List<Run> {
   repair.plan_for(kinds, plan_of(design), Blank(design.repeats), limit)
 }
@@ -162,53 +215,4 @@ fn mold_of(design: Design) -> Mold {
 
 fn flaws_in(design: Design, limit: Limit) -> List<Kind> {
   flaws.find(plan_of(design), Blank(design.repeats), limit).map(flaws.kind_of)
-}
-
-// The cake, both sides of the mold that it comes out of, and that mold's flaws.
-pub data Baking { cake: Picture, face: Picture, back: Picture, flaws: List<Kind> }
-
-export fn bake(design: Design, limit: Limit) -> Baking {
-  claim if flaws_in(design, limit) returns found { result.flaws == found }
-  claim if pastry.paint(mold_of(design).turn_out()) returns cake { identical(result.cake, cake) }
-
-  ready = Blank(design.repeats)
-  cut = design.cut_into(ready)
-  carved = mold.carve(cut, ready.basin, design.depth)
-  block = wood.block()
-  Baking {
-    cake: pastry.paint(carved.turn_out()),
-    back: block.turned_over(),
-    face: wood.paint(carved, Grid.filled(transparent), block),
-    flaws: flaws.find(cut, ready, limit).map(flaws.kind_of),
-  }
-}
-
-// This starts again from the design, so a file's name is right even if the check hasn't caught up.
-export fn file_for(format: Format, design: Design, limit: Limit) -> Download {
-  claim if flaws_in(design, limit) returns found {
-    result.weak_spots == found.size
-      and if found.is_empty() {
-        result.name == "mooncake-mold.stl" or result.name == "mooncake-template.svg"
-      } else {
-        result.name == "mooncake-mold-unrepaired.stl"
-          or result.name == "mooncake-template-unrepaired.svg"
-      }
-  }
-
-  // The model is of the very mold that the cake is baked in.
-  claim if format == :model and stl.of(mold_of(design)) returns model { result.bytes == model }
-
-  ready = Blank(design.repeats)
-  cut = design.cut_into(ready)
-  carved = mold.carve(cut, ready.basin, design.depth)
-  weak_spots = flaws.find(cut, ready, limit).size
-  bytes = match format {
-    :model => stl.of(carved)
-    :template => {
-      caption = template.caption(measures.of(carved), weak_spots, limit)
-      template.of(cut, ready.basin, caption).into_bytes()
-    }
-  }
-
-  Download { name: download.name_for(format, weak_spots > 0), bytes, weak_spots }
 }

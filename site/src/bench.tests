@@ -15,7 +15,7 @@ test "a bench that has had other orders shows what a new one would" {
     (Order { ..first, design: repair_for(flaws.kinds, fewer, 11).design }, 11),
   ] {
     var fresh = set_up(order)
-    marked = inspect(order.design, limit).marked
+    marked = inspect(order.design, limit)
     kept.highlight(marked)
     fresh.highlight(marked)
     is_same = kept.preview(order) == fresh.preview(order)

@@ -4,10 +4,11 @@
 import browser
 import worker
 import widgets/toasts
-import ../bench { Inspection, Order }
+import ../bench { Order }
 import ../design { Design }
 import ../flaws { Kind }
 import ../measures { Measures }
+import ../patches { Patch }
 import ./easel { image_of }
 import ./hand
 import ./studio
@@ -20,7 +21,7 @@ pub var flaws_found: List<Kind>? = none
 live order = Order { design: studio.current, draft: hand.draft }
 
 // What the latest search found, until it's painted.
-var unshown: Inspection? = none
+var unshown: List<Patch>? = none
 
 task search_for_flaws {
   loop {
@@ -47,14 +48,14 @@ task follow_orders {
   loop {
     (sent, news) = (@order, @unshown.take())
     shown = await kept.run((edit it) => {
-      if news is some(found) { it.highlight(found.marked) }
+      if news is some(found) { it.highlight(found) }
       it.preview(sent)
     })
 
     @paper = image_of(shown.paper)
     @mold = image_of(shown.mold)
     @measured = shown.measures
-    if news is some(found) { @flaws_found = found.flaws }
+    if news is some(found) { @flaws_found = found.map(flaws.kind_of) }
 
     // A stroke or a depth is painted at once. Any other change waits, to be shown with its own
     // flaws.
