@@ -81,7 +81,7 @@ pub fn letter_emblem(letters: [Run]) {
 }
 
 pub fn set_repeats(count: Repeats) {
-  if @kept.is_border_repaired() {
+  if @kept.repair_count(:border) > 0 {
     toasts.show("The border was carved afresh, without its repairs.")
   }
 
