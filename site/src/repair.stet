@@ -80,22 +80,6 @@ spec fn is_chosen(cell: Cell, marked: [Patch], kinds: [Kind]) -> Bool {
   any flaw in marked { kinds.has(flaws.kind_of(flaw)) and flaw.cells.has(cell) }
 }
 
-// This states the rule from the baker's side, for the plan that results. Only the prover uses it.
-pub fn repairs_touch_only_narrow_cells(
-  kinds: [Kind],
-  plan: Plan,
-  blank: Blank,
-  limit: Limit,
-  x: Coordinate,
-  y: Coordinate,
-) -> ProofOnly<Bool> {
-  claim result
-
-  var repaired = copy plan
-  runs.apply(plan_for(kinds, plan, blank, limit), edit repaired)
-  proof_only(if is_broad(plan, limit, x, y) { repaired.at(x, y) == plan.at(x, y) })
-}
-
 fn mended(drawn: Plan, is_narrow: Grid<Bool>, kinds: [Kind], blank: Blank, limit: Limit) -> Plan {
   proved require marks_narrow_cells(is_narrow, drawn, limit)
   claim differs_only_in(is_narrow, drawn, result)
