@@ -58,14 +58,14 @@ view Findings(found: [Kind]) {
       }
     }
   </ul>
-  if clogged.has(:emblem) and studio.current.has_lettering() {
+  if clogged.has(:emblem) and studio.shown.has_lettering() {
     <p class="warning">
       "A repair may take pieces out of the letters. Use fewer letters, or lower the limit."
     </p>
   }
   <button on.click={studio.repair(flaws.kinds)}><Icon name={icons.wrench}/>"Repair all"</button>
   <small>"Repairs touch only parts narrower than {in_mm(studio.limit)}."</small>
-  if clogged.any(zone => studio.current.can_nudge(zone, :bolder)) {
+  if clogged.any(zone => studio.shown.can_nudge(zone, :bolder)) {
     <small>
       "To keep a fine groove, press Bolder, draw over it with a wider line, or lower the limit."
     </small>

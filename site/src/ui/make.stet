@@ -22,7 +22,7 @@ view DepthSlider() {
 
   fn let_go() {
     @is_key_down = false
-    studio.keep_depth()
+    studio.settle_depth()
   }
 
   <div class="depth">

@@ -18,19 +18,19 @@ pub var mold: ImageData? = none
 pub var measured: Measures? = none
 pub var flaws_found: List<Kind>? = none
 
-live order = Order { design: studio.current, draft: hand.draft }
+live order = Order { design: studio.shown, draft: hand.draft }
 
 // What the latest search found, until it's painted.
 var unshown: List<Patch>? = none
 
 task search_for_flaws {
   loop {
-    (design, limit) = (studio.current, studio.limit)
+    (design, limit) = (studio.shown, studio.limit)
     found = await worker.run(() => bench.inspect(design, limit)) else bench.inspect(design, limit)
     @unshown = found
 
     // The depth makes no difference to the flaws.
-    await until Design { ..studio.current, depth: design.depth } != design or studio.limit != limit
+    await until Design { ..studio.shown, depth: design.depth } != design or studio.limit != limit
   }
 }
 

@@ -13,27 +13,23 @@ import ./scenery { Pen }
 import ./sound
 import ./stage { Props }
 import ./studio
+import ./working_copy { working_copy }
 
 pub var is_open = false
 var is_served = false
 var weak_spots = 0
 
-// The greeting is kept apart from what's saved, so that it can be written even if storage is full.
-live saved_greeting =
-  storage.slot<Text>("greeting", "Happy Mid-Autumn", on.outside_change: adopt_saved_greeting())
-
 const longest_greeting = 48
 
+live slot = storage.slot<Text>("greeting", "Happy Mid-Autumn", on.outside_change: @typed.adopt())
+
 // The box keeps all that's typed, so that the baker can choose what to leave out.
-var typed: Text = @saved_greeting.value
-live greeting: Text = unicode.first_graphemes(@typed, longest_greeting)
+live typed = working_copy<Text>(@slot)
+live greeting: Text = cut_short(@typed.value)
 
-fn adopt_saved_greeting() { @typed = @saved_greeting.value }
+fn cut_short(words: Str) -> Text { unicode.first_graphemes(words, longest_greeting) }
 
-fn set_greeting(words: Str) {
-  @typed = words
-  @saved_greeting.set(@greeting)
-}
+fn set_greeting(words: Str) { @typed.set_in_part(words, cut_short(words)) }
 
 pub fn knock() {
   sound.wake()
@@ -67,7 +63,7 @@ fn serve(canvas: HTMLCanvasElement) {
 }
 
 fn bake() -> bench.Baking {
-  (design, limit) = (studio.current, studio.limit)
+  (design, limit) = (studio.shown, studio.limit)
   await worker.run(() => bench.bake(design, limit)) else bench.bake(design, limit)
 }
 
@@ -101,14 +97,16 @@ pub view Serving() {
       on.mount={await serve(element)}
     ></canvas>
     <div class="controls">
-      <label>"Greeting" <input dir="auto" value={@typed} on.input={set_greeting(value)}/></label>
+      <label>
+        "Greeting" <input dir="auto" value={@typed.value} on.input={set_greeting(value)}/>
+      </label>
       <button autofocus on.click={@is_open = false}>"Back to the bench"</button>
       <button class="primary" disabled={not @is_served} on.click={await save_picture()}>
         <Icon name={icons.download}/>"Save the picture"
       </button>
     </div>
     <div role="status">
-      if @greeting != @typed {
+      if @greeting != @typed.value {
         <p class="warning">
           "A greeting holds {longest_greeting} characters, so the rest is left out of the picture."
         </p>

@@ -47,8 +47,8 @@ view Guides() {
   />
   if hand.tool.is_mirrored { <line class="axis" y1={-outer_radius} y2={ring_radius}/> }
   if hand.draft is none {
-    if studio.current.emblem.is_empty() { <text y="6">"Draw an emblem here"</text> }
-    if studio.current.border.is_empty() {
+    if studio.shown.emblem.is_empty() { <text y="6">"Draw an emblem here"</text> }
+    if studio.shown.border.is_empty() {
       <text y="-208">"Draw one"</text>
       <text y="-186">"section"</text>
     }

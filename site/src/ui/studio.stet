@@ -13,28 +13,34 @@ import ../narrow { Limit }
 import ../patterns
 import ../runs { Run }
 import ../tool { Nudge }
+import ./working_copy { working_copy }
 
-live saved = storage.slot("design", patterns.sample(), on.outside_change: adopt_saved())
+live design_slot =
+  storage.slot<Design>("design", patterns.sample(), on.outside_change: @settled.adopt())
 
-// This is kept apart from what's saved, so that the page still works if storage is full.
-var kept: Design = @saved.value
+// The design as its latest step left it. The actions here read and change this.
+//
+// Another tab's change is a step like any other, so Undo brings back whatever it replaced. That tab
+// then hears of the Undo as a step, and can get its own work back in the same way.
+live settled = working_copy<Design>(@design_slot, on.replace: @history.record(value))
 pub var history = History<Design>.new(max_steps: 200)
-
-live saved_limit = storage.slot<Limit>("limit", 7, on.outside_change: adopt_saved_limit())
-pub var limit: Limit = @saved_limit.value
-
-pub live repeats = @kept.repeats
 
 // A depth is only tried until the slider is let go, so that a drag is one step in every tab.
 var tried_depth: Depth? = none
-pub live depth: Depth = @tried_depth else @kept.depth
+pub live depth: Depth = @tried_depth else @settled.value.depth
+pub live repeats = @settled.value.repeats
 
-// Other files get only this, so a picture or a file can't have a depth that the page doesn't show.
-pub live current = Design { ..@kept, depth: @depth }
+// The design with the depth that's being tried. Other files get only this, so a picture or a file
+// can't have a depth that the page doesn't show.
+pub live shown = Design { ..@settled.value, depth: @depth }
+
+live limit_slot = storage.slot<Limit>("limit", 7, on.outside_change: @chosen_limit.adopt())
+live chosen_limit = working_copy<Limit>(@limit_slot)
+pub live limit: Limit = @chosen_limit.value
 
 // The slot keeps such a design's text, and moves it to "design.unread" at the next save.
 task report_unreadable {
-  run while @saved.is_unreadable
+  run while @design_slot.is_unreadable
 
   toasts.show(
     "Your saved design couldn’t be read, so this is the sample.",
@@ -43,33 +49,20 @@ task report_unreadable {
   )
 }
 
-// Another tab's change is a step like any other, so Undo brings back whatever it replaced. That tab
-// then hears of the Undo as a step, and can get its own work back in the same way.
-fn adopt_saved() {
-  theirs = @saved.value
-  @history.change(edit @kept, it => it = theirs)
-}
-
-fn adopt_saved_limit() { @limit = @saved_limit.value }
-
-pub fn set_limit(chosen: Limit) {
-  @limit = chosen
-  @saved_limit.set(chosen)
-}
+pub fn set_limit(chosen: Limit) { @chosen_limit.change(it => it = chosen) }
 
 fn change(make_change: fn(edit Design)) {
-  @history.change(edit @kept, make_change)
-  @saved.set(@kept)
+  @settled.change(it => @history.change(edit it, make_change))
 }
 
 // In the middle of a drag, this takes back that drag and not the step before.
 pub fn step_back() {
-  keep_depth()
-  if @history.undo(edit @kept) { @saved.set(@kept) }
+  settle_depth()
+  if @history.can_undo() { @settled.change(it => @history.undo(edit it)) }
 }
 
 pub fn step_forward() {
-  if @history.redo(edit @kept) { @saved.set(@kept) }
+  if @history.can_redo() { @settled.change(it => @history.redo(edit it)) }
 }
 
 pub fn add_mark(mark: Mark) { change(it => it.add_mark(mark)) }
@@ -81,7 +74,7 @@ pub fn letter_emblem(letters: [Run]) {
 }
 
 pub fn set_repeats(count: Repeats) {
-  if @kept.repair_count(:border) > 0 {
+  if @settled.value.repair_count(:border) > 0 {
     toasts.show("The border was carved afresh, without its repairs.")
   }
 
@@ -89,9 +82,9 @@ pub fn set_repeats(count: Repeats) {
 }
 
 pub fn nudge(zone: Zone, chosen: Nudge) {
-  repairs = @kept.repair_count(zone)
+  repairs = @settled.value.repair_count(zone)
   change(it => it.nudge(zone, chosen))
-  if @kept.repair_count(zone) < repairs {
+  if @settled.value.repair_count(zone) < repairs {
     toasts.show("The {zone.name} was carved afresh, without its latest repairs.")
   }
 }
@@ -100,14 +93,14 @@ pub fn try_depth(chosen: Depth) { @tried_depth = chosen }
 
 pub fn drop_depth() { @tried_depth = none }
 
-pub fn keep_depth() {
-  if @tried_depth.take() is some(chosen) and chosen != @kept.depth {
+pub fn settle_depth() {
+  if @tried_depth.take() is some(chosen) and chosen != @settled.value.depth {
     change(it => it.depth = chosen)
   }
 }
 
 pub fn repair(kinds: [Kind]) {
-  done = bench.repair_for(kinds, @kept, @limit)
+  done = bench.repair_for(kinds, @settled.value, @limit)
   change(it => it = done.design)
   if not done.is_complete {
     toasts.show("A few spots couldn’t be repaired. Draw over them, or erase them.", kind: :warning)

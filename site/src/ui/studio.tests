@@ -116,15 +116,15 @@ test "Undo goes back through every design that a tab has shown, whichever tab ma
   first = open_empty()
   first.click("Lotus")
   second = open_tab("/")
-  var shown: List<Text> = [saved_text(first)]
+  var seen: List<Text> = [saved_text(first)]
   for _ in 0..8 {
     change = changes[rng.below(changes.size)]
     if rng.below(2) == 0 { first.click(change) } else { second.click(change) }
-    if saved_text(first) != shown.last() { shown.push(saved_text(first)) }
+    if saved_text(first) != seen.last() { seen.push(saved_text(first)) }
   }
 
   second.close()
-  for design in reverse shown {
+  for design in reverse seen {
     is_back = saved_text(first) == design
     expect is_back
     first.press("ctrl+z")

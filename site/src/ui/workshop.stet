@@ -20,7 +20,7 @@ pub var last_saved: Receipt? = none
 
 // A double click, or a key that's held down, asks for one file.
 pub fn save(format: Format) {
-  request = Request { format, design: studio.current, limit: studio.limit }
+  request = Request { format, design: studio.shown, limit: studio.limit }
   if make.running and @latest_request == request { return }
   @latest_request = request
   make(request)

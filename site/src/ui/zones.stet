@@ -78,7 +78,7 @@ view Weight(zone: Zone) {
     for nudge in Nudge.all {
       <button
         aria-label="Make the {zone.name} {nudge.name}"
-        disabled={not studio.current.can_nudge(zone, nudge)}
+        disabled={not studio.shown.can_nudge(zone, nudge)}
         on.click={studio.nudge(zone, nudge)}
       >
         {nudge.label}
