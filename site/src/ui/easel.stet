@@ -1,5 +1,6 @@
 import browser
 import ../paint/pixels { Picture }
+import ../writing
 
 pub fn image_of(picture: Picture) -> ImageData {
   ImageData(Uint8ClampedArray(picture.bytes), picture.width)
@@ -10,6 +11,11 @@ pub fn sprite_of(picture: Picture) -> OffscreenCanvas {
   sprite = OffscreenCanvas(picture.width, picture.width)
   sprite.get_context("2d")?.put_image_data(image_of(picture), 0, 0)
   sprite
+}
+
+// The way that a pen has to write this text.
+pub fn direction_of(text: Str) -> CanvasDirection {
+  if writing.runs_leftward(text) { :rtl } else { :ltr }
 }
 
 // A canvas that shows a picture, and follows it as it changes.

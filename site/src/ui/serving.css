@@ -8,8 +8,6 @@
   padding: 0;
 }
 
-canvas, [role="status"] { margin: 0 }
+canvas { margin: 0 }
 .controls { display: flex; flex-wrap: wrap; align-items: center; justify-content: end; gap: 0.5rem; margin: 0; padding: 0.75rem 1rem }
 p { margin: 0; padding: 0 1rem 0.75rem }
-label { display: flex; flex: 1 1 16rem; align-items: center; gap: 0.6rem }
-input { flex: 1; width: 0 }

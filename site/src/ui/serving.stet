@@ -1,35 +1,21 @@
 // The cake on its plate, which shows after a knock on the mold.
 import browser
 import icons { Icon }
-import storage
-import unicode
 import worker
 import widgets/dialog
-import widgets/toasts
 import ../bench
 import ../ceremony
 import ./easel { sprite_of }
-import ./scenery { Pen }
+import ./gift
+import ./greeting { GreetingBox, GreetingWarning }
+import ./scenery
 import ./sound
 import ./stage { Props }
 import ./studio
-import ./working_copy { working_copy }
 
 pub var is_open = false
 var is_served = false
 var weak_spots = 0
-
-const longest_greeting = 48
-
-live slot = storage.slot<Text>("greeting", "Happy Mid-Autumn", on.outside_change: @typed.adopt())
-
-// The box keeps all that's typed, so that the baker can choose what to leave out.
-live typed = working_copy<Text>(@slot)
-live greeting: Text = cut_short(@typed.value)
-
-fn cut_short(words: Str) -> Text { unicode.first_graphemes(words, longest_greeting) }
-
-fn set_greeting(words: Str) { @typed.set_in_part(words, cut_short(words)) }
 
 pub fn knock() {
   sound.wake()
@@ -50,40 +36,21 @@ fn serve(canvas: HTMLCanvasElement) {
   }
 
   if not window.match_media("(prefers-reduced-motion: reduce)").matches {
-    await perform(pen, props)
+    await stage.perform(pen, props)
   }
 
   @is_served = true
   loop {
-    written = @greeting
+    written = greeting.wording
     stage.draw(pen, props, ceremony.pose_at(ceremony.duration))
     stage.write_greeting(pen, written)
-    await until @greeting != written
+    await until greeting.wording != written
   }
 }
 
 fn bake() -> bench.Baking {
   (design, limit) = (studio.shown, studio.limit)
   await worker.run(() => bench.bake(design, limit)) else bench.bake(design, limit)
-}
-
-fn perform(pen: Pen, props: Props) {
-  start = await Window.next_frame()
-  var shown = 0.0
-  while shown < ceremony.duration {
-    now = (await Window.next_frame() - start) / 1000.0
-    if ceremony.knock_times.any(it => shown < it <= now) { sound.play_knock() }
-    stage.draw(pen, props, ceremony.pose_at(now))
-    shown = now
-  }
-}
-
-fn save_picture() {
-  canvas = document.element("canvas#table")
-  match await canvas.blob("image/png") {
-    some(picture) => Files.download(File([picture], "mooncake.png"))
-    none => toasts.show("This browser couldn’t save the picture.", kind: :error)
-  }
 }
 
 pub view Serving() {
@@ -97,21 +64,17 @@ pub view Serving() {
       on.mount={await serve(element)}
     ></canvas>
     <div class="controls">
-      <label>
-        "Greeting" <input dir="auto" value={@typed.value} on.input={set_greeting(value)}/>
-      </label>
+      <GreetingBox/>
       <button autofocus on.click={@is_open = false}>"Back to the bench"</button>
-      <button class="primary" disabled={not @is_served} on.click={await save_picture()}>
+      <button
+        class="primary"
+        disabled={not @is_served}
+        on.click={await gift.save_picture(document.element("canvas#table"))}
+      >
         <Icon name={icons.download}/>"Save the picture"
       </button>
     </div>
-    <div role="status">
-      if @greeting != @typed.value {
-        <p class="warning">
-          "A greeting holds {longest_greeting} characters, so the rest is left out of the picture."
-        </p>
-      }
-    </div>
+    <GreetingWarning/>
     if @weak_spots > 0 {
       <p class="warning">
         "The mold still has {@weak_spots.with_noun("weak spot")}, so a real cake might not come out this cleanly."

@@ -1,10 +1,11 @@
-// Draws one moment of the cake being turned out.
+// Shows the cake being turned out.
 import browser
 import math { pi }
 import ../ceremony { Pose }
 import ../paint/pastry { base_share }
-import ../writing
+import ./easel { direction_of }
 import ./scenery { Pen, flattening, plate_x, plate_y }
+import ./sound
 
 const cake_width = 620.0
 const block_width = 700.0
@@ -12,6 +13,19 @@ const block_thickness = 96.0
 
 pub data Props { cake: OffscreenCanvas, face: OffscreenCanvas, back: OffscreenCanvas }
 
+// Plays the whole of it, with a sound for each knock.
+pub fn perform(pen: Pen, props: Props) {
+  start = await Window.next_frame()
+  var shown = 0.0
+  while shown < ceremony.duration {
+    now = (await Window.next_frame() - start) / 1000.0
+    if ceremony.knock_times.any(it => shown < it <= now) { sound.play_knock() }
+    draw(pen, props, ceremony.pose_at(now))
+    shown = now
+  }
+}
+
+// Draws one moment.
 pub fn draw(pen: Pen, props: Props, pose: Pose) {
   scenery.draw(pen)
   if pose.lifted > 0.0 { draw_cake(pen, props.cake) }
@@ -68,7 +82,7 @@ fn draw_ripple(pen: Pen, jolt: F64) {
 // The greeting goes in the sky, between the lanterns and the moon. A long one is written smaller.
 pub fn write_greeting(pen: Pen, greeting: Str) {
   (largest_size, room) = (64.0, 700.0)
-  pen.direction = if writing.runs_leftward(greeting) { :rtl } else { :ltr }
+  pen.direction = direction_of(greeting)
   pen.font = greeting_font(largest_size)
   pen.font = greeting_font(largest_size * room / max(pen.measure_text(greeting).width, room))
   pen.text_align = :center

@@ -6,7 +6,7 @@ import ../lettering
 import ../narrow { Limit }
 import ../runs { Run }
 import ../vector { Vector }
-import ../writing
+import ./easel { direction_of }
 import ./studio
 
 pub view LetteringForm() {
@@ -53,7 +53,7 @@ fn typeset(text: Str, limit: Limit) -> List<Run>? {
   // A line is placed by its left end, whichever way it runs.
   pen.text_align = :left
   sizes = lines.map(line => {
-    set_direction(pen, line)
+    pen.direction = direction_of(line)
     pen.measure_text(line)
   })
 
@@ -66,17 +66,13 @@ fn typeset(text: Str, limit: Limit) -> List<Run>? {
   pen.line_width = outline / scale
   pen.line_join = :round
   for index, line in lines {
-    set_direction(pen, line)
+    pen.direction = direction_of(line)
     pen.fill_text(line, origins[index].x, origins[index].y)
     pen.stroke_text(line, origins[index].x, origins[index].y)
   }
 
   bytes = pen.get_image_data(0, 0, side, side).data.list()
   lettering.traced((x, y) => bytes[(y * side + x) * 4 + 3] >= 128)
-}
-
-fn set_direction(pen: OffscreenCanvasRenderingContext2D, line: Str) {
-  pen.direction = if writing.runs_leftward(line) { :rtl } else { :ltr }
 }
 
 // Returns where each line's left end goes, so that their ink is centered. A font's own spacing
