@@ -3,7 +3,7 @@ import json
 import test_tabs { BrowserTab, TestColor, TestFile, css, open_blank_tab, wait }
 import ./carver { cells_of }
 import ./design { Design }
-import ./grid { Grid, cells_per_mm, side }
+import ./grid { Grid, cells_per_mm, cells_across }
 
 pub type Point = (F64, F64)
 
@@ -128,5 +128,5 @@ pub fn template(tab: BrowserTab) -> Text { save_file(tab, "Save the template").t
 // The template's grooves, turned back to the way that they were drawn.
 pub fn grooves(tab: BrowserTab) -> Grid<Bool> {
   black = cells_of(template(tab), "grooves")
-  Grid.filled_by((x, y) => black.at(side - 1 - x, y))
+  Grid.filled_by((x, y) => black.at(cells_across - 1 - x, y))
 }

@@ -1,5 +1,5 @@
 // Distances on the grid. They give a groove its depth, and show which parts are narrow.
-import ./grid { Coordinate, Grid, side }
+import ./grid { Coordinate, Grid, cells_across }
 
 part lemmas/distance
 
@@ -66,7 +66,7 @@ fn cheapest_in_row(costs: Grid<u16>, x: Coordinate, y: Coordinate) -> u16 {
     }
 
     if x - step >= 0 { best = min(best, costs.at(x - step, y) + step * step) }
-    if x + step < side { best = min(best, costs.at(x + step, y) + step * step) }
+    if x + step < cells_across { best = min(best, costs.at(x + step, y) + step * step) }
     step += 1
   }
 

@@ -18,7 +18,7 @@ test "matches a search through every target" (targets: List<(NearCorner, NearCor
 }
 
 test "a row doesn't run on into the next" {
-  found = to_nearest(Grid.filled_by((x, y) => x == side - 1 and y == 10), 50)
-  expect found.at(side - 4, 14) == 25
+  found = to_nearest(Grid.filled_by((x, y) => x == cells_across - 1 and y == 10), 50)
+  expect found.at(cells_across - 4, 14) == 25
   expect found.at(0, 11) == 50
 }

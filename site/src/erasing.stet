@@ -122,7 +122,7 @@ fn Layout.remnant_of(self, number: Int, trail: Trail, earlier: Remnant?) -> Remn
 fn Layout.joined_to_floor(self, unrubbed: Set<Cell>) -> Set<Cell> {
   var cells = unrubbed.filter(it => @zones.at(it.x, it.y) == :border), spread = 0
   while spread < cells.size {
-    for step in patches.sides {
+    for step in patches.neighbor_steps {
       if cells.key_at(spread).moved(step) is some(next) and unrubbed.has(next) { cells.add(next) }
     }
 

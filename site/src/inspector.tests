@@ -2,7 +2,7 @@
 import math { tau }
 import ./blank { Blank }
 import ./distance
-import ./grid { Grid, coordinate_of, side }
+import ./grid { Grid, coordinate_of, cells_across }
 import ./narrow { Limit }
 import ./patches { Cell }
 import ./plan { Material, Plan }
@@ -24,8 +24,8 @@ fn stranded_in(material: Material, plan: Plan, limit: Limit) -> List<Cell> {
   for _ in 0..radius + limit {
     var next = List<Cell>()
     for cell in front {
-      for y in max(cell.y - 1, 0)..=min(cell.y + 1, side - 1) {
-        for x in max(cell.x - 1, 0)..=min(cell.x + 1, side - 1) {
+      for y in max(cell.y - 1, 0)..=min(cell.y + 1, cells_across - 1) {
+        for x in max(cell.x - 1, 0)..=min(cell.x + 1, cells_across - 1) {
           if plan.at(x, y) != material or is_reached.at(x, y) { continue }
           is_reached.set(x, y, true)
           next.push(Cell { x, y })
@@ -74,12 +74,12 @@ pub fn has_like_pieces(plan: Plan, blank: Blank) -> Bool {
 // Numbers the pieces from 1. Dough can't pass between two cells of wood whose corners touch.
 fn pieces(plan: Plan) -> Grid<Int> {
   var piece_at = Grid.filled(0)
-  for index in 0..side * side {
-    if piece_at.at(index % side, index / side) > 0 { continue }
-    material = plan.at(index % side, index / side)
-    var waiting: List<(Int, Int)> = [(index % side, index / side)]
+  for index in 0..cells_across * cells_across {
+    if piece_at.at(index % cells_across, index / cells_across) > 0 { continue }
+    material = plan.at(index % cells_across, index / cells_across)
+    var waiting: List<(Int, Int)> = [(index % cells_across, index / cells_across)]
     while waiting.pop() is some((x, y)) {
-      if not (0 <= x < side and 0 <= y < side) { continue }
+      if not (0 <= x < cells_across and 0 <= y < cells_across) { continue }
       if plan.at(x, y) != material or piece_at.at(x, y) > 0 { continue }
       piece_at.set(x, y, index + 1)
       waiting.extend([(x - 1, y), (x + 1, y), (x, y - 1), (x, y + 1)])
@@ -115,8 +115,8 @@ fn distances_to(material: Material, plan: Plan) -> Grid<u16> {
 
 fn cells_where(is_wanted: fn(Int, Int) -> Bool) -> List<Cell> {
   var found = List<Cell>()
-  for y in 0..side {
-    for x in 0..side {
+  for y in 0..cells_across {
+    for x in 0..cells_across {
       if is_wanted(x, y) { found.push(Cell { x, y }) }
     }
   }

@@ -1,5 +1,5 @@
 import math { tau }
-import ./grid { coordinate_of, side }
+import ./grid { coordinate_of, cells_across }
 import ./tool { Nib }
 
 const line = Tool { nib: :line, width: 10 }
@@ -22,7 +22,7 @@ fn is_cut(plan: Plan, point: Vector) -> Bool {
 
 // The number of cut cells in this column, near the middle of the emblem.
 fn thickness(plan: Plan, x: Int) -> Int {
-  List.filled_by(80, step => plan.at(side / 2 + x, 260 + step)).count(it => it == :groove)
+  List.filled_by(80, step => plan.at(cells_across / 2 + x, 260 + step)).count(it => it == :groove)
 }
 
 test "a line is as wide as its tool all along, and a brush swells in the middle" {
@@ -36,7 +36,7 @@ test "a tap makes a dot of the full width" {
   expect thickness(drawn(Tool { nib: each(Nib.line, Nib.brush), width: 20 }, [(0.0, 0.0)]), 0) == 20
 }
 
-test "a mirrored mark is cut on both sides" {
+test "both halves of a mirrored mark are cut" {
   is_mirrored = each(false, true)
   made = drawn(Tool { ..line, is_mirrored }, [(50.0, 20.0)])
   expect is_cut(made, Vector { x: 50.0, y: 20.0 })

@@ -1,6 +1,6 @@
 import ./blank { Blank, outer_radius }
 import ./design { Design }
-import ./grid { Grid, side }
+import ./grid { Grid, cells_across }
 import ./patterns
 import ./plan { Material }
 
@@ -24,7 +24,8 @@ test "the room and the weights follow the repeats, the grooves and the depth" {
 
 // A plain hollow that's 25 mm deep, so each cell of it holds a thousandth of a ml.
 fn hollow_of(cells: Int) -> Mold {
-  basin: mold.Basin = Grid.filled_by((x, y) => if y * side + x < cells { 26_000 } else { 0 })
+  basin: mold.Basin =
+    Grid.filled_by((x, y) => if y * cells_across + x < cells { 26_000 } else { 0 })
   mold.carve(Grid.filled(Material.wood), basin, 25)
 }
 

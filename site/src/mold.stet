@@ -1,6 +1,6 @@
 // Carving a plan into a mold, and turning a cake out of that. Depths and heights are in microns.
 import ./distance { squared_distance }
-import ./grid { Coordinate, Grid, cells_per_mm, side }
+import ./grid { Coordinate, Grid, cells_per_mm, cells_across }
 import ./plan { Plan }
 
 pub const microns_per_mm = 1000
@@ -85,13 +85,13 @@ pub fn carve(plan: Plan, basin: Basin, depth: Depth) -> Mold {
 // The mold is turned over from side to side, and the cake drops out.
 pub fn Mold.turn_out(self) -> Cake {
   claim every x: Coordinate, y: Coordinate {
-    result.heights.at(x, y) == @depths.at(side - 1 - x, y)
+    result.heights.at(x, y) == @depths.at(cells_across - 1 - x, y)
   }
 
   Cake { height: @depth, heights: Grid.filled_by((x, y) => @depths.at(mirrored(x), y)) }
 }
 
-pub fn mirrored(x: Coordinate) -> Coordinate { side - 1 - x }
+pub fn mirrored(x: Coordinate) -> Coordinate { cells_across - 1 - x }
 
 // The cake is raised just where the plan was marked, and not in the mirror image of that place.
 // It's raised by the same amount whatever the hollow's depth.

@@ -1,7 +1,7 @@
 // What it means for a part of the plan to be narrower than the limit. Picture a coin as wide as the
 // limit. A cell is broad if the coin can cover it while lying on that cell's material alone.
 import ./distance { squared_distance }
-import ./grid { Coordinate, Grid, side }
+import ./grid { Coordinate, Grid, cells_across }
 import ./patches { Cell, Patch }
 import ./plan { Material, Plan }
 
@@ -101,8 +101,8 @@ pub fn is_rind(patch: Patch, plan: Plan, limit: Limit) -> Bool {
   }
 
   (first, width, reach) = (patch.cells[0], limit + 2 * rind_depth, limit / 2 + rind_depth)
-  for y in max(first.y - reach, 0)..=min(first.y + reach, side - 1) {
-    for x in max(first.x - reach, 0)..=min(first.x + reach, side - 1) {
+  for y in max(first.y - reach, 0)..=min(first.y + reach, cells_across - 1) {
+    for x in max(first.x - reach, 0)..=min(first.x + reach, cells_across - 1) {
       center = Cell { x, y }
       if patch.cells.all(it => 4 * center.squared_span(it) <= width * width)
           and can_rest(plan, patch.material, limit, center) {
@@ -118,14 +118,14 @@ pub fn is_rind(patch: Patch, plan: Plan, limit: Limit) -> Bool {
 fn can_rest(plan: Plan, material: Material, limit: Limit, center: Cell) -> Bool {
   claim result == coin_fits(plan, material, limit, center.x, center.y)
 
-  for y in max(center.y - limit / 2, 0)..min(center.y + limit / 2 + 1, side) {
+  for y in max(center.y - limit / 2, 0)..min(center.y + limit / 2 + 1, cells_across) {
     invariant every column: Coordinate, row: Coordinate {
       row >= y
         or not is_under_coin(limit, squared_distance(center.x, center.y, column, row))
         or plan.at(column, row) == material
     }
 
-    for x in max(center.x - limit / 2, 0)..min(center.x + limit / 2 + 1, side) {
+    for x in max(center.x - limit / 2, 0)..min(center.x + limit / 2 + 1, cells_across) {
       invariant every column: Coordinate, row: Coordinate {
         (row, column) >= (y, x)
           or not is_under_coin(limit, squared_distance(center.x, center.y, column, row))

@@ -22,19 +22,19 @@ pub spec fn Cell.touches(self, other: Cell) -> Bool {
   -1 <= @x - other.x <= 1 and -1 <= @y - other.y <= 1
 }
 
-pub const sides = [(-1, 0), (1, 0), (0, -1), (0, 1)]
-const sides_and_corners = [(-1, 0), (1, 0), (0, -1), (0, 1), (-1, -1), (1, -1), (-1, 1), (1, 1)]
+pub const neighbor_steps = [(-1, 0), (1, 0), (0, -1), (0, 1)]
+const steps_around = [(-1, 0), (1, 0), (0, -1), (0, 1), (-1, -1), (1, -1), (-1, 1), (1, 1)]
 
 pub fn Cell.moved(self, step: (Int, Int)) -> Cell? {
   Cell { x: try Coordinate.of(@x + step.0), y: try Coordinate.of(@y + step.1) }
 }
 
 pub fn Cell.is_beside(self, is_wanted: fn(Cell) -> Bool) -> Bool {
-  sides.any(step => @moved(step) is some(next) and is_wanted(next))
+  neighbor_steps.any(step => @moved(step) is some(next) and is_wanted(next))
 }
 
 pub fn Cell.is_at_or_around(self, is_wanted: fn(Cell) -> Bool) -> Bool {
-  is_wanted(self) or sides_and_corners.any(step => @moved(step) is some(next) and is_wanted(next))
+  is_wanted(self) or steps_around.any(step => @moved(step) is some(next) and is_wanted(next))
 }
 
 // Whether this cell, or one that touches it, is marked and is of this material.
@@ -86,10 +86,10 @@ pub fn among(take chosen: Grid<Bool>, plan: Plan) -> List<Patch> {
   claim result.is_empty() == every it: Cell { not (old chosen).at(it.x, it.y) }
 
   var found = List<Patch>()
-  for y in 0..grid.side {
+  for y in 0..grid.cells_across {
     invariant every it: Cell { it.y >= y or not chosen.at(it.x, it.y) }
 
-    for x in 0..grid.side {
+    for x in 0..grid.cells_across {
       if not chosen.at(x, y) { continue }
       spec before = chosen
       patch = take_patch(edit chosen, plan, Cell { x, y })
@@ -111,10 +111,10 @@ fn take_patch(edit remaining: Grid<Bool>, plan: Plan, start: Cell) -> Patch {
   var cells: List<Cell> = [start]
   var visited = 0
   while visited < cells.size {
-    for done, step in sides_and_corners {
+    for done, step in steps_around {
       invariant is_growing(cells, visited, material, remaining, old remaining, plan)
       invariant every taken in 0..done {
-        if cells[visited].moved(sides_and_corners[taken]) is some(it) {
+        if cells[visited].moved(steps_around[taken]) is some(it) {
           not is_chosen(it, material, remaining, plan)
         }
       }
@@ -144,7 +144,7 @@ pub spec fn spans_more_than(length: Int, a: Cell, b: Cell) -> Bool {
 
 // Whether the patch is more than this many cells from end to end.
 pub fn Patch.is_longer_than(self, length: Int) -> Bool {
-  require 0 < length <= grid.side
+  require 0 < length <= grid.cells_across
   claim result == any a in @cells {
     any b in @cells { spans_more_than(length, a, b) }
   }

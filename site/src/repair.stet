@@ -213,7 +213,7 @@ fn Work.undercut(self, waist: Patch, is_narrow: Grid<Bool>, repeats: Repeats) ->
   claim every it in result { is_narrow.at(it.x, it.y) }
 
   waist.cells
-    .flat_map(cell => patches.sides.filter_map(step => cell.moved(step)))
+    .flat_map(cell => patches.neighbor_steps.filter_map(step => cell.moved(step)))
     .filter(cell => @plan.at(cell.x, cell.y) == :wood)
     .filter(cell => {
       twins_of(cell, repeats).all(it => @plan.at(it.x, it.y) == :groove or is_narrow.at(it.x, it.y))

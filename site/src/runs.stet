@@ -1,6 +1,6 @@
 // Changes to a plan that aren't strokes are kept as runs of cells.
 import json { Json }
-import ./grid { Coordinate, side }
+import ./grid { Coordinate, cells_across }
 import ./plan { Material, Plan }
 
 // The cells of row y from `first` to `last` become this material.
@@ -76,10 +76,10 @@ pub fn between(before: Plan, after: Plan) -> List<Run> {
   claim leads_between(result, before, after)
 
   var found = List<Run>()
-  for y in 0..side {
+  for y in 0..cells_across {
     invariant every run in found { run.is_change(before, after) }
 
-    for x in 0..side {
+    for x in 0..cells_across {
       invariant every column: Coordinate, row: Coordinate {
         (row, column) >= (y, x) or is_accounted_for(found, before, after, column, row)
       }

@@ -1,6 +1,6 @@
 // The mold as a block that's bounded by triangles. Lengths are in microns. Seen from above, x runs
 // to the right and y to the top of the drawing.
-import ./grid { Coordinate, side }
+import ./grid { Coordinate, cells_across }
 import ./mold { Mold, microns_per_cell, microns_per_mm }
 
 part lemmas/solid
@@ -25,7 +25,7 @@ fn Point.to(self, end: Point) -> Point { Point { x: end.x - @x, y: end.y - @y, z
 
 // The top is a net of lines. One runs through each row and each column of cells, and one along each
 // edge of the block. They're counted from the left, and from the bottom of the drawing.
-const last_line = side + 1
+const last_line = cells_across + 1
 type Line = Int where 0 <= it <= last_line
 
 // Where two lines cross.
@@ -86,13 +86,17 @@ fn Corner.place(self, mold: Mold) -> Point {
 fn offset(line: Line) -> Int {
   if line == 0 { return -half_width }
   if line == last_line { return half_width }
-  (line - 1 - side / 2) * microns_per_cell + microns_per_cell / 2
+  (line - 1 - cells_across / 2) * microns_per_cell + microns_per_cell / 2
 }
 
 fn Knot.height(self, mold: Mold) -> Int {
   thickness = mold.depth * microns_per_mm + base_thickness
   is_over_a_cell = 0 < @column < last_line and 0 < @row < last_line
-  if is_over_a_cell { thickness - mold.depths.at(@column - 1, side - @row) } else { thickness }
+  if is_over_a_cell {
+    thickness - mold.depths.at(@column - 1, cells_across - @row)
+  } else {
+    thickness
+  }
 }
 
 spec fn Triangle.has_edge(self, from: Point, to: Point) -> Bool {
@@ -155,5 +159,5 @@ pub proof fn presses_the_cake(mold: Mold, x: Coordinate, y: Coordinate) {
 
   claim any number: Number { triangle(mold, number).a == pressed }
 
-  prove triangle(mold, 2 * ((side - y) * last_line + side - x)).a == pressed
+  prove triangle(mold, 2 * ((cells_across - y) * last_line + cells_across - x)).a == pressed
 }

@@ -1,6 +1,6 @@
 import ./blank { Blank }
 import ./design { Design }
-import ./grid { Grid, coordinate_of, side }
+import ./grid { Grid, coordinate_of, cells_across }
 import ./mark { Mark }
 import ./miller { Place, bounds, height_at, is_closed, read_stl, volume_in_ml }
 import ./shapes { scribble }
@@ -56,5 +56,10 @@ test "a tangle's model is a closed solid, and a cake pressed in it is the page's
   }
 
   expect worst <= 0.01
-  expect List.filled_by(side * side, cell => is_pressed.at(cell % side, cell / side)).all(it => it)
+  expect List
+    .filled_by(
+      cells_across * cells_across,
+      cell => is_pressed.at(cell % cells_across, cell / cells_across),
+    )
+    .all(it => it)
 }

@@ -1,6 +1,6 @@
 // The mold on paper, as its carver sees it. It's an SVG whose unit is a cell, at true size.
 import markup
-import ./grid { Coordinate, Grid, cells_per_mm, in_mm, side }
+import ./grid { Coordinate, Grid, cells_per_mm, in_mm, cells_across }
 import ./measures { Measures, width_mm }
 import ./mold { Basin, mirrored }
 import ./narrow { Limit }
@@ -13,8 +13,8 @@ const sheet_height = 180
 const bar_length = 50
 
 // These are in cells, from the top left of the mold's grid.
-const margin = (sheet_width * cells_per_mm - side) / 2
-const bar_top = side + 25
+const margin = (sheet_width * cells_per_mm - cells_across) / 2
+const bar_top = cells_across + 25
 const caption_top = bar_top + 70
 const line_height = 28
 
@@ -23,7 +23,7 @@ pub fn of(plan: Plan, basin: Basin, caption: [Text]) -> Text {
     (sheet_width * cells_per_mm, sheet_height * cells_per_mm, bar_length * cells_per_mm)
   var lines = List<Html>()
   for index, line in caption {
-    lines.push("<text x='{side / 2}' y='{caption_top + index * line_height}'>{line}</text>")
+    lines.push("<text x='{cells_across / 2}' y='{caption_top + index * line_height}'>{line}</text>")
   }
 
   sheet: Html = """
@@ -31,9 +31,9 @@ pub fn of(plan: Plan, basin: Basin, caption: [Text]) -> Text {
     <rect x="{-margin}" y="{-margin / 3}" width="{width}" height="{height}" fill="white"/>
     <path id="outline" fill="#999" d="{path_of(outline(basin))}"/>
     <path id="grooves" fill="black" d="{path_of(grooves(plan))}"/>
-    <rect id="bar" x="{(side - bar) / 2}" y="{bar_top}" width="{bar}" height="8" fill="black"/>
+    <rect id="bar" x="{(cells_across - bar) / 2}" y="{bar_top}" width="{bar}" height="8" fill="black"/>
     <g font-family="sans-serif" font-size="18" text-anchor="middle">
-    <text x="{side / 2}" y="{bar_top + 30}">{bar_length} mm</text>
+    <text x="{cells_across / 2}" y="{bar_top + 30}">{bar_length} mm</text>
     {lines}
     </g>
     </svg>
@@ -59,7 +59,7 @@ pub fn caption(found: Measures, weak_spots: Int, limit: Limit) -> List<Text> {
 
 fn grooves(plan: Plan) -> List<Run> {
   claim every x: Coordinate, y: Coordinate {
-    (any run in result { run.covers(x, y) }) == (plan.at(side - 1 - x, y) == :groove)
+    (any run in result { run.covers(x, y) }) == (plan.at(cells_across - 1 - x, y) == :groove)
   }
 
   mirrored_runs((x, y) => plan.at(x, y) == :groove)
@@ -74,7 +74,7 @@ fn outline(basin: Basin) -> List<Run> {
 }
 
 fn is_hollow(basin: Basin, x: Int, y: Int) -> Bool {
-  0 <= x < side and 0 <= y < side and basin.at(x, y) > 0
+  0 <= x < cells_across and 0 <= y < cells_across and basin.at(x, y) > 0
 }
 
 fn mirrored_runs(is_inked: pure fn(Coordinate, Coordinate) -> Bool) -> List<Run> {

@@ -49,8 +49,8 @@ test "it's black just where the mold has a groove, and gray only at the hollow's
   plain = mold.carve(Grid.filled(Material.wood), ready.basin, 26).depths
   svg = template_for(design)
   (black, gray) = (cells_of(svg, "grooves"), cells_of(svg, "outline"))
-  for y in 1..side - 1 {
-    for x in 1..side - 1 {
+  for y in 1..cells_across - 1 {
+    for x in 1..cells_across - 1 {
       expect black.at(x, y) == (carved.at(x, y) > plain.at(x, y))
       lowest = min(
         min(plain.at(x - 1, y), plain.at(x + 1, y)),

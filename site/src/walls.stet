@@ -1,7 +1,7 @@
 // A wall is wood with a groove on each side. So is the tip of a corner, but there the groove leads
 // straight round from one side to the other. A wall has no such short way round.
 import ./distance { squared_distance }
-import ./grid { side }
+import ./grid { cells_across }
 import ./narrow { Limit }
 import ./patches { Cell, Patch }
 import ./plan { Plan }
@@ -72,11 +72,11 @@ pub fn crossings(plan: Plan, limit: Limit) -> List<Crossing> {
   claim every it in result { it.lies_on(plan) }
 
   var found = List<Crossing>()
-  for y in 0..side {
+  for y in 0..cells_across {
     invariant spans_thin_wall(found, plan, limit)
       or every a: Cell, b: Cell { a.y >= y or not is_thinnest_place(plan, limit, a, b) }
 
-    for x in 0..side {
+    for x in 0..cells_across {
       invariant spans_thin_wall(found, plan, limit) or every a: Cell, b: Cell {
         (a.y, a.x) >= (y, x) or not is_thinnest_place(plan, limit, a, b)
       }
@@ -100,11 +100,11 @@ fn crossings_from(from: Cell, plan: Plan, limit: Limit) -> List<Crossing> {
   }
 
   var found = List<Crossing>()
-  for y in from.y..=min(from.y + limit, side - 1) {
+  for y in from.y..=min(from.y + limit, cells_across - 1) {
     invariant spans_thin_wall(found, plan, limit)
       or every b: Cell { b.y >= y or not is_thinnest_place(plan, limit, from, b) }
 
-    for x in max(from.x - limit, 0)..=min(from.x + limit, side - 1) {
+    for x in max(from.x - limit, 0)..=min(from.x + limit, cells_across - 1) {
       invariant spans_thin_wall(found, plan, limit) or every b: Cell {
         (b.y, b.x) >= (y, x) or not is_thinnest_place(plan, limit, from, b)
       }
@@ -195,10 +195,10 @@ fn can_walk(from: Cell, to: Cell, steps: Int, plan: Plan) -> Bool {
     for done, cell in front {
       invariant every it: Cell { seen.has(it) == (before.has(it) or reached.has(it)) }
 
-      for index, step in patches.sides {
+      for index, step in patches.neighbor_steps {
         invariant every it in front[..done] { has_seen_around(it, seen, plan, to, steps - taken) }
         invariant every earlier in 0..index {
-          if cell.moved(patches.sides[earlier]) is some(it) {
+          if cell.moved(patches.neighbor_steps[earlier]) is some(it) {
             is_dealt_with(it, seen, plan, to, steps - taken)
           }
         }
@@ -212,7 +212,7 @@ fn can_walk(from: Cell, to: Cell, steps: Int, plan: Plan) -> Bool {
       }
 
       prove has_seen_around(cell, seen, plan, to, steps - taken) by {
-        each_neighbor_is_a_side_away(cell)
+        each_neighbor_is_a_step_away(cell)
       }
     }
 

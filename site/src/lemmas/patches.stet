@@ -59,5 +59,5 @@ proof fn one_more_patch(
 
 proof fn a_step_leads_to(from: Cell, to: Cell) {
   require from.touches(to)
-  claim from == to or any index in 0..8 { from.moved(sides_and_corners[index]) == to }
+  claim from == to or any index in 0..8 { from.moved(steps_around[index]) == to }
 }

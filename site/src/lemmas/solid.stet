@@ -6,11 +6,21 @@ spec fn neighbors(number: Number) -> (Int, Int, Int) {
     (column, row) = (number / 2 % last_line, number / 2 / last_line)
     if number % 2 == 0 {
       below = if row == 0 { wall(column) } else { square(column, row - 1) + 1 }
-      right = if column == side { wall(last_line + row) } else { square(column + 1, row) + 1 }
+      right = if column == cells_across {
+        wall(last_line + row)
+      } else {
+        square(column + 1, row) + 1
+      }
+
       return (below, right, number + 1)
     }
 
-    above = if row == side { wall(3 * last_line - 1 - column) } else { square(column, row + 1) }
+    above = if row == cells_across {
+      wall(3 * last_line - 1 - column)
+    } else {
+      square(column, row + 1)
+    }
+
     left = if column == 0 { wall(steps_round - 1 - row) } else { square(column - 1, row) }
     return (number - 1, above, left)
   }
@@ -31,8 +41,8 @@ spec fn wall(step: Int) -> Int { top_count + 3 * step }
 
 spec fn top_beside(step: Int) -> Int {
   if step < last_line { return square(step, 0) }
-  if step < 2 * last_line { return square(side, step - last_line) }
-  if step < 3 * last_line { return square(3 * last_line - 1 - step, side) + 1 }
+  if step < 2 * last_line { return square(cells_across, step - last_line) }
+  if step < 3 * last_line { return square(3 * last_line - 1 - step, cells_across) + 1 }
   square(0, steps_round - 1 - step) + 1
 }
 

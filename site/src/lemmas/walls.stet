@@ -121,10 +121,10 @@ proof fn one_step_further(
   claim has_seen_all(seen, plan, from, to, taken, steps)
 }
 
-proof fn each_neighbor_is_a_side_away(cell: Cell) {
+proof fn each_neighbor_is_a_step_away(cell: Cell) {
   claim every next: Cell {
     if are_neighbors(cell, next) {
-      any index in 0..4 { cell.moved(patches.sides[index]) == next }
+      any index in 0..4 { cell.moved(patches.neighbor_steps[index]) == next }
     }
   }
 }

@@ -1,7 +1,7 @@
 // Marks the flaws in color, with a glow so that even a speck can be found.
 import shading { Rgba, sqrt, transparent }
 import ../distance
-import ../grid { Grid, side }
+import ../grid { Grid, cells_across }
 import ../patches { Patch }
 import ../plan { Material }
 import ./pixels { hex }
@@ -18,8 +18,8 @@ pub fn of(flaws: [Patch]) -> Grid<Rgba> {
   for material in Material.all {
     color = if material == :wood { sliver_color } else { fine_groove_color }
     to_flaw = distances_to(flaws.filter(flaw => flaw.material == material)) else continue
-    for y in 0..side {
-      for x in 0..side {
+    for y in 0..cells_across {
+      for x in 0..cells_across {
         strength = strength_at(sqrt(F32(to_flaw.at(x, y))))
         if strength > tints.at(x, y).a { tints.set(x, y, color.with_alpha(strength)) }
       }

@@ -1,6 +1,6 @@
 // One lamp lights both the mold and the cake, from the top left.
 import shading { Vec3, saturate, smoothstep, vec3 }
-import ../grid { Coordinate, Grid, side }
+import ../grid { Coordinate, Grid, cells_across }
 import ../mold { microns_per_cell }
 import ./pixels { after, before, softened }
 
@@ -18,8 +18,8 @@ const shadow_fall: F32 = 3.2
 pub fn Surface.new(rough_heights: Grid<F32>) -> Surface {
   heights = softened(rough_heights)
   var skyline = heights
-  for y in 1..side {
-    for x in 1..side {
+  for y in 1..cells_across {
+    for x in 1..cells_across {
       skyline.set(x, y, max(heights.at(x, y), skyline.at(x - 1, y - 1) - shadow_fall))
     }
   }

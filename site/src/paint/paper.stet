@@ -1,7 +1,7 @@
 // Paints the plan as ink on paper.
 import shading { Rgb, Rgba, smoothstep }
 import ../blank { Blank }
-import ../grid { Coordinate, Grid, side }
+import ../grid { Coordinate, Grid, cells_across }
 import ../plan { Plan }
 import ./pixels { Picture, hex, softened, tinted }
 
@@ -21,7 +21,7 @@ pub fn sheet(blank: Blank) -> Grid<Rgb> {
 
 pub fn paint(plan: Plan, blank: Blank, sheet: Grid<Rgb>, tints: Grid<Rgba>) -> Picture {
   ink = coverage((x, y) => plan.at(x, y) != blank.frame.at(x, y))
-  Picture.painted(side, (x, y) => {
+  Picture.painted(cells_across, (x, y) => {
     inked = sheet.at(x, y).mix(ink_color, smoothstep(0.1, 0.9, ink.at(x, y)))
     tinted(inked, tints.at(x, y))
   })

@@ -1,13 +1,13 @@
 // Paints the baked cake, as someone at the table would see it.
 import shading { Rgb, Vec2, mix, noise, rgb, saturate, smoothstep, vec2, vec3 }
-import ../grid { Coordinate, Grid, cells_per_mm, side }
+import ../grid { Coordinate, Grid, cells_per_mm, cells_across }
 import ../mold { Cake }
 import ./light { Surface, in_cells }
 import ./pixels { Picture, after, hex, softened }
 
 // The picture is drawn smaller than this, which smooths its outline.
 const pixels_per_cell = 2
-const picture_width = side * pixels_per_cell
+const picture_width = cells_across * pixels_per_cell
 
 const to_eye = vec3(0, 0.62, 0.78)
 const to_plate = vec3(-0.5, 0.85, 0.1)

@@ -1,6 +1,6 @@
 // What the painters share. Colors are mixed as the screen shows them, with no gamma correction.
 import shading { Rgb, Rgba, rgb }
-import ../grid { Coordinate, Grid, side }
+import ../grid { Coordinate, Grid, cells_across }
 
 // A square picture, with bytes for the red, green, blue and opacity of each pixel.
 pub data Picture { width: Int, bytes: List<u8> }
@@ -49,4 +49,4 @@ pub fn softened(values: Grid<F32>) -> Grid<F32> {
 }
 
 pub fn before(coordinate: Coordinate) -> Coordinate { max(coordinate - 1, 0) }
-pub fn after(coordinate: Coordinate) -> Coordinate { min(coordinate + 1, side - 1) }
+pub fn after(coordinate: Coordinate) -> Coordinate { min(coordinate + 1, cells_across - 1) }

@@ -1,13 +1,13 @@
 // Paints the mold as a block of pearwood.
 import shading { Rgb, Rgba, Vec2, fract, noise, rgb, saturate, smoothstep, vec2, vec3 }
-import ../grid { Coordinate, Grid, cells_per_mm, side }
+import ../grid { Coordinate, Grid, cells_per_mm, cells_across }
 import ../mold { Mold, mirrored }
 import ./light { Surface, in_cells }
 import ./pixels { Picture, hex, tinted }
 
 // The block reaches this far beyond the grid on each side.
 const margin = 34
-pub const block_width = side + 2 * margin
+pub const block_width = cells_across + 2 * margin
 
 const corner_radius: F32 = 96
 const bevel: F32 = 12
@@ -52,8 +52,8 @@ fn lit(color: Rgb, brightness: F32) -> Rgb { color * (shade_color + lamp_color *
 pub fn paint(mold: Mold, tints: Grid<Rgba>, take picture: Picture) -> Picture {
   surface = Surface(Grid.filled_by((x, y) => -in_cells(mold.depths.at(x, y))))
   floor = F32(mold.depth * cells_per_mm)
-  for y in 0..side {
-    for x in 0..side {
+  for y in 0..cells_across {
+    for x in 0..cells_across {
       if surface.heights.at(x, y) == 0 { continue }
       bare = picture.at(x + margin, y + margin).rgb()
       color = tinted(carved(bare, surface, floor, x, y), tints.at(mirrored(x), y))

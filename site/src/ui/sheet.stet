@@ -1,7 +1,7 @@
 // The paper that the baker draws on.
 import math { pi }
 import ../blank { outer_radius, ring_radius }
-import ../grid { side }
+import ../grid { cells_across }
 import ../vector { Vector }
 import ./easel { Easel }
 import ./hand
@@ -9,7 +9,7 @@ import ./preview
 import ./studio
 
 fn point_of(event: PointerEvent) -> Vector {
-  Vector { x: event.x / event.width - 0.5, y: event.y / event.height - 0.5 } * F64(side)
+  Vector { x: event.x / event.width - 0.5, y: event.y / event.height - 0.5 } * F64(cells_across)
 }
 
 pub view Sheet() {
@@ -26,8 +26,11 @@ pub view Sheet() {
     on.pointercancel={hand.cancel(event.id)}
     on.pointerleave={@cursor = none}
   >
-    <Easel id="paper" size={side} image={preview.paper} aria-label="Your drawing"/>
-    <svg viewBox="{-side / 2} {-side / 2} {side} {side}" aria-hidden="true">
+    <Easel id="paper" size={cells_across} image={preview.paper} aria-label="Your drawing"/>
+    <svg
+      viewBox="{-cells_across / 2} {-cells_across / 2} {cells_across} {cells_across}"
+      aria-hidden="true"
+    >
       <Guides/>
       if @cursor is some(point) {
         <circle class="cursor" cx={point.x} cy={point.y} r={F64(hand.tool.width) / 2.0}/>

@@ -1,7 +1,7 @@
 // Typed lettering takes its shapes from the browser's fonts, so it can be in any script.
 import browser
 import widgets/toasts
-import ../grid { side }
+import ../grid { cells_across }
 import ../lettering
 import ../narrow { Limit }
 import ../runs { Run }
@@ -44,7 +44,8 @@ const outline = 3.5
 // Returns none if the letters would be too small for the limit.
 fn typeset(text: Str, limit: Limit) -> List<Run>? {
   lines = lettering.lines_of(text)
-  pen = OffscreenCanvas(side, side).get_context("2d") else panic("a new canvas has a 2D context")
+  pen = OffscreenCanvas(cells_across, cells_across).get_context("2d")
+    else panic("a new canvas has a 2D context")
   pen.font = font
 
   // Letters that nearly touch would leave slivers between them.
@@ -71,8 +72,8 @@ fn typeset(text: Str, limit: Limit) -> List<Run>? {
     pen.stroke_text(line, origins[index].x, origins[index].y)
   }
 
-  bytes = pen.get_image_data(0, 0, side, side).data.list()
-  lettering.traced((x, y) => bytes[(y * side + x) * 4 + 3] >= 128)
+  bytes = pen.get_image_data(0, 0, cells_across, cells_across).data.list()
+  lettering.traced((x, y) => bytes[(y * cells_across + x) * 4 + 3] >= 128)
 }
 
 // Returns where each line's left end goes, so that their ink is centered. A font's own spacing
@@ -102,6 +103,6 @@ fn fit_to_emblem(pen: OffscreenCanvasRenderingContext2D, sizes: [TextMetrics], o
     reach = max(reach, across.hypot(down))
   }
 
-  pen.translate(side / 2, side / 2)
+  pen.translate(cells_across / 2, cells_across / 2)
   pen.scale(lettering.radius / reach, lettering.radius / reach)
 }

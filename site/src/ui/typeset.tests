@@ -2,7 +2,7 @@ import random
 import test_tabs { BrowserTab, wait }
 import ../baker { carve_lettering, choose_limit, is_inked, open_empty, saved_design }
 import ../design { Design }
-import ../grid { cells_per_mm, center_of, side }
+import ../grid { cells_per_mm, center_of, cells_across }
 import ../lettering
 import ../runs { Run }
 
@@ -19,7 +19,7 @@ fn ink_of(tab: BrowserTab, text: Str) -> List<Run> {
 fn off_center(ink: [Run]) -> Int {
   left = ink.map(it => it.first).min() else panic("there's ink")
   right = ink.map(it => it.last).max() else panic("there's ink")
-  (left + right + 1 - side).abs() / 2
+  (left + right + 1 - cells_across).abs() / 2
 }
 
 // The number of bare rows above this run.
@@ -45,7 +45,7 @@ test "each line of any lettering is centered, clear of the others, and inside th
     ink = ink_of(tab, List.filled_by(line_count, _ => words[rng.below(words.size)]).join(" "))
     lines = parted(ink, line_count)
     expect lines.all(line => off_center(line) <= 2)
-    expect (ink[0].y + ink[ink.size - 1].y + 1 - side).abs() / 2 <= 2
+    expect (ink[0].y + ink[ink.size - 1].y + 1 - cells_across).abs() / 2 <= 2
 
     // This much wood is sound at the usual limit.
     expect (line_count - 1).all_below(index => {

@@ -4,7 +4,7 @@ import ../baker {
   Point, carve_lettering, choose_limit, draw, grooves, is_inked, mold_color, open_empty,
   open_touch_screen, save_file, settle, sound, start_stroke, template, verdict,
 }
-import ../grid { Grid, center_of, side }
+import ../grid { Grid, center_of, cells_across }
 import ../miller { height_at, read_stl }
 
 with test_tabs
@@ -33,8 +33,8 @@ fn thickness(cut: Grid<Bool>, x: Int) -> Int {
 // How many cells differ, of those that are this near to the center.
 fn changed_within(radius: F64, before: Grid<Bool>, after: Grid<Bool>) -> Int {
   var count = 0
-  for y in 0..side {
-    for x in 0..side {
+  for y in 0..cells_across {
+    for x in 0..cells_across {
       if center_of(x, y).length() < radius and before.at(x, y) != after.at(x, y) { count += 1 }
     }
   }
