@@ -18,26 +18,26 @@ view Page() {
   <main class="dark workshop" on.keydown={commands.press(event)}>
     <Header/>
     <section class="draw-area">
-      <Step number={1} title="Draw">"an emblem, and one section of border"</Step>
+      <Heading number={1} title="Draw">"an emblem, and one section of border"</Heading>
       <Sheet/>
       <Tools/>
     </section>
     <EmblemPanel/>
     <BorderPanel/>
     <section class="carve-area">
-      <Step number={2} title="Carve">"in mirror image, deeper where it’s wider"</Step>
+      <Heading number={2} title="Carve">"in mirror image, deeper where it’s wider"</Heading>
       <Carving/>
     </section>
     <section class="finish-area">
-      <Step number={3} title="Check">"for weak spots"</Step>
+      <Heading number={3} title="Check">"for weak spots"</Heading>
       <Check/>
-      <Step number={4} title="Knock">"and out it comes"</Step>
+      <Heading number={4} title="Knock">"and out it comes"</Heading>
       <button class="primary knock" on.click={serving.knock()}>
         <Icon name={icons.gavel}/>"Knock out a cake"
       </button>
     </section>
     <section class="make-area">
-      <Step number={5} title="Make">"the mold in a workshop"</Step>
+      <Heading number={5} title="Make">"the mold in a workshop"</Heading>
       <Make/>
     </section>
     if serving.is_open { <Serving/> }
@@ -59,6 +59,6 @@ view Header() {
   </header>
 }
 
-view Step(number: Int, title: Str, children: view()) {
+view Heading(number: Int, title: Str, children: view()) {
   <h2><span class="seal">"{number}"</span>{title}<small>children()</small></h2>
 }

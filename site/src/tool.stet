@@ -26,7 +26,7 @@ pub fn Tool.halves(self) -> List<Half> {
   if @is_mirrored { [:drawn, :reflected] } else { [:drawn] }
 }
 
-// A press that changes the weight of a zone's marks, and the cells that it adds to their width.
+// Bolder and Finer each nudge a zone's marks, by adding this many cells to their width.
 pub table Nudge | label: Str | cells: Int {
   bolder        | "Bolder"   | 2
   finer         | "Finer"    | -2

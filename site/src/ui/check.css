@@ -22,5 +22,5 @@ li strong::before {
   box-shadow: 0 0 6px var(--flaw);
 }
 
-.sound { display: grid; justify-items: center; gap: 0.4rem; margin: auto 0; padding: 1rem; text-align: center }
-.sound :global(svg) { width: 2.5rem; height: 2.5rem; color: var(--success) }
+.all-clear { display: grid; justify-items: center; gap: 0.4rem; margin: auto 0; padding: 1rem; text-align: center }
+.all-clear :global(svg) { width: 2.5rem; height: 2.5rem; color: var(--success) }

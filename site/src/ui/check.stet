@@ -34,14 +34,14 @@ pub view Check() {
     </div>
     match preview.flaws_found {
       none => <p class="muted">"Looking the mold over…"</p>
-      some([]) => <Sound/>
+      some([]) => <AllClear/>
       some(found) => <Findings found={found}/>
     }
   </div>
 }
 
-view Sound() {
-  <div class="sound" role="status">
+view AllClear() {
+  <div class="all-clear" role="status">
     <Icon name={icons.circle_check}/>
     <strong>"The mold is sound"</strong>
     <small>"It has no slivers that would chip, and no grooves too fine for dough."</small>

@@ -13,7 +13,7 @@ pub data Receipt { name: Text, weak_spots: Int, limit: Limit }
 
 var latest_request: Request? = none
 
-pub live making: Format? = if make.running { @in_hand } else { none }
+pub live making: Format? = if produce_file.running { @in_hand } else { none }
 var in_hand = Format.model
 
 pub var last_saved: Receipt? = none
@@ -21,12 +21,12 @@ pub var last_saved: Receipt? = none
 // A double click, or a key that's held down, asks for one file.
 pub fn save(format: Format) {
   request = Request { format, design: studio.shown, limit: studio.limit }
-  if make.running and @latest_request == request { return }
+  if produce_file.running and @latest_request == request { return }
   @latest_request = request
-  make(request)
+  produce_file(request)
 }
 
-action make(request: Request) {
+action produce_file(request: Request) {
   queue if running
 
   Request { format, design, limit } = request

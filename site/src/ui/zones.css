@@ -10,10 +10,10 @@ h3 { margin: 0; font: 500 1.1rem var(--font-heading) }
 .gallery svg { display: block; width: 100%; height: 100%; padding-block: 0.25rem; fill: #f0c674 }
 
 /* Beside the patterns, these stay in view with the pictures on a low screen. */
-.weight { display: grid; gap: 0.25rem }
-.weight button { height: auto; padding-inline: 0.55rem }
+.nudges { display: grid; gap: 0.25rem }
+.nudges button { height: auto; padding-inline: 0.55rem }
 
 @media (max-width: 75rem) {
   .gallery { grid-template-columns: repeat(5, minmax(0, 1fr)) }
-  .weight { grid-column: 1 / -1; grid-template-columns: 1fr 1fr; gap: 0.5rem; min-height: 2.75rem }
+  .nudges { grid-column: 1 / -1; grid-template-columns: 1fr 1fr; gap: 0.5rem; min-height: 2.75rem }
 }

@@ -69,12 +69,12 @@ view Gallery(zone: Zone) {
     >
       "Clear"
     </button>
-    <Weight zone={zone}/>
+    <NudgeButtons zone={zone}/>
   </div>
 }
 
-view Weight(zone: Zone) {
-  <div class="weight">
+view NudgeButtons(zone: Zone) {
+  <div class="nudges">
     for nudge in Nudge.all {
       <button
         aria-label="Make the {zone.name} {nudge.name}"

@@ -1,4 +1,4 @@
-// Bolder and Finer. A millimeter is 5 cells.
+// Bolder and Finer, which nudge a zone's marks. A millimeter is 5 cells.
 import test_tabs { BrowserTab, css, open_tab }
 import ../baker {
   Point, carve_lettering, choose_limit, draw, grooves, is_inked, mold_color, open_empty,
@@ -44,7 +44,7 @@ fn changed_within(radius: F64, before: Grid<Bool>, after: Grid<Bool>) -> Int {
 
 const level: List<Point> = [(-40.0, 0.0), (40.0, 0.0)]
 
-test "two presses of Bolder make a hairline just what it would be if it were drawn at 1.4 mm" {
+test "two nudges by Bolder make a hairline just what it would be if it were drawn at 1.4 mm" {
   set_time_limit(3m)
   tab = open_empty()
   expect enabled(tab) == []
@@ -67,7 +67,7 @@ test "two presses of Bolder make a hairline just what it would be if it were dra
   expect is_same
 }
 
-test "each press is one step of Undo and of Redo" {
+test "each nudge is one step of Undo and of Redo" {
   set_time_limit(3m)
   tab = open_empty()
   for y in [-10.0, 10.0] { draw(tab, [(-40.0, y), (40.0, y)]) }
@@ -139,7 +139,7 @@ test "an eraser's gap is as wide after Bolder" {
   expect (columns.count(it => it == 0), columns.count(it => it == 27)) == (15, 85)
 }
 
-test "lettering keeps its weight and its repair, while a dot beside it grows" {
+test "lettering keeps its width and its repair, while a dot beside it grows" {
   set_time_limit(3m)
   is_repaired = each(false, true)
   tab = open_empty()
@@ -177,7 +177,7 @@ test "a model that's saved straight after Bolder has the deeper groove" {
   expect lowest_point(tab).is_near(7.8, 0.01)
 }
 
-test "Bolder reverses Finer on Clouds, and Clouds has its usual weight when it's chosen again" {
+test "Bolder reverses Finer on Clouds, and Clouds has its usual widths when it's chosen again" {
   set_time_limit(3m)
   tab = open_empty()
   tab.click("Clouds")
@@ -193,7 +193,7 @@ test "Bolder reverses Finer on Clouds, and Clouds has its usual weight when it's
   }
 }
 
-test "the pictures and the measures follow a press" {
+test "the pictures and the measures follow a nudge" {
   set_time_limit(3m)
   tab = open_empty()
   draw_at(tab, 31, [(0.0, -170.0), (0.0, -230.0)])
@@ -205,7 +205,7 @@ test "the pictures and the measures follow a press" {
   expect tab.texts(css(".make dd"))[2] == "265 ml"
 }
 
-test "a press in one tab is a step in the other, and spares a stroke that's being drawn there" {
+test "a nudge in one tab is a step in the other, and spares a stroke that's being drawn there" {
   set_time_limit(3m)
   first = open_empty()
   draw(first, level)
@@ -222,7 +222,7 @@ test "a press in one tab is a step in the other, and spares a stroke that's bein
   expect thickness(grooves(second), 0) == 11
 }
 
-test "a press drops its own zone's repairs and says so, and Undo brings them back" {
+test "a nudge drops its own zone's repairs and says so, and Undo brings them back" {
   set_time_limit(3m)
   notice = "The emblem was carved afresh, without its latest repairs."
   tab = open_empty()
@@ -241,7 +241,7 @@ test "a press drops its own zone's repairs and says so, and Undo brings them bac
   expect is_back
 }
 
-test "the keys go on working when a press disables its own button" {
+test "the keys go on working when a nudge disables its own button" {
   set_time_limit(2m)
   tab = open_empty()
   tab.resize(1280, 800)
