@@ -3,7 +3,7 @@ import json
 import test_tabs { BrowserTab, TestColor, TestFile, css, open_blank_tab, wait }
 import ./carver { cells_of }
 import ./design { Design }
-import ./grid { Grid, cells_per_mm, cells_across }
+import ./grid { Grid, cells_across, cells_per_mm }
 
 pub type Point = (F64, F64)
 

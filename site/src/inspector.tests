@@ -2,7 +2,7 @@
 import math { tau }
 import ./blank { Blank }
 import ./distance
-import ./grid { Grid, coordinate_of, cells_across }
+import ./grid { Grid, cells_across, coordinate_of }
 import ./narrow { Limit }
 import ./patches { Cell }
 import ./plan { Material, Plan }

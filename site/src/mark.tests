@@ -1,5 +1,5 @@
 import math { tau }
-import ./grid { coordinate_of, cells_across }
+import ./grid { cells_across, coordinate_of }
 import ./tool { Nib }
 
 const line = Tool { nib: :line, width: 10 }

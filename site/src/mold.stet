@@ -1,6 +1,6 @@
 // Carving a plan into a mold, and turning a cake out of that. Depths and heights are in microns.
 import ./distance { squared_distance }
-import ./grid { Coordinate, Grid, cells_per_mm, cells_across }
+import ./grid { Coordinate, Grid, cells_across, cells_per_mm }
 import ./plan { Plan }
 
 pub const microns_per_mm = 1000

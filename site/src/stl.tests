@@ -1,6 +1,6 @@
 import ./blank { Blank }
 import ./design { Design }
-import ./grid { Grid, coordinate_of, cells_across }
+import ./grid { Grid, cells_across, coordinate_of }
 import ./mark { Mark }
 import ./miller { Place, bounds, height_at, is_closed, read_stl, volume_in_ml }
 import ./shapes { scribble }

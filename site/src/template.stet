@@ -1,6 +1,6 @@
 // The mold on paper, as its carver sees it. It's an SVG whose unit is a cell, at true size.
 import markup
-import ./grid { Coordinate, Grid, cells_per_mm, in_mm, cells_across }
+import ./grid { Coordinate, Grid, cells_across, cells_per_mm, in_mm }
 import ./measures { Measures, width_mm }
 import ./mold { Basin, mirrored }
 import ./narrow { Limit }

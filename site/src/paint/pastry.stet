@@ -1,6 +1,6 @@
 // Paints the baked cake, as someone at the table would see it.
 import shading { Rgb, Vec2, mix, noise, rgb, saturate, smoothstep, vec2, vec3 }
-import ../grid { Coordinate, Grid, cells_per_mm, cells_across }
+import ../grid { Coordinate, Grid, cells_across, cells_per_mm }
 import ../mold { Cake }
 import ./light { Surface, in_cells }
 import ./pixels { Picture, after, hex, softened }

@@ -1,6 +1,6 @@
 // Paints the mold as a block of pearwood.
 import shading { Rgb, Rgba, Vec2, fract, noise, rgb, saturate, smoothstep, vec2, vec3 }
-import ../grid { Coordinate, Grid, cells_per_mm, cells_across }
+import ../grid { Coordinate, Grid, cells_across, cells_per_mm }
 import ../mold { Mold, mirrored }
 import ./light { Surface, in_cells }
 import ./pixels { Picture, hex, tinted }

@@ -17,8 +17,9 @@ fn in_any_section(
   }
 
   Grid.filled_by((x, y) => {
-    is_suspect.at(x, y) and twins_of(Cell { x, y }, repeats)
-      .any(twin => { twin.is_near_marked(is_harmful, plan.at(x, y), plan) })
+    if not is_suspect.at(x, y) { return false }
+    twins = twins_of(Cell { x, y }, repeats)
+    twins.any(twin => twin.is_near_marked(is_harmful, plan.at(x, y), plan))
   })
 }
 

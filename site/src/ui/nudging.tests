@@ -4,7 +4,7 @@ import ../baker {
   Point, carve_lettering, choose_limit, draw, grooves, is_inked, mold_color, open_empty,
   open_touch_screen, save_file, settle, sound, start_stroke, template, verdict,
 }
-import ../grid { Grid, center_of, cells_across }
+import ../grid { Grid, cells_across, center_of }
 import ../miller { height_at, read_stl }
 
 with test_tabs

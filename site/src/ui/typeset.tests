@@ -2,7 +2,7 @@ import random
 import test_tabs { BrowserTab, wait }
 import ../baker { carve_lettering, choose_limit, is_inked, open_empty, saved_design }
 import ../design { Design }
-import ../grid { cells_per_mm, center_of, cells_across }
+import ../grid { cells_across, cells_per_mm, center_of }
 import ../lettering
 import ../runs { Run }
 
